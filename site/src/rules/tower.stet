@@ -1,0 +1,56 @@
+// How one tower values an act, and how it picks a revenge.
+import ./acts { Act, Concern }
+
+pub const max_weight = 5
+
+// The points that a tower gives to each unit of a concern.
+pub type Weight = Int where 1 <= it <= max_weight
+
+pub data Standards { sleep: Weight, food: Weight, laundry: Weight, pride: Weight }
+
+pub fn Standards.new(sleep: Weight, food: Weight, laundry: Weight, pride: Weight) -> Standards {
+  Standards { sleep, food, laundry, pride }
+}
+
+pub fn Standards.weight(self, concern: Concern) -> Weight {
+  match concern {
+    :sleep => @sleep
+    :food => @food
+    :laundry => @laundry
+    :pride => @pride
+  }
+}
+
+// A tower is consistent because this isn't told who did the act, or when.
+pub fn Standards.worth(self, act: Act) -> Int {
+  claim result == Concern.all.sum(concern => @weight(concern) * act.amount(concern))
+
+  // Nothing is too small to be written down.
+  claim result >= 1
+
+  @sleep * act.sleep + @food * act.food + @laundry * act.laundry + @pride * act.pride
+}
+
+pub type Revenges = List<Act> where it.size > 0 and it.all(act => act.kind == :revenge)
+
+pub data Tower { standards: Standards, revenges: Revenges }
+
+pub fn Tower.worth(self, act: Act) -> Int { @standards.worth(act) }
+
+// No other revenge is nearer to the amount, and none that's just as near is milder.
+pub spec fn Tower.is_nearest(self, act: Act, owed: Int) -> Bool {
+  miss = (@worth(act) - owed).abs()
+  @revenges.has(act) and every other in @revenges {
+    other_miss = (@worth(other) - owed).abs()
+    miss < other_miss or (miss == other_miss and @worth(act) <= @worth(other))
+  }
+}
+
+// What this tower does when it believes that it's owed so much.
+pub fn Tower.revenge_for(self, owed: Int) -> Act? {
+  claim (result is none) == (owed <= 0)
+  claim if result is some(act) { @is_nearest(act, owed) }
+
+  if owed <= 0 { return none }
+  @revenges.min_by(act => ((@worth(act) - owed).abs(), @worth(act)))
+}
