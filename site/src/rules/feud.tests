@@ -1,0 +1,66 @@
+import ./tower { Standards }
+
+// The west values its revenges at 6, 7, 9, 11 and 16, and the east its own at 6, 7, 11, 13 and 16.
+const setup = Setup {
+  towers: Both {
+    west: Tower {
+      standards: Standards(3, 4, 1, 5),
+      revenges: [:doorbell, :kippers, :beets, :pigeons, :rooster],
+    },
+    east: Tower {
+      standards: Standards(4, 3, 4, 1),
+      revenges: [:bloomers, :pie, :review, :tuba, :goat],
+    },
+  },
+  accident: Incident { act: :fridge, loser: :west },
+  hand: [:rosette, :quilt, :alarm, :washer],
+}
+
+fn deed(act: Act, loser: Side) -> Incident { Incident { act, loser } }
+
+test "sixty years of fair revenge leave both towers owed" {
+  feud = Feud(setup)
+  expect feud.account(:west).map(entry => entry.incident.act)
+    == [:fridge, :rooster, :bloomers, :beets, :doorbell, :goat]
+  expect feud.account(:west).map(entry => entry.points) == [15, -16, 11, -9, -6, 17]
+  expect feud.account(:east).map(entry => entry.points) == [-13, 19, -6, 17, 8, -16]
+  expect feud.owed == Both { west: 12, east: 9 }
+}
+
+test "satisfying one tower isn't peace, and only the other strikes" {
+  var feud = Feud(setup)
+  feud.play(deed(:rosette, :east))
+  round = feud.rounds[past_rounds]
+  expect round.dusk == Both { west: -8, east: 13 }
+  expect round.revenge.west is none and round.revenge.east == some(:tuba)
+  expect feud.owed == Both { west: 6, east: 0 }
+  expect not feud.is_at_peace()
+}
+
+test "a mishap keeps its victim from striking, though it's owed" {
+  var feud = Feud(setup)
+  feud.play(deed(:alarm, :west))
+  expect feud.rounds[past_rounds].incidents() == [deed(:alarm, :west)]
+  expect feud.owed == Both { west: 21, east: -3 }
+}
+
+test "only a tower that doesn't feel owed will repay" {
+  var feud = Feud(setup)
+  feud.play(deed(:rosette, :east))
+  expect feud.play(deed(:washer, :west)) fails Refusal.unwilling
+  expect feud.refusal(deed(:washer, :east)) is none
+}
+
+test "a deed can be done only once, and the caretaker takes no revenge" {
+  var feud = Feud(setup)
+  feud.play(deed(:quilt, :west))
+  expect feud.play(deed(:quilt, :east)) fails Refusal.not_in_hand
+  expect feud.play(deed(:goat, :east)) fails Refusal.not_in_hand
+}
+
+test "the week runs out after seven days" {
+  var feud = Feud(setup)
+  for _ in 0..7 { feud.play(none) }
+  expect feud.is_over() and not feud.is_at_peace()
+  expect feud.play(none) fails Refusal.out_of_time
+}

@@ -1,0 +1,85 @@
+// A round is a day, on which one thing may happen, and then a night, in which the towers get even.
+import ./acts { Act }
+import ./sides { Both, Side }
+import ./tower { Tower }
+
+// The loser is the tower that gives a favor or a repayment, or suffers a mishap or a revenge.
+pub data Incident { act: Act, loser: Side }
+
+// What each tower believes it's owed. Below zero, it admits to a debt.
+pub type Owed = Both<Int>
+
+pub fn is_peace(owed: Owed) -> Bool { owed.west <= 0 and owed.east <= 0 }
+
+// What an incident adds to one tower's account.
+pub fn points(towers: Both<Tower>, side: Side, incident: Incident) -> Int {
+  claim result.abs() == towers.at(side).standards.worth(incident.act)
+  claim (result > 0) == (side == incident.loser)
+
+  worth = towers.at(side).worth(incident.act)
+  if side == incident.loser { worth } else { -worth }
+}
+
+// A tower that has had a mishap spends the night clearing up.
+pub fn is_busy(side: Side, deed: Incident?) -> Bool {
+  deed is some(incident) and incident.act.kind == :mishap and incident.loser == side
+}
+
+pub data Round { morning: Owed, deed: Incident?, dusk: Owed, revenge: Both<Act?>, dawn: Owed }
+
+pub fn Round.revenge_by(self, side: Side) -> Incident? {
+  Incident { act: try @revenge.at(side), loser: side.other() }
+}
+
+pub fn Round.incidents(self) -> List<Incident> {
+  var incidents = List<Incident>()
+  if @deed is some(deed) { incidents.push(deed) }
+  if @revenge_by(:west) is some(revenge) { incidents.push(revenge) }
+  if @revenge_by(:east) is some(revenge) { incidents.push(revenge) }
+  incidents
+}
+
+// The rules of the feud, as they bind one tower for one round.
+pub spec fn Round.is_lawful_for(self, towers: Both<Tower>, side: Side) -> Bool {
+  by_day = if @deed is some(deed) { points(towers, side, deed) } else { 0 }
+  in_all = @incidents().sum(incident => points(towers, side, incident))
+  owed = @dusk.at(side)
+  retaliates_rightly = match @revenge.at(side) {
+    some(act) => owed > 0 and not is_busy(side, @deed) and towers.at(side).is_nearest(act, owed)
+    none => owed <= 0 or is_busy(side, @deed)
+  }
+
+  owed == @morning.at(side) + by_day
+    and @dawn.at(side) == @morning.at(side) + in_all
+    and retaliates_rightly
+}
+
+pub fn play_round(towers: Both<Tower>, morning: Owed, deed: Incident?) -> Round {
+  claim result.morning == morning and result.deed == deed
+  claim result.is_lawful_for(towers, :west) and result.is_lawful_for(towers, :east)
+
+  // A peace that's made by day is never broken in the night.
+  claim if is_peace(result.dusk) { result.dawn == result.dusk }
+
+  dusk = entered(towers, morning, deed)
+
+  // Both towers make up their minds at dusk, so neither knows what the other is about to do.
+  revenge = Both { west: plot(towers, :west, dusk, deed), east: plot(towers, :east, dusk, deed) }
+  var round = Round { morning, deed, dusk, revenge, dawn: dusk }
+  round.dawn = entered(towers, round.dawn, round.revenge_by(:west))
+  round.dawn = entered(towers, round.dawn, round.revenge_by(:east))
+  round
+}
+
+fn plot(towers: Both<Tower>, side: Side, dusk: Owed, deed: Incident?) -> Act? {
+  if is_busy(side, deed) { return none }
+  towers.at(side).revenge_for(dusk.at(side))
+}
+
+fn entered(towers: Both<Tower>, owed: Owed, incident: Incident?) -> Owed {
+  happened = incident else return owed
+  Both {
+    west: owed.west + points(towers, :west, happened),
+    east: owed.east + points(towers, :east, happened),
+  }
+}

@@ -1,0 +1,15 @@
+import json { Json }
+
+pub type Side = west | east
+pub Side is Json
+
+pub fn Side.other(self) -> Side {
+  if self == :west { :east } else { :west }
+}
+
+// One value for each tower.
+pub data Both<T> { west: T, east: T }
+
+pub fn Both.at(self, side: Side) -> edit T {
+  if side == :west { @west } else { @east }
+}
