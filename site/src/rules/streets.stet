@@ -5,19 +5,19 @@ import ./round { Incident }
 import ./sides { Both }
 import ./tower { Revenges, Standards, Tower }
 
-pub table House | title: Str {
-  marigold      | "Marigold"
-  juniper       | "Juniper"
-  damson        | "Damson"
-  quince        | "Quince"
-  bluebell      | "Bluebell"
-  rosehip       | "Rosehip"
-  laurel        | "Laurel"
-  foxglove      | "Foxglove"
-  saffron       | "Saffron"
-  thistle       | "Thistle"
-  poppy         | "Poppy"
-  indigo        | "Indigo"
+pub table House | title: Str | color: Literal {
+  marigold      | "Marigold" | "#e08a2e"
+  juniper       | "Juniper"  | "#3f948b"
+  damson        | "Damson"   | "#96609c"
+  quince        | "Quince"   | "#c9a227"
+  bluebell      | "Bluebell" | "#5f86cc"
+  rosehip       | "Rosehip"  | "#d9644f"
+  laurel        | "Laurel"   | "#659a52"
+  foxglove      | "Foxglove" | "#cf6a9b"
+  saffron       | "Saffron"  | "#e29b1f"
+  thistle       | "Thistle"  | "#8673c2"
+  poppy         | "Poppy"    | "#d9534a"
+  indigo        | "Indigo"   | "#5470b8"
 }
 
 pub data Street {
