@@ -1,16 +1,18 @@
 import ./art/yard { Yard }
-import ./rules/feud { Feud }
-import ./rules/streets { named_streets }
+import ./game
+import ./views/dossier { Dossier }
 
 view Page() {
-  street = named_streets[0]
+  houses = game.street.houses
 
-  <main
-    class="light"
-    style.--west={street.houses.west.color}
-    style.--east={street.houses.east.color}
-  >
-    <h1>"Both Towers Are Owed"</h1>
-    <Yard houses={street.houses} owed={Feud(street.setup).owed}/>
-  </main>
+  <div class="page light" style.--west={houses.west.color} style.--east={houses.east.color}>
+    <header><h1>"Both Towers Are Owed"</h1></header>
+    <main>
+      <div class="middle">
+        <div class="picture"><Yard houses={houses} owed={game.feud.owed}/></div>
+      </div>
+      <Dossier side={:west}/>
+      <Dossier side={:east}/>
+    </main>
+  </div>
 }

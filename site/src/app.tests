@@ -6,3 +6,33 @@ test "each tower hangs out what it believes it's owed" {
   tab = open_tab("/")
   expect tab.texts(css(".bedsheet text")) == ["We are owed", "12", "We are owed", "9"]
 }
+
+test "both chronicles list the same incidents, each at its own tower's value" {
+  tab = open_tab("/")
+  headings: List<Text> = [
+    "2026 The hungry goat",
+    "2026 Ring and run",
+    "2011 Beet balloons",
+    "1994 Hoisted bloomers",
+    "1979 The rooster",
+    "1967 The warm fridge",
+  ]
+  expect tab.texts(css("#tower-west .entry h3")) == headings
+  expect tab.texts(css("#tower-east .entry h3")) == headings
+  expect tab.texts(css("#tower-west .points")) == ["+17", "−6", "−9", "+11", "−16", "+15"]
+  expect tab.texts(css("#tower-east .points")) == ["−16", "+8", "+17", "−6", "+19", "−13"]
+  expect tab.texts(css(".total")) == ["is owed 12", "is owed 9"]
+}
+
+test "each chronicle tells and draws an incident its own way" {
+  tab = open_tab("/")
+  expect tab.texts(css(".entry:nth-child(3) .amount"))
+    == ["4 laundry", "1 pride", "4 laundry", "1 pride"]
+  expect tab.texts(css(".entry:nth-child(3) .telling"))
+    == ["We added a splash of color.", "Every sheet we own, the color of borscht."]
+  expect tab.count(css(".entry:nth-child(3) [data-act=beets]")) == 2
+  expect tab.attribute(css("#tower-west .entry:nth-child(3) .subject"), "transform")
+    == "translate(56 38) scale(0.66)"
+  expect tab.attribute(css("#tower-east .entry:nth-child(3) .subject"), "transform")
+    == "translate(56 38) scale(0.98)"
+}

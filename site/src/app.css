@@ -1,0 +1,25 @@
+.page { max-width: 1680px; margin: auto; padding: 0 14px 14px; color: var(--ink); background: none }
+header { display: flex; flex-wrap: wrap; align-items: center; gap: 4px 8px; padding: 10px 0 }
+h1 { margin-right: auto; font-size: 28px; font-weight: 700; font-style: italic }
+
+main {
+  display: grid;
+  grid-template: "middle" "west" "east" / minmax(0, 1fr);
+  align-items: start;
+  gap: 16px;
+}
+
+.middle { grid-area: middle; display: flex; flex-direction: column; gap: 8px; min-width: 0 }
+.picture { overflow: hidden; border: 2px solid var(--ink); border-radius: 10px; background: var(--paper) }
+
+@media (min-width: 680px) {
+  main { grid-template: "middle middle" "west east" / 1fr 1fr; max-width: 820px; margin: auto }
+}
+
+/* The picture's width follows the window's height, so that the controls under it stay in sight. */
+@media (min-width: 1180px) {
+  main {
+    grid-template: "west middle east" / minmax(300px, 1fr) minmax(0, max(600px, min(50vw, 200dvh - 1040px))) minmax(300px, 1fr);
+    max-width: none;
+  }
+}

@@ -1,0 +1,27 @@
+.chronicle { list-style: none; padding: 0; outline-offset: -2px }
+
+.entry {
+  display: grid;
+  grid-template-columns: 84px 1fr auto;
+  align-content: start;
+  gap: 1px 9px;
+  padding: 9px 12px;
+  border-bottom: 1px solid var(--rule);
+  line-height: 1.2;
+}
+
+.frame { grid-row: span 3; align-self: start; display: grid; border: 1px solid var(--ink); background: var(--house-pale); rotate: -1.5deg }
+.entry:nth-child(even) .frame { rotate: 1.5deg }
+h3 { font-size: 15px; font-weight: 700; line-height: 1.2 }
+.date { color: var(--house-dark); font-weight: 400 }
+.points { font: 700 18px/1 var(--serif); color: var(--good) }
+.grievance .points { color: var(--bad) }
+.telling, .facts { grid-column: span 2 }
+.telling { font: italic 14px/1.15 var(--serif); color: var(--faded) }
+.facts { display: flex; flex-wrap: wrap; align-items: center; gap: 2px 6px; margin-top: 3px }
+
+@media (prefers-reduced-motion: no-preference) {
+  .entry { animation: wet-ink 1.5s ease-out }
+}
+
+@keyframes wet-ink { from { background: #fbe7a6 } }

@@ -1,0 +1,31 @@
+// One tower's illustrated account, newest first.
+import ./amounts { Amounts }
+import ../art/plate { Plate }
+import ../game
+import ../rules/feud { Entry }
+import ../rules/sides { Side }
+import ../stories { date_of, signed, story }
+
+pub view Chronicle(side: Side) {
+  <ol class="chronicle" tabindex="0" aria-label="{game.name(side)}'s chronicle">
+    for i, entry in reverse game.feud.account(side) key i { <Line side={side} entry={entry}/> }
+  </ol>
+}
+
+view Line(side: Side, entry: Entry) {
+  told = story(entry.incident.act)
+
+  <li class="entry" class.grievance={entry.points > 0}>
+    <div class="frame">
+      <Plate side={side} entry={entry} is_forgiven={game.feud.is_at_peace()}/>
+    </div>
+    <h3>
+      <span class="date">{date_of(entry.round)}</span>" "<span class="title">{told.title}</span>
+    </h3>
+    <b class="points">{signed(entry.points)}</b>
+    <p class="telling">
+      if entry.points > 0 { {told.grievance} } else { {told.excuse} }
+    </p>
+    <p class="facts"><Amounts act={entry.incident.act}/></p>
+  </li>
+}
