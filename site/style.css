@@ -46,3 +46,6 @@ h1, h2, h3 { letter-spacing: 0 }
 .inked .house { fill: var(--house) }
 .inked .house-dark { fill: var(--house-dark) }
 .inked .fine { stroke-width: 1.3 }
+
+dialog { border: 2px solid var(--ink); background: var(--paper); color: var(--ink) }
+dialog h2 { font-size: 24px; font-weight: 700 }

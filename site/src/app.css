@@ -1,6 +1,7 @@
 .page { max-width: 1680px; margin: auto; padding: 0 14px 14px; color: var(--ink); background: none }
 header { display: flex; flex-wrap: wrap; align-items: center; gap: 4px 8px; padding: 10px 0 }
 h1 { margin-right: auto; font-size: 28px; font-weight: 700; font-style: italic }
+.street { margin-right: 6px; font: 700 18px var(--serif) }
 
 main {
   display: grid;

@@ -1,12 +1,20 @@
+import icons { Icon }
 import ./art/yard { Yard }
+import ./views/street_picker { StreetPicker }
 import ./game
 import ./views/dossier { Dossier }
 
 view Page() {
+  var is_picking = false
+
   houses = game.street.houses
 
   <div class="page light" style.--west={houses.west.color} style.--east={houses.east.color}>
-    <header><h1>"Both Towers Are Owed"</h1></header>
+    <header>
+      <h1>"Both Towers Are Owed"</h1>
+      <p class="street">{game.street.name}</p>
+      <button on.click={@is_picking = true}><Icon name={icons.signpost}/>"Streets"</button>
+    </header>
     <main>
       <div class="middle">
         <div class="picture"><Yard houses={houses} owed={game.feud.owed}/></div>
@@ -14,5 +22,6 @@ view Page() {
       <Dossier side={:west}/>
       <Dossier side={:east}/>
     </main>
+    if @is_picking { <StreetPicker on.close={@is_picking = false}/> }
   </div>
 }

@@ -19,6 +19,8 @@ h3 { font-size: 15px; font-weight: 700; line-height: 1.2 }
 .telling, .facts { grid-column: span 2 }
 .telling { font: italic 14px/1.15 var(--serif); color: var(--faded) }
 .facts { display: flex; flex-wrap: wrap; align-items: center; gap: 2px 6px; margin-top: 3px }
+.check { margin-left: auto; font-size: 12px; color: var(--good) }
+.check.wrong { font-weight: 700; color: var(--bad) }
 
 @media (prefers-reduced-motion: no-preference) {
   .entry { animation: wet-ink 1.5s ease-out }

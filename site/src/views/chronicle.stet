@@ -26,6 +26,15 @@ view Line(side: Side, entry: Entry) {
     <p class="telling">
       if entry.points > 0 { {told.grievance} } else { {told.excuse} }
     </p>
-    <p class="facts"><Amounts act={entry.incident.act}/></p>
+    <p class="facts">
+      <Amounts act={entry.incident.act}/>
+      if game.notes.at(side).worth(entry.incident.act) is some(guess) {
+        if guess == entry.points.abs() {
+          <span class="check">"✓ fits"</span>
+        } else {
+          <span class="check wrong">"✗ notes say {guess}"</span>
+        }
+      }
+    </p>
   </li>
 }

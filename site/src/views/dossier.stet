@@ -1,5 +1,6 @@
 // All that the caretaker has on one tower.
 import ./chronicle { Chronicle }
+import ./notebook { Notebook }
 import ../game
 import ../rules/sides { Side }
 
@@ -13,6 +14,7 @@ pub view Dossier(side: Side) {
         if owed > 0 { "is owed {owed}" } else if owed == 0 { "is even" } else { "owes {-owed}" }
       </p>
     </header>
+    <Notebook side={side}/>
     <div class="pages"><Chronicle side={side}/></div>
   </section>
 }
