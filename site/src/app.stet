@@ -1,6 +1,9 @@
 import icons { Icon }
 import ./art/yard { Yard }
 import ./views/street_picker { StreetPicker }
+import ./views/desk { Desk }
+import ./views/hand { Hand }
+import ./views/week { Week }
 import ./game
 import ./views/dossier { Dossier }
 
@@ -17,7 +20,9 @@ view Page() {
     </header>
     <main>
       <div class="middle">
-        <div class="picture"><Yard houses={houses} owed={game.feud.owed}/></div>
+        <div class="picture"><Yard houses={houses} owed={game.feud.owed}/><Week/></div>
+        <Hand/>
+        <Desk/>
       </div>
       <Dossier side={:west}/>
       <Dossier side={:east}/>

@@ -1,5 +1,5 @@
 // What each act is called, and how the two chronicles tell it.
-import ./rules/acts { Act, Concern }
+import ./rules/acts { Act, Concern, Kind }
 import ./rules/feud { past_rounds }
 
 // A chronicle tells an act as a `grievance` if its tower was the loser, and otherwise as an
@@ -232,6 +232,13 @@ pub table concern_title(concern: Concern) -> Str {
   :pride   => "Pride"
 }
 
+pub table rule_of(kind: Kind) -> Str {
+  :favor     => "Either tower will send a favor if you ask."
+  :repayment => "A tower will only repay if it doesn't feel owed."
+  :mishap    => "The victim blames the other tower, but is too busy to strike tonight."
+  :revenge   => "A tower that feels owed at dusk picks the revenge nearest that amount, or the milder of two."
+}
+
 pub const weekdays: List<Text> = [
   "Monday", "Tuesday", "Wednesday", "Thursday", "Friday", "Saturday", "Sunday",
 ]
@@ -244,4 +251,9 @@ pub fn date_of(round: Int) -> Str {
 
 pub fn signed(points: Int) -> Text {
   if points < 0 { "−{-points}" } else { "+{points}" }
+}
+
+// How a tower sees its own account, in words that follow its name.
+pub fn standing(owed: Int) -> Text {
+  if owed > 0 { "is owed {owed}" } else if owed == 0 { "is even" } else { "owes {-owed}" }
 }

@@ -4,6 +4,7 @@ import ./people { Caretaker, Cat, mood_when_owed }
 import ../rules/round { Owed }
 import ../rules/sides { Both, Side }
 import ../rules/streets { House }
+import ../stories { standing }
 
 table Garment | outline: Literal {
   shirt       | "M-9 0h18l9 8l-5 6l-4 -3v18h-18v-18l-4 3l-5 -6z"
@@ -18,7 +19,7 @@ pub view Yard(houses: Both<House>, owed: Owed) {
     class="inked yard"
     viewBox="0 0 800 400"
     role="img"
-    aria-label="{standing(houses.west, owed.west)} {standing(houses.east, owed.east)}"
+    aria-label="{houses.west.title} says it {standing(owed.west)}. {houses.east.title} says it {standing(owed.east)}."
   >
     <Backdrop/>
     <Clothesline/>
@@ -34,10 +35,6 @@ pub view Yard(houses: Both<House>, owed: Owed) {
       />
     }
   </svg>
-}
-
-fn standing(house: House, owed: Int) -> Text {
-  if owed > 0 { "{house.title} feels owed {owed}." } else { "{house.title} feels owed nothing." }
 }
 
 view Backdrop() {

@@ -2,9 +2,24 @@
 import ./notes { Notes }
 import ./sides { Both, Side }
 import ./streets { Street }
+import ./round { Incident }
+import ./feud { Feud }
 
 // The player's work on one street.
-pub data Visit { penciled: Both<Notes> = Both { west: Notes {}, east: Notes {} } }
+pub data Visit {
+  deeds: List<Incident?> = [],
+  penciled: Both<Notes> = Both { west: Notes {}, east: Notes {} },
+}
+
+// A saved game may have been edited, so this stops at the first deed that the rules refuse.
+pub fn replay(street: Street, deeds: [Incident?]) -> Feud {
+  var feud = Feud(street.setup)
+  for deed in deeds {
+    feud.play(deed) catch _ { break }
+  }
+
+  feud
+}
 
 // The player's notes, with the last caretaker's ink on top.
 pub fn Visit.notes(self, street: Street) -> Both<Notes> {

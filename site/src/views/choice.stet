@@ -1,0 +1,44 @@
+// The two ways round that the chosen deed could be done, and what the notes predict for each.
+import ./outcome { Outcome }
+import ../game
+import ../rules/acts { Act }
+import ../rules/feud { is_willing }
+import ../rules/notes { forecast }
+import ../rules/round { Incident }
+import ../rules/sides { Side }
+import ../stories { rule_of, story }
+
+pub view Choice(act: Act) {
+  <p class="rule"><b>"{story(act).title}. "</b>{rule_of(act.kind)}</p>
+  <div class="ways">
+    for loser in Side.all { <Way deed={Incident { act, loser }}/> }
+  </div>
+}
+
+view Way(deed: Incident) {
+  is_possible = is_willing(game.feud.owed, deed)
+
+  <div class="way side-{deed.loser.name}">
+    <button disabled={not is_possible} on.click={game.spend_day(deed)}>{order(deed)}</button>
+    if not is_possible {
+      <p class="unknown">
+        "“Us, repay them?” {game.name(deed.loser)} feels owed, and won't hear of it."
+      </p>
+    } else if forecast(game.feud, game.notes, deed) is some(round) {
+      <Outcome round={round} is_forecast={true}/>
+    } else {
+      <p class="unknown">
+        "Fill in your notes on both towers to see what this should lead to, or just chance it."
+      </p>
+    }
+  </div>
+}
+
+fn order(deed: Incident) -> Text {
+  (loser, gainer) = (game.name(deed.loser), game.name(deed.loser.other()))
+  match deed.act.kind {
+    :favor => "Send from {loser} to {gainer}"
+    :repayment => "Ask {loser} to repay {gainer}"
+    :mishap | :revenge => "Stage it at {loser}"
+  }
+}

@@ -1,0 +1,119 @@
+// The panel under the picture, which says what has happened and what can be done next.
+import ./choice { Choice }
+import ./outcome { Outcome }
+import ../game
+import ../rules/progress { StreetNumber }
+import ../rules/round { Incident }
+import ../stories { date_of, story }
+
+pub view Desk() {
+  <section
+    class="desk"
+    id="desk"
+    tabindex="-1"
+    aria-label="The caretaker's desk"
+    aria-live="polite"
+  >
+    if game.feud.is_at_peace() {
+      <Peace/>
+    } else if game.feud.is_over() {
+      <Defeat/>
+    } else if game.chosen is some(act) {
+      <Choice act={act}/>
+    } else if game.feud.days_used() == 0 {
+      <Arrival/>
+    } else {
+      <Morning/>
+    }
+  </section>
+}
+
+table advice(street: StreetNumber) -> Str {
+  1    => "You're the caretaker, and you have a week to leave neither tower feeling owed. Each card shows what the two towers think it's worth. Pick one that's cheap for the sender and precious to the receiver, and mind the night: a tower that still feels owed will get even."
+  2    => "Nobody has noted what these two think of food or laundry. Work it out from their chronicles: if 2 food came to 6 points, then food is worth 3. You can stage mishaps here too, which keep a tower busy for a night."
+  3    => "Your notes are blank, so start with the simplest entry in each chronicle. Repayments are the largest deeds of all, but a tower will only make one when it doesn't feel owed."
+  4    => "Some revenges do much more harm than they settle. Look at what each tower has up its sleeve, and leave it owed an amount that steers it to a gentler one."
+  5    => "The best bargain isn't always the best first move. Think about which day you'll need each card, and who will be in a mood to repay."
+  else => "Three caretakers have resigned from this yard. There is a way, but it has very little to spare."
+}
+
+view Arrival() {
+  <h2>"{game.name(:west)} and {game.name(:east)} have been getting even for sixty years."</h2>
+  <p class="tale">{advice(game.number)}</p>
+  <footer>
+    <p class="muted">"Peace can be made here in {game.street.fewest_days} days."</p>
+    <Sweep/>
+  </footer>
+}
+
+view Morning() {
+  round = game.feud.rounds.last() else return
+
+  <div class="report">
+    <div class="news">
+      <h2>"{date_of(game.feud.rounds.size)} morning"</h2>
+      <p class="tale">"Yesterday: {news(round.deed)}"</p>
+      <Sweep/>
+    </div>
+    <Outcome round={round}/>
+  </div>
+}
+
+fn news(deed: Incident?) -> Text {
+  done = deed else return "You sweep the yard, and say nothing."
+  (title, loser, gainer) =
+    (story(done.act).title, game.name(done.loser), game.name(done.loser.other()))
+  match done.act.kind {
+    :favor => "{title}, sent from {loser} to {gainer}."
+    :repayment => "{title}, paid by {loser} to {gainer}."
+    :mishap => "{title}, at {loser}. {gainer} gets the blame."
+    :revenge => "{title}, inflicted by {gainer} on {loser}."
+  }
+}
+
+view Sweep() {
+  <button class="small" on.click={game.spend_day(none)}>"Just sweep the yard today"</button>
+}
+
+view Peace() {
+  days = game.feud.days_used()
+
+  <div class="ending">
+    <h2>"Both accounts are closed."</h2>
+    <p class="tale">
+      "{verdict()} They still agree on nothing, and they're having supper together."
+    </p>
+    <p class="score">
+      "Peace took {days} days. "
+      if days > game.street.fewest_days {
+        "It can be made in {game.street.fewest_days}."
+      } else {
+        "Nobody could do it sooner."
+      }
+    </p>
+    if StreetNumber.of(game.number + 1) is some(next) {
+      <button class="primary" on.click={game.go_to(next)}>"On to the next street"</button>
+    }
+  </div>
+}
+
+fn verdict() -> Text {
+  (west, east) = (game.name(:west), game.name(:east))
+  match (-game.feud.owed.west, -game.feud.owed.east) {
+    (0, 0) => "For once, both call it a draw."
+    (lead, 0) => "{west} thinks it came out {lead} ahead, and {east} calls it a draw."
+    (0, lead) => "{east} thinks it came out {lead} ahead, and {west} calls it a draw."
+    (west_lead, east_lead) =>
+      "Each is sure it came out ahead, {west} by {west_lead} and {east} by {east_lead}."
+  }
+}
+
+view Defeat() {
+  <div class="ending">
+    <h2>"The week is over, and the feud isn't."</h2>
+    <p class="tale">
+      "Both towers have sent out for more ink. But you keep your notes, and there's always next Monday."
+    </p>
+    <button class="primary" on.click={game.restart_week()}>"Try the week again"</button>
+  </div>
+}

@@ -1,0 +1,95 @@
+import test_tabs { css, open_tab }
+
+with test_tabs
+
+test "a card shows what each tower thinks it's worth, as far as the notes go" {
+  tab = open_tab("/")
+  expect tab.texts(css(".worth.side-west"))
+    == ["Marigold: 20", "Marigold: 16", "Marigold: 9", "Marigold: 4"]
+  expect tab.texts(css(".worth.side-east"))
+    == ["Juniper: 4", "Juniper: 19", "Juniper: 20", "Juniper: 16"]
+
+  tab.click("Streets")
+  tab.click("Mangle Row")
+  expect tab.texts(css(".worth.side-west"))
+    == ["Damson: ?", "Damson: 20", "Damson: ?", "Damson: ?", "Damson: 15"]
+  tab.click("A prize rosette")
+  expect tab.count(css(".outcome")) == 0 and tab.count(css(".unknown")) == 2
+}
+
+test "a day goes as it was forecast, and is entered in both chronicles" {
+  tab = open_tab("/")
+  outcome: List<Text> = ["owes 8", "none", "is owed 6", "is owed 13", "Midnight tuba", "is even"]
+  tab.click("A prize rosette")
+  expect tab.texts(css(".way.side-east dd")) == outcome
+
+  tab.click("Send from Juniper to Marigold")
+  expect tab.texts(css(".report dd")) == outcome
+  expect tab.is_visible("Tuesday morning") and tab.count(css(".deed")) == 3
+  expect tab.is_visible("Yesterday: A prize rosette, sent from Juniper to Marigold.")
+  expect tab.texts(css(".entry:nth-child(2) h3"))
+    == ["Monday A prize rosette", "Monday A prize rosette"]
+  expect tab.texts(css(".entry:nth-child(2) .points")) == ["−20", "+4"]
+  expect tab.texts(css(".entry:nth-child(1) .points")) == ["+14", "−13"]
+  expect tab.texts(css(".bedsheet text")) == ["We are owed", "6", "We are even", "0"]
+}
+
+test "picking a card again puts it back" {
+  tab = open_tab("/")
+  tab.click("Ironed shirts")
+  expect tab.count(css(".way")) == 2
+  tab.click("Ironed shirts")
+  expect tab.count(css(".way")) == 0
+}
+
+test "undo takes back a day and its night, and returns the card" {
+  tab = open_tab("/")
+  tab.click("A prize rosette")
+  tab.click("Send from Juniper to Marigold")
+  tab.click("Bedtime cocoa")
+  tab.click("Send from Juniper to Marigold")
+  tab.click("Undo")
+  expect tab.texts(css(".total")) == ["is owed 6", "is even"] and tab.count(css(".deed")) == 3
+  expect tab.texts(css(".week [aria-current=true]")) == ["Tue"]
+  tab.click("Start over")
+  expect tab.texts(css(".total")) == ["is owed 12", "is owed 9"] and tab.is_disabled("Undo")
+}
+
+test "peace ends the game, and leads to the next street" {
+  tab = open_tab("/")
+  tab.click("A prize rosette")
+  tab.click("Send from Juniper to Marigold")
+  tab.click("Patchwork quilt")
+  expect tab.count(css(".way.side-west .hope")) == 1 and tab.count(css(".hope")) == 1
+  tab.click("Send from Marigold to Juniper")
+  expect tab.has_text(css(".ending"), "Marigold by 1 and Juniper by 1")
+  expect tab.texts(css(".score")) == ["Peace took 2 days. Nobody could do it sooner."]
+  expect tab.count(css(".deed")) == 0
+  tab.click("On to the next street")
+  expect tab.texts(css(".dossier h2")) == ["Damson", "Quince"]
+}
+
+test "a wasted week is lost, and can be tried again" {
+  tab = open_tab("/")
+  for _ in 0..7 { tab.click("Just sweep the yard today") }
+  expect tab.is_visible("The week is over, and the feud isn't.")
+  tab.click("Try the week again")
+  expect tab.texts(css(".total")) == ["is owed 12", "is owed 9"]
+}
+
+test "a repayment is refused until its payer stops feeling owed" {
+  tab = open_tab("/")
+  tab.click("Streets")
+  tab.click("Starch Street")
+  tab.click("A public apology")
+  expect tab.is_disabled("Ask Rosehip to repay Bluebell")
+  tab.click("A prize rosette")
+  tab.click("Send from Rosehip to Bluebell")
+  tab.click("The warm fridge")
+  tab.click("Stage it at Bluebell")
+  expect tab.is_visible("too busy")
+  tab.click("A public apology")
+  expect tab.is_disabled("Ask Bluebell to repay Rosehip")
+  tab.click("Ask Rosehip to repay Bluebell")
+  expect tab.is_visible("Both accounts are closed.")
+}

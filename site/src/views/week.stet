@@ -1,0 +1,25 @@
+import icons { Icon }
+import ../game
+import ../stories { weekdays }
+
+pub view Week() {
+  days_used = game.feud.days_used()
+
+  <div class="week">
+    <ol aria-label="Your week">
+      for i, day in weekdays key i {
+        <li class.spent={i < days_used} aria-current={i == days_used and not game.feud.is_over()}>
+          {day.first_bytes(3)}
+        </li>
+      }
+    </ol>
+    <div class="row">
+      <button class="ghost small" disabled={days_used == 0} on.click={game.undo_day()}>
+        <Icon name={icons.undo_2}/>"Undo"
+      </button>
+      <button class="ghost small" disabled={days_used == 0} on.click={game.restart_week()}>
+        <Icon name={icons.rotate_ccw}/>"Start over"
+      </button>
+    </div>
+  </div>
+}
