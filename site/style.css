@@ -11,14 +11,15 @@
   --good: #25693c;
   --bad: #ad2e24;
   --serif: "Iowan Old Style", "Palatino Linotype", Palatino, Georgia, "Liberation Serif", serif;
-  --font-heading: var(--serif);
   --font-size: 14px;
   --radius: 8px;
 }
 
-body { background: var(--wall); color: var(--ink) }
+html, body { background: var(--wall); color: var(--ink); color-scheme: light }
 h1, h2, h3, p, ol, ul { margin: 0 }
-h1, h2, h3 { letter-spacing: 0 }
+h1, h2, h3 { font-family: var(--serif); letter-spacing: 0 }
+:where(button:not(.plain, .ghost, .primary, [role="tab"])) { border: 1px solid var(--ink); background: var(--paper) }
+:where(button:not(.plain, .ghost, .primary, [role="tab"]):enabled:hover) { background: #fdf2c6 }
 
 /* Anything that belongs to one tower takes its colors. */
 .side-west { --house: var(--west) }

@@ -1,8 +1,8 @@
 import icons { Icon }
-import ./art/yard { Yard }
 import ./views/street_picker { StreetPicker }
 import ./views/desk { Desk }
 import ./views/hand { Hand }
+import ./views/scene { Scene }
 import ./views/week { Week }
 import ./game
 import ./views/dossier { Dossier }
@@ -20,7 +20,7 @@ view Page() {
     </header>
     <main>
       <div class="middle">
-        <div class="picture"><Yard houses={houses} owed={game.feud.owed}/><Week/></div>
+        <div class="picture" id="picture"><Scene/><Week/></div>
         <Hand/>
         <Desk/>
       </div>

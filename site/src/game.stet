@@ -1,6 +1,8 @@
 // The state of play, and everything that changes it.
 import ./rules/acts { Act, Concern }
-import ./rules/round { Incident }
+import ./rules/beats { Beat, account_at, owed_at }
+import ./rules/feud { Entry }
+import ./rules/round { Incident, Round }
 import ./rules/progress { Progress, StreetNumber, Visit, replay }
 import ./rules/sides { Side }
 import ./rules/streets { named_streets }
@@ -8,6 +10,7 @@ import ./rules/tower { Weight }
 
 pub var progress = Progress {}
 var picked: Act? = none
+pub var beat = Beat.still
 
 pub live number = @progress.street
 pub live street = named_streets[@number - 1]
@@ -15,6 +18,13 @@ pub live visit = @progress.visit(@number)
 pub live feud = replay(@street, @visit.deeds)
 pub live notes = @visit.notes(@street)
 pub live chosen = @feud.hand.first_where(act => act == @picked)
+
+// These follow the beat, so that the page doesn't give away what the picture has yet to show.
+pub live owed = owed_at(@feud, @beat)
+pub live has_ended = @beat == :still and @feud.is_over()
+pub live is_celebrating = @has_ended and @feud.is_at_peace()
+
+pub fn account(side: Side) -> List<Entry> { account_at(@feud, side, @beat) }
 
 pub fn name(side: Side) -> Text { @street.houses.at(side).title }
 
@@ -29,12 +39,41 @@ pub fn pencil(side: Side, concern: Concern, weight: Weight) {
 }
 
 pub fn pick(act: Act) {
+  skip_ahead()
   @picked = if @picked == act { none } else { act }
 }
 
 pub fn spend_day(deed: Incident?) {
   if @feud.refusal(deed) is not none { return }
   keep_deeds(@visit.deeds[..@feud.days_used()] + [deed])
+  if @feud.rounds.last() is some(round) { show(round) }
+}
+
+action show(round: Round) {
+  restart if running
+
+  Window.scroll_into_view("picture")
+  if round.deed is not none {
+    await hold(:doing, 1200ms)
+    await hold(:done, 1100ms)
+  }
+
+  if Side.all.any(side => round.revenge_by(side) is not none) {
+    await hold(:striking, 1400ms)
+    await hold(:struck, 1500ms)
+  }
+
+  @beat = :still
+}
+
+fn hold(next: Beat, time: Duration) {
+  @beat = next
+  await sleep(time)
+}
+
+pub fn skip_ahead() {
+  show.stop()
+  @beat = :still
 }
 
 pub fn undo_day() { keep_deeds(@visit.deeds[..max(0, @feud.days_used() - 1)]) }
@@ -42,11 +81,13 @@ pub fn undo_day() { keep_deeds(@visit.deeds[..max(0, @feud.days_used() - 1)]) }
 pub fn restart_week() { keep_deeds([]) }
 
 fn keep_deeds(deeds: [Incident?]) {
+  skip_ahead()
   keep(Visit { ..@visit, deeds })
   @picked = none
 }
 
 pub fn go_to(number: StreetNumber) {
+  skip_ahead()
   @progress.street = number
   @picked = none
 }

@@ -8,16 +8,27 @@
   width: 100%;
 }
 
+.night { --sky: #44508c; --skyline: #343e72; --garden-wall: #5d5670; --paving: #4a455c; --pane: #ffe08a }
+.sunset { --sky: #fbc9a0; --skyline: #e8a494; --garden-wall: #d9a888; --paving: #b8937e; --pane: #ffe08a }
 .sky { fill: var(--sky) }
 .skyline { fill: var(--skyline) }
 .garden-wall { fill: var(--garden-wall) }
 .paving { fill: var(--paving) }
-.stars, .moon { opacity: 0 }
+.stars, .moon, .night .sun, .night .clouds, .night .caretaker { opacity: 0 }
+.night .stars, .night .moon { opacity: 1 }
+.sunset .sun { translate: -70px 215px; fill: #f58a4b }
+.caretaker { translate: 372px 384px; transition: translate 1.15s ease-in-out, opacity 0.4s }
+.caretaker.to-west { translate: 252px 384px }
+.caretaker.to-east { translate: 535px 384px }
 .sky, .skyline, .garden-wall, .paving, .stars, .moon, .sun, .clouds { transition: fill 0.7s, opacity 0.7s }
 
 @media (prefers-reduced-motion: no-preference) {
   .garment { animation: flap 2s infinite alternate ease-in-out }
   .clouds { animation: drift 24s infinite alternate ease-in-out }
+}
+
+@media (prefers-reduced-motion: reduce) {
+  .caretaker { transition: none }
 }
 
 @keyframes flap { from { transform: skewX(-7deg) } to { transform: skewX(7deg) } }

@@ -1,6 +1,7 @@
 // The whole picture: the sky, the two towers, and the yard and clotheslines between them.
 import ./building { Building }
 import ./people { Caretaker, Cat, mood_when_owed }
+import ./supper { Supper }
 import ../rules/round { Owed }
 import ../rules/sides { Both, Side }
 import ../rules/streets { House }
@@ -14,9 +15,20 @@ table Garment | outline: Literal {
   dress       | "M-6 0h12l-1 10l10 22h-30l10 -22z"
 }
 
-pub view Yard(houses: Both<House>, owed: Owed) {
+pub type Light = day | night | sunset
+
+// The caretaker sneaks over to the tower that's named by `errand`.
+pub view Yard(
+  houses: Both<House>,
+  owed: Owed,
+  light: Light = :day,
+  errand: Side? = none,
+  children: view() = view() {},
+) {
+  is_party = light == :sunset
+
   <svg
-    class="inked yard"
+    class="inked yard {light.name}"
     viewBox="0 0 800 400"
     role="img"
     aria-label="{houses.west.title} says it {standing(owed.west)}. {houses.east.title} says it {standing(owed.east)}."
@@ -24,16 +36,23 @@ pub view Yard(houses: Both<House>, owed: Owed) {
     <Backdrop/>
     <Clothesline/>
     <Pulleys/>
-    <g transform="translate(372 380)"><Caretaker mood={:content}/></g>
-    <g transform="translate(500 338)"><Cat/></g>
+    <g
+      class="caretaker"
+      class.to-west={errand == :west or is_party}
+      class.to-east={errand == :east}
+    >
+      <Caretaker mood={if is_party { :joyful } else { :content }}/>
+    </g>
+    if is_party { <Supper/> } else { <g transform="translate(470 338)"><Cat/></g> }
     for side in Side.all {
       <Building
         side={side}
         house={houses.at(side)}
         owed={owed.at(side)}
-        mood={mood_when_owed(owed.at(side))}
+        mood={if is_party { :joyful } else { mood_when_owed(owed.at(side)) }}
       />
     }
+    children()
   </svg>
 }
 

@@ -21,9 +21,12 @@ h3 { font-size: 15px; font-weight: 700; line-height: 1.2 }
 .facts { display: flex; flex-wrap: wrap; align-items: center; gap: 2px 6px; margin-top: 3px }
 .check { margin-left: auto; font-size: 12px; color: var(--good) }
 .check.wrong { font-weight: 700; color: var(--bad) }
+.stamp { width: fit-content; margin: 18px auto 12px; padding: 4px 14px; border: 5px double; border-radius: 6px; color: var(--good); font: 700 22px var(--serif); text-transform: uppercase; rotate: -4deg }
 
 @media (prefers-reduced-motion: no-preference) {
   .entry { animation: wet-ink 1.5s ease-out }
+  .stamp { animation: stamp 0.3s 0.4s ease-in both }
 }
 
+@keyframes stamp { from { scale: 1.25; opacity: 0 } }
 @keyframes wet-ink { from { background: #fbe7a6 } }

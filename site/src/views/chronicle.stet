@@ -7,8 +7,9 @@ import ../rules/sides { Side }
 import ../stories { date_of, signed, story }
 
 pub view Chronicle(side: Side) {
-  <ol class="chronicle" tabindex="0" aria-label="{game.name(side)}'s chronicle">
-    for i, entry in reverse game.feud.account(side) key i { <Line side={side} entry={entry}/> }
+  if game.is_celebrating { <p class="stamp">"Account closed"</p> }
+  <ol key={game.number} class="chronicle" tabindex="0" aria-label="{game.name(side)}'s chronicle">
+    for i, entry in reverse game.account(side) key i { <Line side={side} entry={entry}/> }
   </ol>
 }
 
@@ -17,7 +18,7 @@ view Line(side: Side, entry: Entry) {
 
   <li class="entry" class.grievance={entry.points > 0}>
     <div class="frame">
-      <Plate side={side} entry={entry} is_forgiven={game.feud.is_at_peace()}/>
+      <Plate side={side} entry={entry} is_forgiven={game.is_celebrating}/>
     </div>
     <h3>
       <span class="date">{date_of(entry.round)}</span>" "<span class="title">{told.title}</span>

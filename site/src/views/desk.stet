@@ -4,6 +4,7 @@ import ./outcome { Outcome }
 import ../game
 import ../rules/progress { StreetNumber }
 import ../rules/round { Incident }
+import ../rules/sides { Side }
 import ../stories { date_of, story }
 
 pub view Desk() {
@@ -14,7 +15,9 @@ pub view Desk() {
     aria-label="The caretaker's desk"
     aria-live="polite"
   >
-    if game.feud.is_at_peace() {
+    if game.beat != :still {
+      <Commentary/>
+    } else if game.feud.is_at_peace() {
       <Peace/>
     } else if game.feud.is_over() {
       <Defeat/>
@@ -46,6 +49,25 @@ view Arrival() {
   </footer>
 }
 
+view Commentary() {
+  round = game.feud.rounds.last() else return
+  day = date_of(game.feud.rounds.size - 1)
+
+  if game.beat.is_night {
+    <h2>"{day} night"</h2>
+    for side in Side.all {
+      act = round.revenge.at(side) else continue
+      <p class="tale">
+        "{game.name(side)} feels owed {round.dusk.at(side)}. Its nearest revenge is worth {game.feud.towers.at(side).worth(act)}: {story(act).title}."
+      </p>
+    }
+  } else {
+    <h2>{day}</h2>
+    <p class="tale">{news(round.deed)}</p>
+  }
+  <button class="small skip" on.click={game.skip_ahead()}>"Skip ahead"</button>
+}
+
 view Morning() {
   round = game.feud.rounds.last() else return
 
@@ -60,7 +82,7 @@ view Morning() {
 }
 
 fn news(deed: Incident?) -> Text {
-  done = deed else return "You sweep the yard, and say nothing."
+  done = deed else return "You swept the yard, and said nothing."
   (title, loser, gainer) =
     (story(done.act).title, game.name(done.loser), game.name(done.loser.other()))
   match done.act.kind {

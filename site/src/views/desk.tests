@@ -1,4 +1,5 @@
 import test_tabs { css, open_tab }
+import ./playing { open_street, spend_day }
 
 with test_tabs
 
@@ -23,7 +24,7 @@ test "a day goes as it was forecast, and is entered in both chronicles" {
   tab.click("A prize rosette")
   expect tab.texts(css(".way.side-east dd")) == outcome
 
-  tab.click("Send from Juniper to Marigold")
+  spend_day(tab, "Send from Juniper to Marigold")
   expect tab.texts(css(".report dd")) == outcome
   expect tab.is_visible("Tuesday morning") and tab.count(css(".deed")) == 3
   expect tab.is_visible("Yesterday: A prize rosette, sent from Juniper to Marigold.")
@@ -45,9 +46,9 @@ test "picking a card again puts it back" {
 test "undo takes back a day and its night, and returns the card" {
   tab = open_tab("/")
   tab.click("A prize rosette")
-  tab.click("Send from Juniper to Marigold")
+  spend_day(tab, "Send from Juniper to Marigold")
   tab.click("Bedtime cocoa")
-  tab.click("Send from Juniper to Marigold")
+  spend_day(tab, "Send from Juniper to Marigold")
   tab.click("Undo")
   expect tab.texts(css(".total")) == ["is owed 6", "is even"] and tab.count(css(".deed")) == 3
   expect tab.texts(css(".week [aria-current=true]")) == ["Tue"]
@@ -58,10 +59,10 @@ test "undo takes back a day and its night, and returns the card" {
 test "peace ends the game, and leads to the next street" {
   tab = open_tab("/")
   tab.click("A prize rosette")
-  tab.click("Send from Juniper to Marigold")
+  spend_day(tab, "Send from Juniper to Marigold")
   tab.click("Patchwork quilt")
   expect tab.count(css(".way.side-west .hope")) == 1 and tab.count(css(".hope")) == 1
-  tab.click("Send from Marigold to Juniper")
+  spend_day(tab, "Send from Marigold to Juniper")
   expect tab.has_text(css(".ending"), "Marigold by 1 and Juniper by 1")
   expect tab.texts(css(".score")) == ["Peace took 2 days. Nobody could do it sooner."]
   expect tab.count(css(".deed")) == 0
@@ -71,25 +72,23 @@ test "peace ends the game, and leads to the next street" {
 
 test "a wasted week is lost, and can be tried again" {
   tab = open_tab("/")
-  for _ in 0..7 { tab.click("Just sweep the yard today") }
+  for _ in 0..7 { spend_day(tab, "Just sweep the yard today") }
   expect tab.is_visible("The week is over, and the feud isn't.")
   tab.click("Try the week again")
   expect tab.texts(css(".total")) == ["is owed 12", "is owed 9"]
 }
 
 test "a repayment is refused until its payer stops feeling owed" {
-  tab = open_tab("/")
-  tab.click("Streets")
-  tab.click("Starch Street")
+  tab = open_street("Starch Street")
   tab.click("A public apology")
   expect tab.is_disabled("Ask Rosehip to repay Bluebell")
   tab.click("A prize rosette")
-  tab.click("Send from Rosehip to Bluebell")
+  spend_day(tab, "Send from Rosehip to Bluebell")
   tab.click("The warm fridge")
-  tab.click("Stage it at Bluebell")
+  spend_day(tab, "Stage it at Bluebell")
   expect tab.is_visible("too busy")
   tab.click("A public apology")
   expect tab.is_disabled("Ask Bluebell to repay Rosehip")
-  tab.click("Ask Rosehip to repay Bluebell")
+  spend_day(tab, "Ask Rosehip to repay Bluebell")
   expect tab.is_visible("Both accounts are closed.")
 }

@@ -7,7 +7,7 @@ import ../rules/sides { Side }
 import ../stories { story }
 
 pub view Hand() {
-  if game.feud.is_over() { return }
+  if game.has_ended { return }
   <div class="hand" role="group" aria-label="What you could arrange">
     for act in game.feud.hand { <Card act={act}/> }
   </div>

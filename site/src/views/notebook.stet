@@ -7,12 +7,12 @@ import ../rules/tower { max_weight }
 import ../stories { concern_title }
 
 pub view Notebook(side: Side) {
-  account = game.feud.account(side)
+  account = game.account(side)
   explained =
     account.count(entry => game.notes.at(side).worth(entry.incident.act) == entry.points.abs())
 
   <div class="notebook">
-    <h3>"Your notes: points for each unit"</h3>
+    <h3>"Your notes: points per unit"</h3>
     <p class="fit" class.complete={explained == account.size}>
       "{explained} of {account.size} entries fit"
     </p>

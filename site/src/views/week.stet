@@ -4,11 +4,12 @@ import ../stories { weekdays }
 
 pub view Week() {
   days_used = game.feud.days_used()
+  today = if game.beat == :still { days_used } else { days_used - 1 }
 
   <div class="week">
     <ol aria-label="Your week">
       for i, day in weekdays key i {
-        <li class.spent={i < days_used} aria-current={i == days_used and not game.feud.is_over()}>
+        <li class.spent={i < today} aria-current={i == today and not game.has_ended}>
           {day.first_bytes(3)}
         </li>
       }

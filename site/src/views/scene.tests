@@ -1,0 +1,68 @@
+import test_tabs { css, open_tab, wait }
+import ./playing { open_street, spend_day }
+
+with test_tabs
+
+test "the picture, the bedsheets and the chronicles keep in step through a round" {
+  tab = open_tab("/")
+  tab.click("A prize rosette")
+  tab.click("Send from Juniper to Marigold")
+  expect tab.count(css(".basket.at-west [data-act=rosette]")) == 1
+  expect tab.texts(css(".sum")) == ["12", "9"] and tab.count(css(".entry")) == 12
+
+  wait(1300ms)
+  expect tab.texts(css(".impact.at-west")) == ["Ooh!"]
+  expect tab.texts(css(".bedsheet text")) == ["Fine, we owe", "8", "We are owed", "13"]
+  expect tab.count(css(".entry")) == 14
+
+  wait(1100ms)
+  expect tab.count(css(".night .missile.at-west [data-act=tuba]")) == 1
+  expect tab.texts(css(".tale"))
+    == ["Juniper feels owed 13. Its nearest revenge is worth 13: Midnight tuba."]
+
+  wait(1400ms)
+  expect tab.texts(css(".impact.at-west")) == ["Parp!"]
+  expect tab.texts(css(".sum")) == ["6", "0"] and tab.count(css(".entry")) == 16
+
+  wait(1500ms)
+  expect tab.count(css(".night, .impact")) == 0 and tab.is_visible("Tuesday morning")
+}
+
+test "a mishap lands on its victim" {
+  tab = open_street("Mangle Row")
+  tab.click("The fallen sign")
+  tab.click("Stage it at Quince")
+  expect tab.count(css(".caretaker.to-east")) == 1
+  wait(1300ms)
+  expect tab.texts(css(".impact.at-east")) == ["Clang!"]
+}
+
+test "skipping ahead, or picking the next card, loses nothing" {
+  tab = open_tab("/")
+  tab.click("A prize rosette")
+  tab.click("Send from Juniper to Marigold")
+  tab.click(each("Skip ahead", "Patchwork quilt"))
+  expect tab.texts(css(".sum")) == ["6", "0"]
+  wait(1300ms)
+  expect tab.texts(css(".sum")) == ["6", "0"] and tab.count(css(".impact")) == 0
+}
+
+test "a round that's undone partway through goes no further" {
+  tab = open_tab("/")
+  tab.click("Just sweep the yard today")
+  expect tab.count(css(".missile")) == 2
+  tab.click("Undo")
+  wait(1500ms)
+  expect tab.texts(css(".sum")) == ["12", "9"] and tab.count(css(".night, .impact")) == 0
+}
+
+test "at peace the accounts are stamped, the horns are rubbed out and supper is served" {
+  tab = open_tab("/")
+  tab.click("A prize rosette")
+  spend_day(tab, "Send from Juniper to Marigold")
+  tab.click("Patchwork quilt")
+  tab.click("Send from Marigold to Juniper")
+  expect tab.count(css(".stamp, .supper")) == 0 and tab.count(css(".horns")) == 16
+  wait(6s)
+  expect tab.count(css(".stamp, .supper")) == 3 and tab.count(css(".horns")) == 0
+}
