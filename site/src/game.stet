@@ -1,4 +1,5 @@
 // The state of play, and everything that changes it.
+import storage
 import ./rules/acts { Act, Concern }
 import ./rules/beats { Beat, account_at, owed_at }
 import ./rules/feud { Entry }
@@ -8,10 +9,11 @@ import ./rules/sides { Side }
 import ./rules/streets { named_streets }
 import ./rules/tower { Weight }
 
-pub var progress = Progress {}
 var picked: Act? = none
 pub var beat = Beat.still
 
+live saved = storage.slot("both-towers", Progress {}, on.outside_change: skip_ahead())
+pub live progress = @saved.value
 pub live number = @progress.street
 pub live street = named_streets[@number - 1]
 pub live visit = @progress.visit(@number)
@@ -28,7 +30,10 @@ pub fn account(side: Side) -> List<Entry> { account_at(@feud, side, @beat) }
 
 pub fn name(side: Side) -> Text { @street.houses.at(side).title }
 
-fn keep(take visit: Visit) { @progress.visits[@number] = visit }
+fn keep(take visit: Visit) {
+  here = @number
+  @saved.change(it => it.visits[here] = copy visit)
+}
 
 // Choosing the weight that's already there rubs it out.
 pub fn pencil(side: Side, concern: Concern, weight: Weight) {
@@ -82,12 +87,12 @@ pub fn restart_week() { keep_deeds([]) }
 
 fn keep_deeds(deeds: [Incident?]) {
   skip_ahead()
-  keep(Visit { ..@visit, deeds })
+  keep(@visit.with_deeds(@street, deeds))
   @picked = none
 }
 
 pub fn go_to(number: StreetNumber) {
   skip_ahead()
-  @progress.street = number
+  @saved.change(it => it.street = number)
   @picked = none
 }

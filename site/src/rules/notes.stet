@@ -1,4 +1,5 @@
 // What the caretaker thinks a tower's standards are. It may be blank, and it may be wrong.
+import json { Json }
 import ./acts { Act, Concern }
 import ./feud { Feud }
 import ./round { Incident, Round, play_round }
@@ -11,6 +12,8 @@ pub data Notes {
   laundry: Weight? = none,
   pride: Weight? = none,
 }
+
+pub Notes is Json
 
 pub fn Notes.at(self, concern: Concern) -> Weight? {
   match concern {

@@ -1,4 +1,5 @@
 // What the player has done. Everything else is worked out from this.
+import json { Json }
 import ./notes { Notes }
 import ./sides { Both, Side }
 import ./streets { Street }
@@ -9,7 +10,11 @@ import ./feud { Feud }
 pub data Visit {
   deeds: List<Incident?> = [],
   penciled: Both<Notes> = Both { west: Notes {}, east: Notes {} },
+  // The fewest days in which the player has made peace here.
+  best: Int? = none,
 }
+
+pub Visit is Json
 
 // A saved game may have been edited, so this stops at the first deed that the rules refuse.
 pub fn replay(street: Street, deeds: [Incident?]) -> Feud {
@@ -19,6 +24,17 @@ pub fn replay(street: Street, deeds: [Incident?]) -> Feud {
   }
 
   feud
+}
+
+pub fn Visit.with_deeds(self, street: Street, deeds: [Incident?]) -> Visit {
+  // Undoing, starting over or doing worse never costs the player a record or a note.
+  claim if @best is some(record) { result.best is some(kept) and kept <= record }
+  claim result.penciled == @penciled
+
+  feud = replay(street, deeds)
+  days = feud.days_used()
+  best = if feud.is_at_peace() { some(min(days, @best else days)) } else { @best }
+  Visit { deeds, penciled: @penciled, best }
 }
 
 // The player's notes, with the last caretaker's ink on top.
@@ -36,5 +52,6 @@ pub const last_street = 6
 pub type StreetNumber = Int where 1 <= it <= last_street
 
 pub data Progress { street: StreetNumber = 1, visits: Map<Int, Visit> = Map() }
+pub Progress is Json
 
 pub fn Progress.visit(self, street: StreetNumber) -> Visit { @visits.get(street) else Visit {} }

@@ -1,10 +1,12 @@
 // A round is a day, on which one thing may happen, and then a night, in which the towers get even.
+import json { Json }
 import ./acts { Act }
 import ./sides { Both, Side }
 import ./tower { Tower }
 
 // The loser is the tower that gives a favor or a repayment, or suffers a mishap or a revenge.
 pub data Incident { act: Act, loser: Side }
+pub Incident is Json
 
 // What each tower believes it's owed. Below zero, it admits to a debt.
 pub type Owed = Both<Int>

@@ -9,6 +9,7 @@ pub fn Side.other(self) -> Side {
 
 // One value for each tower.
 pub data Both<T> { west: T, east: T }
+pub Both<T: Json> is Json
 
 pub fn Both.at(self, side: Side) -> edit T {
   if side == :west { @west } else { @east }

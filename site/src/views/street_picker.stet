@@ -35,5 +35,12 @@ view Postcard(number: StreetNumber, on.choose) {
   >
     <Yard houses={street.houses} owed={Feud(street.setup).owed}/>
     <b>"{number}. {street.name}"</b>
+    <span class="record">
+      match game.progress.visit(number).best {
+        none => "Still feuding"
+        some(days) if days <= street.fewest_days => "★ Peace in {days} days"
+        some(days) => "Peace in {days} days. Try for {street.fewest_days}."
+      }
+    </span>
   </button>
 }
