@@ -1,4 +1,4 @@
-.chronicle { list-style: none; padding: 0; outline-offset: -2px }
+.chronicle { list-style: none; padding: 0 }
 
 .entry {
   display: grid;

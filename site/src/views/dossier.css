@@ -18,3 +18,5 @@ h2 { font-size: 22px; font-weight: 700 }
 @media (min-width: 1180px) {
   .dossier { position: sticky; top: 10px; height: calc(100dvh - 76px); min-height: 480px }
 }
+
+.dossier :global([role="tablist"]) { flex: none; margin: 0; padding: 0 12px }

@@ -27,3 +27,15 @@ test "a chronicle marks the entries that a guess fits, and those that it doesn't
   tab.click("Damson: food is worth 1")
   expect tab.texts(css("#tower-west .fit")) == ["3 of 6 entries fit"]
 }
+
+test "a tower's revenges are listed from the mildest, with what each side makes of them" {
+  tab = open_tab("/")
+  tab.click(css("#tower-west [role=tab]", text: "Up their sleeve"))
+  expect tab.texts(css(".effect")) == [
+    "Settles 6, but Juniper counts 8",
+    "Settles 7, but Juniper counts 15",
+    "Settles 9, but Juniper counts 17",
+    "Settles 11, but Juniper counts 28",
+    "Settles 16, but Juniper counts 19",
+  ]
+}

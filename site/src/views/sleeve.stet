@@ -1,0 +1,34 @@
+// The revenges that a tower knows, valued by the caretaker's notes.
+import ./amounts { Amounts }
+import ../art/props { PropIcon }
+import ../game
+import ../rules/acts { Act }
+import ../rules/sides { Side }
+import ../stories { rule_of, story }
+
+pub view Sleeve(side: Side) {
+  revenges = game.feud.towers.at(side).revenges
+
+  <p class="how">{rule_of(:revenge)}" These values are from your notes."</p>
+  <ul>
+    for act in revenges.sorted_by(known => game.notes.at(side).worth(known) else 0) {
+      <li>
+        <PropIcon act={act}/>
+        <div>
+          <h3>{story(act).title}</h3>
+          <Amounts act={act}/>
+          <p class="effect">
+            "Settles "
+            <b>{guess(side, act)}</b>
+            ", but {game.name(side.other())} counts "
+            <b>{guess(side.other(), act)}</b>
+          </p>
+        </div>
+      </li>
+    }
+  </ul>
+}
+
+fn guess(side: Side, act: Act) -> Text {
+  if game.notes.at(side).worth(act) is some(worth) { "{worth}" } else { "?" }
+}
