@@ -2,13 +2,17 @@ import icons { Icon }
 import ./views/street_picker { StreetPicker }
 import ./views/desk { Desk }
 import ./views/hand { Hand }
+import ./views/help { Help }
+import ./views/hint { Hint }
 import ./views/scene { Scene }
 import ./views/week { Week }
 import ./game
 import ./views/dossier { Dossier }
 
+type Popup = hint | help | streets
+
 view Page() {
-  var is_picking = false
+  var popup: Popup? = none
 
   houses = game.street.houses
 
@@ -16,7 +20,17 @@ view Page() {
     <header>
       <h1>"Both Towers Are Owed"</h1>
       <p class="street">{game.street.name}</p>
-      <button on.click={@is_picking = true}><Icon name={icons.signpost}/>"Streets"</button>
+      <button
+        disabled={game.feud.is_at_peace()}
+        on.click={
+          game.skip_ahead()
+          @popup = :hint
+        }
+      >
+        <Icon name={icons.cat}/>"Ask the cat"
+      </button>
+      <button on.click={@popup = :help}><Icon name={icons.book_open}/>"Rules"</button>
+      <button on.click={@popup = :streets}><Icon name={icons.signpost}/>"Streets"</button>
     </header>
     <main>
       <div class="middle">
@@ -27,6 +41,11 @@ view Page() {
       <Dossier side={:west}/>
       <Dossier side={:east}/>
     </main>
-    if @is_picking { <StreetPicker on.close={@is_picking = false}/> }
+    match @popup {
+      some(:hint) => <Hint on.close={@popup = none}/>
+      some(:help) => <Help on.close={@popup = none}/>
+      some(:streets) => <StreetPicker on.close={@popup = none}/>
+      none => {}
+    }
   </div>
 }

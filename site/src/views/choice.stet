@@ -34,7 +34,7 @@ view Way(deed: Incident) {
   </div>
 }
 
-fn order(deed: Incident) -> Text {
+pub fn order(deed: Incident) -> Text {
   (loser, gainer) = (game.name(deed.loser), game.name(deed.loser.other()))
   match deed.act.kind {
     :favor => "Send from {loser} to {gainer}"

@@ -1,0 +1,3 @@
+.help { width: min(620px, 94vw); max-width: none }
+header { display: flex; align-items: center; justify-content: space-between }
+.tip { display: grid; grid-template-columns: 52px 1fr; align-items: center; gap: 14px; font: 17px/1.3 var(--serif) }

@@ -1,0 +1,31 @@
+import widgets/dialog
+import ../art/props { PropIcon }
+import ../rules/acts { Act }
+import ../stories { rule_of }
+
+pub view Help(on.close) {
+  <dialog.Dialog class="help" aria-label="How to play" on.close={on.close()}>
+    <header>
+      <h2>"The caretaker's handbook"</h2>
+      <button class="ghost" on.click={on.close()}>"Close"</button>
+    </header>
+    <Tip act={:review} title="Read the chronicles.">
+      "Both towers write down every incident. Each gives sleep, food, laundry and pride from 1 to 5 points a unit, and never changes its mind. Work out those points, and pencil them into your notes."
+    </Tip>
+    <Tip act={:soup} title="Play one card a day.">
+      "The tower that gives or suffers feels owed more, and the other feels owed less, each by its own standards. So look for what one gives cheaply and the other prizes."
+    </Tip>
+    <Tip act={:apology} title="Repayments are large.">{rule_of(:repayment)}</Tip>
+    <Tip act={:pipe} title="Mishaps buy time.">{rule_of(:mishap)}</Tip>
+    <Tip act={:tuba} title="Mind the night.">
+      {rule_of(:revenge)}" Its victim always thinks that it went too far."
+    </Tip>
+    <Tip act={:feast} title="Make peace.">
+      "You have seven days to reach a morning on which neither tower feels owed."
+    </Tip>
+  </dialog.Dialog>
+}
+
+view Tip(act: Act, title: Str, children: view()) {
+  <div class="tip"><PropIcon act={act}/><p><b>"{title} "</b>children()</p></div>
+}

@@ -1,0 +1,43 @@
+import test_tabs { css, open_tab }
+import ./playing { open_street, spend_day }
+
+with test_tabs
+
+test "doing as the cat says settles the hardest street in six days" {
+  tab = open_street("Line's End")
+  for days in ["6 days", "5 days", "4 days", "3 days", "2 days", "1 day"] {
+    tab.click("Ask the cat")
+    expect tab.is_visible("Peace is {days} away.")
+    tab.click("What should I do?")
+    parts = tab.texts(css(".secret"))[0].split(':').list().map(part => "{part.trim()}")
+    tab.click("Thanks, cat")
+    tab.click(parts[0])
+    spend_day(tab, parts[1].replace(".", ""))
+  }
+
+  expect tab.is_visible("Both accounts are closed.") and tab.is_disabled("Ask the cat")
+}
+
+test "the cat says when a week can't be saved" {
+  tab = open_tab("/")
+  for _ in 0..7 { spend_day(tab, "Just sweep the yard today") }
+  tab.click("Ask the cat")
+  expect tab.is_visible("There's no way to peace from here.")
+}
+
+test "the cat corrects the first note that's wrong" {
+  tab = open_street("Mangle Row")
+  tab.click("Damson: food is worth 1")
+  tab.click("Damson: laundry is worth 4")
+  tab.click("Ask the cat")
+  tab.click("Check my notes")
+  expect tab.texts(css(".secret")) == ["To Damson, laundry is worth 1."]
+}
+
+test "the handbook opens, and Escape closes it" {
+  tab = open_tab("/")
+  tab.click("Rules")
+  expect tab.is_visible("The caretaker's handbook")
+  tab.press("escape")
+  expect not tab.is_visible("The caretaker's handbook")
+}
