@@ -13,6 +13,8 @@ It's a page of HTML and SVG, written in Stet. Stet's pages are experimental, and
 2. **Spend a day.** Pick a card, and choose which way round to do it. Look for what one tower gives cheaply and the other prizes. The forecast comes from your notes, so it's only as good as they are.
 3. **Mind the night.** A tower that feels owed at dusk gets even. There's peace on the first morning when neither feels owed.
 
+Six named streets teach the game, and 94 more are generated from their numbers, each with its own pair of towers. Undo is free, the cat gives hints, and your progress is saved in the browser.
+
 ## The rules that it keeps
 
 These are proved, in site/src/rules:
@@ -24,12 +26,13 @@ These are proved, in site/src/rules:
 - There's peace exactly when neither account adds up to more than zero, and no day can be played after that.
 - A card can be played only once in a week, and a move that's refused changes nothing.
 - If your notes are right, the forecast is the round that will be played.
-
+- Changing a week's moves never worsens that street's record or alters its notes. Saving them is only tested.
 These are only tested:
 
 - A tower refuses to make a repayment while it feels owed, and the week ends after seven days.
-- On each street, both towers start out owed, every revenge is worth more to its victim than to its taker, and the chronicles allow just one set of standards.
+- On all 100 streets, both towers start out owed, every revenge is worth more to its victim than to its taker, and the chronicles allow just one set of standards.
 - Each street can be settled in the number of days that it says, and no sooner.
+- The cat's way to peace is the quickest. It's compared with trying every move, from the start of every street and from random positions on the first three.
 - What the page shows and does. Page tests read back the bedsheets, chronicles, cards and forecasts. The drawings themselves were only looked at.
 
 ## What the brief left open

@@ -4,9 +4,9 @@ import ./rules/acts { Act, Concern }
 import ./rules/beats { Beat, account_at, owed_at }
 import ./rules/feud { Entry }
 import ./rules/round { Incident, Round }
-import ./rules/progress { Progress, StreetNumber, Visit, replay }
+import ./rules/progress { Progress, Visit, replay }
 import ./rules/sides { Side }
-import ./rules/streets { named_streets }
+import ./rules/city { StreetNumber, street_at }
 import ./rules/tower { Weight }
 
 var picked: Act? = none
@@ -15,7 +15,7 @@ pub var beat = Beat.still
 live saved = storage.slot("both-towers", Progress {}, on.outside_change: skip_ahead())
 pub live progress = @saved.value
 pub live number = @progress.street
-pub live street = named_streets[@number - 1]
+pub live street = street_at(@number)
 pub live visit = @progress.visit(@number)
 pub live feud = replay(@street, @visit.deeds)
 pub live notes = @visit.notes(@street)

@@ -1,5 +1,6 @@
 // What the player has done. Everything else is worked out from this.
 import json { Json }
+import ./city { StreetNumber }
 import ./notes { Notes }
 import ./sides { Both, Side }
 import ./streets { Street }
@@ -47,9 +48,6 @@ pub fn Visit.notes(self, street: Street) -> Both<Notes> {
 
   notes
 }
-
-pub const last_street = 6
-pub type StreetNumber = Int where 1 <= it <= last_street
 
 pub data Progress { street: StreetNumber = 1, visits: Map<Int, Visit> = Map() }
 pub Progress is Json

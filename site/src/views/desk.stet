@@ -2,7 +2,7 @@
 import ./choice { Choice }
 import ./outcome { Outcome }
 import ../game
-import ../rules/progress { StreetNumber }
+import ../rules/city { StreetNumber }
 import ../rules/round { Incident }
 import ../rules/sides { Side }
 import ../stories { date_of, story }
@@ -37,7 +37,8 @@ table advice(street: StreetNumber) -> Str {
   3    => "Your notes are blank, so start with the simplest entry in each chronicle. Repayments are the largest deeds of all, but a tower will only make one when it doesn't feel owed."
   4    => "Some revenges do much more harm than they settle. Look at what each tower has up its sleeve, and leave it owed an amount that steers it to a gentler one."
   5    => "The best bargain isn't always the best first move. Think about which day you'll need each card, and who will be in a mood to repay."
-  else => "Three caretakers have resigned from this yard. There is a way, but it has very little to spare."
+  6    => "Three caretakers have resigned from this yard. There is a way, but it has very little to spare."
+  else => "Word of your work has spread. The names over these doors may be familiar, but the people behind them have standards and grudges all their own."
 }
 
 view Arrival() {

@@ -4,3 +4,5 @@ header { display: flex; align-items: center; justify-content: space-between; gap
 .postcard { display: flex; flex-direction: column; align-items: stretch; gap: 0; overflow: hidden; padding: 0 0 8px; border: 2px solid var(--ink); border-radius: 8px; background: white; text-align: center }
 .postcard:hover, .postcard[aria-current="true"] { background: #fdf2c6 }
 b { margin-top: 6px; font: 700 17px var(--serif) }
+form { display: flex; flex-flow: row wrap; align-items: center; justify-content: center; gap: 8px; max-width: none }
+input { width: 5em }

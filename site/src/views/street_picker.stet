@@ -2,10 +2,12 @@ import widgets/dialog
 import ../art/yard { Yard }
 import ../game
 import ../rules/feud { Feud }
-import ../rules/progress { StreetNumber }
+import ../rules/city { StreetNumber, last_street }
 import ../rules/streets { named_streets }
 
 pub view StreetPicker(on.close) {
+  var wanted: StreetNumber? = none
+
   fn go_to(number: StreetNumber) {
     game.go_to(number)
     on.close()
@@ -19,6 +21,11 @@ pub view StreetPicker(on.close) {
     <div class="streets">
       for number in 1..=named_streets.size { <Postcard number={number} on.choose={go_to(number)}/> }
     </div>
+    <form on.submit={if @wanted is some(number) { go_to(number) }}>
+      <p>"The city has {last_street} streets in all. Try number"</p>
+      <input aria-label="Street number" inputmode="numeric" value={edit @wanted}/>
+      <button disabled={@wanted is none}>"Go"</button>
+    </form>
   </dialog.Dialog>
 }
 

@@ -46,3 +46,14 @@ test "a saved game is only followed as far as it keeps the rules" {
   spend_day(tab, "Just sweep the yard today")
   expect tab.is_visible("Wednesday morning")
 }
+
+test "a street can be reached by its number, if there is one" {
+  tab = open_tab("/")
+  tab.click("Streets")
+  tab.type("Street number", "8")
+  tab.type("Street number", each("", "0", "101", "ten"))
+  expect tab.is_disabled("Go")
+  tab.type("Street number", "42")
+  tab.click("Go")
+  expect tab.is_visible("42nd Street") and tab.count(css(".deed")) == 8
+}
