@@ -13,6 +13,12 @@ main {
 .middle { grid-area: middle; display: flex; flex-direction: column; gap: 8px; min-width: 0 }
 .picture { overflow: hidden; border: 2px solid var(--ink); border-radius: 10px; background: var(--paper) }
 
+@media (max-width: 679px) {
+  h1 { flex: 1 0 60%; font-size: 22px }
+  .street { margin: 0; min-width: 30%; font-size: 15px; text-align: right }
+  header button { flex: 1 0 auto }
+}
+
 @media (min-width: 680px) {
   main { grid-template: "middle middle" "west east" / 1fr 1fr; max-width: 820px; margin: auto }
 }
@@ -20,7 +26,7 @@ main {
 /* The picture's width follows the window's height, so that the controls under it stay in sight. */
 @media (min-width: 1180px) {
   main {
-    grid-template: "west middle east" / minmax(300px, 1fr) minmax(0, max(600px, min(50vw, 200dvh - 1040px))) minmax(300px, 1fr);
+    grid-template: "west middle east" / minmax(300px, 1fr) minmax(0, max(600px, min(49vw, 200dvh - 940px))) minmax(300px, 1fr);
     max-width: none;
   }
 }

@@ -36,3 +36,20 @@ test "each chronicle tells and draws an incident its own way" {
   expect tab.attribute(css("#tower-east .entry:nth-child(3) .subject"), "transform")
     == "translate(56 38) scale(0.98)"
 }
+
+test "on a phone, the page fits, and it scrolls to the choice and then to the yard" {
+  tab = open_tab("/")
+  tab.resize(360, 640)
+  tab.click("Streets")
+  tab.click("Wringer Road")
+  tab.click("The warm fridge")
+  expect not tab.overflows_horizontally(css("html"))
+  expect tab.bounding_box("Stage it at Thistle").y < 600.0
+  tab.click("Stage it at Thistle")
+  expect tab.bounding_box(css("#picture")).y > -1.0
+}
+
+test "nothing that's pressed at random breaks the page" {
+  set_time_limit(120s)
+  open_tab("/").run_random_steps(300)
+}

@@ -46,6 +46,7 @@ pub fn pencil(side: Side, concern: Concern, weight: Weight) {
 pub fn pick(act: Act) {
   skip_ahead()
   @picked = if @picked == act { none } else { act }
+  Window.scroll_into_view("desk")
 }
 
 pub fn spend_day(deed: Incident?) {

@@ -6,7 +6,10 @@ import ../rules/sides { Side }
 
 pub view Plate(side: Side, entry: Entry, is_forgiven: Bool) {
   percent = min(30 + 4 * entry.points.abs(), 115)
-  (ours, theirs) = if entry.points > 0 {
+  is_gift = entry.incident.act.kind is :favor | :repayment
+  (ours, theirs) = if is_gift and entry.points < 0 {
+    (Mood.joyful, Mood.content)
+  } else if entry.points > 0 {
     (Mood.cross, Mood.joyful)
   } else {
     (Mood.content, Mood.furious)

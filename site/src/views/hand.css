@@ -26,10 +26,11 @@
 .deed.mishap { background: #fce3d9 }
 .deed[aria-pressed="true"] { rotate: -2deg; z-index: 1; box-shadow: 0 0 0 2px var(--ink), 0 0 0 6px #f4c24c }
 .deed :global(.prop) { flex: none; width: 44px; height: 44px }
-.kind { font-size: 10px; font-weight: 700; text-transform: uppercase; color: var(--faded) }
-b { flex: 1; align-content: center; padding: 0 2px; font: 700 14px/1 var(--serif) }
+.kind { font-size: 9.5px; font-weight: 700; text-transform: uppercase; color: var(--faded) }
+b { flex: 1; align-content: center; padding: 0 2px; font: 700 13px/1 var(--serif) }
 .about { align-self: stretch; display: grid; grid-template-columns: 1fr 1fr; gap: 2px 1px; justify-content: center }
 .about :global(.amounts) { grid-column: span 2; flex-direction: column; align-items: center; min-height: 29px }
+.about :global(.amount) { gap: 2px; font-size: 11px }
 .worth { padding: 2px 0; background: var(--house-dark); color: white; font: 700 16px/1.1 var(--serif) }
 .worth.side-west { border-bottom-left-radius: 6px }
 .worth.side-east { border-bottom-right-radius: 6px }
