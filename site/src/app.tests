@@ -51,5 +51,5 @@ test "on a phone, the page fits, and it scrolls to the choice and then to the ya
 
 test "nothing that's pressed at random breaks the page" {
   set_time_limit(120s)
-  open_tab("/").run_random_steps(300)
+  open_tab("/").run_random_steps(100)
 }

@@ -6,3 +6,6 @@ header { display: flex; align-items: center; justify-content: space-between; gap
 b { margin-top: 6px; font: 700 17px var(--serif) }
 form { display: flex; flex-flow: row wrap; align-items: center; justify-content: center; gap: 8px; max-width: none }
 input { width: 5em }
+
+/* Six moving yards would be distracting, and slow to paint. */
+.postcard :global(svg *) { animation: none !important }
