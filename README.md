@@ -21,15 +21,15 @@ These are proved, in site/src/rules:
 
 - Both accounts list the same incidents, in the same order.
 - An entry is worth a whole number of points, at least 1, which depends only on the act and on that tower's standards. Playing a day never changes the standards. What a tower feels owed is the sum of its entries.
-- A tower retaliates only if it feels owed at dusk. It then always does, unless it had a mishap that day. The sixty years of history follow this rule too.
+- A tower retaliates only if it feels owed at dusk. It then always does, unless it's busy. The sixty years of history follow this rule too.
 - Of the revenges that it knows, it takes the one nearest that amount by its own standards, and the milder if two are equally near.
 - There's peace exactly when neither account adds up to more than zero, and no day can be played after that.
-- A card can be played only once in a week, and a move that's refused changes nothing.
+- A card can only be played from your hand, and then leaves it. A move that's refused changes nothing.
 - If your notes are right, the forecast is the round that will be played.
 - Changing a week's moves never worsens that street's record or alters its notes. Saving them is only tested.
 These are only tested:
 
-- A tower refuses to make a repayment while it feels owed, and the week ends after seven days.
+- A tower is busy on just the night after a mishap, and refuses to make a repayment while it feels owed. Other moves are allowed until the week ends, after seven days.
 - On all 100 streets, both towers start out owed, every revenge is worth more to its victim than to its taker, and the chronicles allow just one set of standards.
 - Each street can be settled in the number of days that it says, and no sooner.
 - The cat's way to peace is the quickest. It's compared with trying every move, from the start of every street and from random positions on the first three.
