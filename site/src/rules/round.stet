@@ -11,7 +11,11 @@ pub Incident is Json
 // What each tower believes it's owed. Below zero, it admits to a debt.
 pub type Owed = Both<Int>
 
-pub fn is_peace(owed: Owed) -> Bool { owed.west <= 0 and owed.east <= 0 }
+pub fn is_peace(owed: Owed) -> Bool {
+  claim result == not any side: Side { owed.at(side) > 0 }
+
+  owed.west <= 0 and owed.east <= 0
+}
 
 // What an incident adds to one tower's account.
 pub fn points(towers: Both<Tower>, side: Side, incident: Incident) -> Int {
@@ -23,17 +27,24 @@ pub fn points(towers: Both<Tower>, side: Side, incident: Incident) -> Int {
 }
 
 // A tower that has had a mishap spends the night clearing up.
-pub fn is_busy(side: Side, deed: Incident?) -> Bool {
+fn is_busy(side: Side, deed: Incident?) -> Bool {
   deed is some(incident) and incident.act.kind == :mishap and incident.loser == side
 }
 
 pub data Round { morning: Owed, deed: Incident?, dusk: Owed, revenge: Both<Act?>, dawn: Owed }
 
 pub fn Round.revenge_by(self, side: Side) -> Incident? {
+  // A revenge is the one that its tower chose, and never falls on that tower itself.
+  claim result?.act == @revenge.at(side)
+  claim result?.loser != some(side)
+
   Incident { act: try @revenge.at(side), loser: side.other() }
 }
 
 pub fn Round.incidents(self) -> List<Incident> {
+  // Nothing is left out or made up, and the day comes before the night.
+  claim result == listed(@deed) + listed(@revenge_by(:west)) + listed(@revenge_by(:east))
+
   var incidents = List<Incident>()
   if @deed is some(deed) { incidents.push(deed) }
   if @revenge_by(:west) is some(revenge) { incidents.push(revenge) }
@@ -41,14 +52,21 @@ pub fn Round.incidents(self) -> List<Incident> {
   incidents
 }
 
+pub spec fn listed(incident: Incident?) -> [Incident] {
+  if incident is some(happened) { [happened] } else { [] }
+}
+
 // The rules of the feud, as they bind one tower for one round.
 pub spec fn Round.is_lawful_for(self, towers: Both<Tower>, side: Side) -> Bool {
   by_day = if @deed is some(deed) { points(towers, side, deed) } else { 0 }
   in_all = @incidents().sum(incident => points(towers, side, incident))
   owed = @dusk.at(side)
+
+  // This is said afresh, since a slip in `is_busy` would otherwise change the rule too.
+  had_mishap = @deed?.act.kind == some(:mishap) and @deed?.loser == some(side)
   retaliates_rightly = match @revenge.at(side) {
-    some(act) => owed > 0 and not is_busy(side, @deed) and towers.at(side).is_nearest(act, owed)
-    none => owed <= 0 or is_busy(side, @deed)
+    some(act) => owed > 0 and not had_mishap and towers.at(side).is_nearest(act, owed)
+    none => owed <= 0 or had_mishap
   }
 
   owed == @morning.at(side) + by_day

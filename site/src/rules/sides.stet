@@ -4,6 +4,8 @@ pub type Side = west | east
 pub Side is Json
 
 pub fn Side.other(self) -> Side {
+  claim result != self
+
   if self == :west { :east } else { :west }
 }
 
