@@ -15,6 +15,9 @@ pub fn expect_fair(street: Street) {
   }
 
   expect feud.hand.all(act => act.kind != :revenge)
+
+  // Playing a card would take its twin out of the hand too.
+  expect Set.of(feud.hand).size == feud.hand.size
   expect street.houses.west != street.houses.east
 }
 

@@ -30,6 +30,8 @@ pub type Feud {
   claim @owed == owed_before(@rounds, @rounds.size)
   claim @owed.west == total(@towers, :west, @rounds)
     and @owed.east == total(@towers, :east, @rounds)
+  // No week has an eighth day.
+  claim @rounds.size <= past_rounds + 7
 
 spec fn owed_before(rounds: [Round], index: Int) -> Owed {
   if 0 < index <= rounds.size { rounds[index - 1].dawn } else { Both { west: 0, east: 0 } }
@@ -41,6 +43,14 @@ spec fn total(towers: Both<Tower>, side: Side, rounds: [Round]) -> Int {
 
 // The history isn't written by hand. It follows from the accident, by the rules that still hold.
 pub fn Feud.new(setup: Setup) -> Feud {
+  claim result.towers == setup.towers and result.hand == setup.hand
+  claim result.rounds.size == past_rounds
+
+  // Nothing but the accident and the towers' revenges happened before the caretaker came.
+  claim every i, round in result.rounds {
+    round.deed == if i == 0 { some(setup.accident) } else { none }
+  }
+
   var feud = Feud {
     towers: setup.towers,
     hand: setup.hand,
@@ -54,6 +64,7 @@ pub fn Feud.new(setup: Setup) -> Feud {
 }
 
 fn Feud.add_round(edit self, deed: Incident?) {
+  proved require @rounds.size < past_rounds + 7
   claim @towers == old @towers and @hand == old @hand
   claim @rounds == old @rounds + [play_round(@towers, old @owed, deed)]
 
@@ -70,14 +81,27 @@ pub fn Feud.is_at_peace(self) -> Bool {
   is_peace(@owed)
 }
 
-pub fn Feud.is_over(self) -> Bool { @is_at_peace() or @days_used() >= week }
+pub fn Feud.is_over(self) -> Bool {
+  claim result == (@is_at_peace() or @rounds.size == past_rounds + 7)
+
+  @is_at_peace() or @days_used() >= week
+}
 
 // A tower that feels owed won't hear of making a repayment.
 pub fn is_willing(owed: Owed, deed: Incident) -> Bool {
   deed.act.kind != :repayment or owed.at(deed.loser) <= 0
 }
 
+// The caretaker may do nothing, or play any card in hand either way round, except that a tower that
+// feels owed won't repay.
+pub spec fn is_allowed(owed: Owed, hand: [Act], deed: Incident?) -> Bool {
+  done = deed else return true
+  hand.has(done.act) and not (done.act.kind == :repayment and owed.at(done.loser) > 0)
+}
+
 pub fn Feud.refusal(self, deed: Incident?) -> Refusal? {
+  claim (result is none) == (not @is_over() and is_allowed(@owed, @hand, deed))
+
   if @is_at_peace() { return :at_peace }
   if @days_used() >= week { return :out_of_time }
   incident = try deed
@@ -97,6 +121,9 @@ pub fn Feud.play(edit self, deed: Incident?) {
   }
 
   claim if succeeds and deed is some(done) { (old @hand).has(done.act) and not @hand.has(done.act) }
+
+  // Every other card stays in hand, in its place, and none is added.
+  claim if succeeds { @hand == (old @hand).filter(act => deed?.act != some(act)) }
 
   if @refusal(deed) is some(refusal) { fail refusal }
   if deed is some(done) { @hand.retain(act => act != done.act) }

@@ -64,3 +64,28 @@ test "the week runs out after seven days" {
   expect feud.is_over() and not feud.is_at_peace()
   expect feud.play(none) fails Refusal.out_of_time
 }
+
+test "playing a card leaves the others in hand, and sweeping leaves them all" {
+  var feud = Feud(setup)
+  feud.play(deed(:quilt, :west))
+  expect feud.hand == [:rosette, :alarm, :washer]
+  feud.play(none)
+  expect feud.hand == [:rosette, :alarm, :washer]
+}
+
+test "a mishap doesn't stop the other tower, nor its victim on the next night" {
+  var feud = Feud(setup)
+  feud.play(deed(:alarm, :east))
+  expect feud.rounds[past_rounds].dusk == Both { west: 3, east: 21 }
+  expect feud.rounds[past_rounds].incidents() == [deed(:alarm, :east), deed(:doorbell, :east)]
+  feud.play(none)
+  expect feud.rounds[past_rounds + 1].incidents() == [deed(:goat, :west)]
+}
+
+test "no day can be played after peace" {
+  var feud = Feud(setup)
+  feud.play(deed(:rosette, :east))
+  feud.play(deed(:quilt, :west))
+  expect feud.owed == Both { west: -1, east: -1 }
+  expect feud.play(each(none, some(deed(:alarm, :west)))) fails Refusal.at_peace
+}
