@@ -25,6 +25,10 @@ pub fn Notes.at(self, concern: Concern) -> Weight? {
 }
 
 pub fn Notes.set(edit self, concern: Concern, weight: Weight?) {
+  claim every other: Concern {
+    @at(other) == if other == concern { weight } else { old @at(other) }
+  }
+
   match concern {
     :sleep => @sleep = weight
     :food => @food = weight
@@ -35,6 +39,16 @@ pub fn Notes.set(edit self, concern: Concern, weight: Weight?) {
 
 // This is none if the act touches a concern that's still blank.
 pub fn Notes.worth(self, act: Act) -> Int? {
+  claim (result is none)
+    == any concern: Concern { act.amount(concern) > 0 and @at(concern) is none }
+  claim if result is some(figure) {
+    figure
+      == act.sleep * (@sleep else 0)
+        + act.food * (@food else 0)
+        + act.laundry * (@laundry else 0)
+        + act.pride * (@pride else 0)
+  }
+
   var worth = 0
   for concern in act.concerns() { worth += act.amount(concern) * (try @at(concern)) }
   worth
@@ -49,8 +63,19 @@ spec fn Notes.are_right(self, tower: Tower) -> Bool {
   every concern: Concern { @at(concern) == some(tower.standards.weight(concern)) }
 }
 
+spec fn Notes.are_full(self) -> Bool {
+  every concern: Concern { @at(concern) is not none }
+}
+
+// A chronicle never crosses out a right guess, and a card never misprices one.
+pub proof fn right_notes_fit(notes: Notes, tower: Tower, act: Act) {
+  require notes.are_right(tower)
+  claim notes.worth(act) == some(tower.worth(act))
+}
+
 // What a deed would lead to if the notes were right.
 pub fn forecast(feud: Feud, notes: Both<Notes>, deed: Incident?) -> Round? {
+  claim (result is not none) == (notes.west.are_full() and notes.east.are_full())
   claim if notes.west.are_right(feud.towers.west) and notes.east.are_right(feud.towers.east) {
     result == some(play_round(feud.towers, feud.owed, deed))
   }
@@ -58,4 +83,19 @@ pub fn forecast(feud: Feud, notes: Both<Notes>, deed: Incident?) -> Round? {
   west = try notes.west.imagine(feud.towers.west)
   east = try notes.east.imagine(feud.towers.east)
   play_round(Both { west, east }, feud.owed, deed)
+}
+
+// The forecast can't give the puzzle away. Feuds that look alike to the player get the same one,
+// whatever their towers' true standards are. With the claim above, it's the round that would be
+// played by towers whose standards were the notes.
+pub proof fn forecast_ignores_true_standards(
+  feud: Feud,
+  other: Feud,
+  notes: Both<Notes>,
+  deed: Incident?,
+) {
+  require feud.owed == other.owed
+  require feud.towers.west.revenges == other.towers.west.revenges
+  require feud.towers.east.revenges == other.towers.east.revenges
+  claim forecast(feud, notes, deed) == forecast(other, notes, deed)
 }

@@ -1,11 +1,13 @@
 // What the player has done. Everything else is worked out from this.
 import json { Json }
+import ./acts { Concern }
 import ./city { StreetNumber }
 import ./notes { Notes }
 import ./sides { Both, Side }
 import ./streets { Street }
 import ./round { Incident }
 import ./feud { Feud }
+import ./tower { Standards }
 
 // The player's work on one street.
 pub data Visit {
@@ -40,10 +42,28 @@ pub fn Visit.with_deeds(self, street: Street, deeds: [Incident?]) -> Visit {
 
 // The player's notes, with the last caretaker's ink on top.
 pub fn Visit.notes(self, street: Street) -> Both<Notes> {
-  var notes = @penciled
-  for side in Side.all {
-    standards = street.setup.towers.at(side).standards
-    for concern in street.known { notes.at(side).set(concern, standards.weight(concern)) }
+  // The notes give away no standard but those that the street says are known.
+  claim every side: Side {
+    every concern: Concern {
+      result.at(side).at(concern)
+        == if street.known.has(concern) {
+          some(street.setup.towers.at(side).standards.weight(concern))
+        } else {
+          @penciled.at(side).at(concern)
+        }
+    }
+  }
+
+  towers = street.setup.towers
+  Both {
+    west: inked(@penciled.west, towers.west.standards, street.known),
+    east: inked(@penciled.east, towers.east.standards, street.known),
+  }
+}
+
+fn inked(take notes: Notes, standards: Standards, known: [Concern]) -> Notes {
+  for concern in Concern.all {
+    if known.has(concern) { notes.set(concern, standards.weight(concern)) }
   }
 
   notes

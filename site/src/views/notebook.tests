@@ -1,4 +1,5 @@
-import test_tabs { css, open_tab }
+import test_tabs { BrowserTab, css, open_tab }
+import ./playing { open_street, spend_day }
 
 with test_tabs
 
@@ -37,5 +38,67 @@ test "a tower's revenges are listed from the mildest, with what each side makes 
     "Settles 9, but Juniper counts 17",
     "Settles 11, but Juniper counts 28",
     "Settles 16, but Juniper counts 19",
+  ]
+}
+
+// In truth, food and laundry are worth 1 each to Damson, and 3 each to Quince.
+const wrong_guesses: List<Text> = [
+  "Damson: food is worth 2",
+  "Damson: laundry is worth 4",
+  "Quince: food is worth 5",
+  "Quince: laundry is worth 1",
+]
+
+fn open_with_wrong_notes() -> BrowserTab {
+  tab = open_street("Mangle Row")
+  for guess in wrong_guesses { tab.click(guess) }
+  tab
+}
+
+test "a forecast follows wrong notes, and the day follows the truth" {
+  tab = open_with_wrong_notes()
+  tab.click("Dumpling soup")
+  expect tab.texts(css(".way.side-west dd"))
+    == ["is owed 20", "Beet balloons", "owes 1", "owes 1", "none", "is owed 4"]
+
+  spend_day(tab, "Send from Damson to Quince")
+  expect tab.texts(css(".report dd"))
+    == ["is owed 17", "A box of mice", "is owed 17", "is owed 5", "Hoisted bloomers", "is owed 19"]
+}
+
+test "there's no forecast while any one note is blank" {
+  tab = open_with_wrong_notes()
+  tab.click("A prize rosette")
+  expect tab.count(css(".outcome")) == 2
+  tab.click(wrong_guesses[each(0..4)])
+  expect tab.count(css(".outcome")) == 0
+}
+
+test "the cards and the revenges are priced by the notes, however wrong" {
+  tab = open_with_wrong_notes()
+  expect tab.texts(css(".worth.side-west"))
+    == ["Damson: 14", "Damson: 20", "Damson: 6", "Damson: 9", "Damson: 15"]
+  expect tab.texts(css(".worth.side-east"))
+    == ["Quince: 13", "Quince: 4", "Quince: 15", "Quince: 17", "Quince: 3"]
+
+  tab.click(css("#tower-west [role=tab]", text: "Up their sleeve"))
+  expect tab.texts(css(".effect")) == [
+    "Settles 4, but Quince counts 10",
+    "Settles 12, but Quince counts 21",
+    "Settles 14, but Quince counts 8",
+    "Settles 16, but Quince counts 29",
+    "Settles 21, but Quince counts 5",
+  ]
+}
+
+test "a revenge has no price while a note that it needs is blank" {
+  tab = open_street("Mangle Row")
+  tab.click(css("#tower-east [role=tab]", text: "Up their sleeve"))
+  expect tab.texts(css(".effect")) == [
+    "Settles ?, but Damson counts ?",
+    "Settles ?, but Damson counts ?",
+    "Settles 2, but Damson counts 10",
+    "Settles 6, but Damson counts 23",
+    "Settles 7, but Damson counts 14",
   ]
 }
