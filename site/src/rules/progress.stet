@@ -6,7 +6,7 @@ import ./notes { Notes }
 import ./sides { Both, Side }
 import ./streets { Street }
 import ./round { Incident }
-import ./feud { Feud }
+import ./feud { Feud, past_rounds }
 import ./tower { Standards }
 
 // The player's work on one street.
@@ -21,9 +21,20 @@ pub Visit is Json
 
 // A saved game may have been edited, so this stops at the first deed that the rules refuse.
 pub fn replay(street: Street, deeds: [Incident?]) -> Feud {
+  claim result.towers == street.setup.towers
+  claim 0 <= result.days_used() <= deeds.size
+  claim every day in 0..result.days_used() { result.rounds[past_rounds + day].deed == deeds[day] }
+  claim if deeds.get(result.days_used()) is some(next) { result.refusal(next) is not none }
+
   var feud = Feud(street.setup)
-  for deed in deeds {
+  for today, deed in deeds {
+    invariant feud.rounds.size == past_rounds + today
+    invariant every day in 0..today { feud.rounds[past_rounds + day].deed == deeds[day] }
+
+    spec earlier = feud.rounds
     feud.play(deed) catch _ { break }
+    prove feud.rounds[past_rounds + today].deed == deed
+    prove every day in 0..today { feud.rounds[past_rounds + day] == earlier[past_rounds + day] }
   }
 
   feud
@@ -32,7 +43,15 @@ pub fn replay(street: Street, deeds: [Incident?]) -> Feud {
 pub fn Visit.with_deeds(self, street: Street, deeds: [Incident?]) -> Visit {
   // Undoing, starting over or doing worse never costs the player a record or a note.
   claim if @best is some(record) { result.best is some(kept) and kept <= record }
-  claim result.penciled == @penciled
+  claim result.penciled == @penciled and result.deeds == deeds
+
+  // Only a peace changes the record, and then it's the quicker of the two.
+  spec week = replay(street, deeds)
+  claim if not week.is_at_peace() { result.best == @best }
+  claim if week.is_at_peace() {
+    is_beaten = not (@best is some(record) and record <= week.days_used())
+    result.best == if is_beaten { some(week.days_used()) } else { @best }
+  }
 
   feud = replay(street, deeds)
   days = feud.days_used()

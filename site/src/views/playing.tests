@@ -1,5 +1,9 @@
 // Steps that the page tests share.
-import test_tabs { BrowserTab, open_tab, wait }
+import test_tabs { BrowserTab, css, open_tab, wait }
+import ../rules/acts { Act }
+import ../rules/round { Incident }
+import ../rules/sides { Side }
+import ../stories { story }
 
 pub fn open_street(name: Str) -> BrowserTab {
   tab = open_tab("/")
@@ -13,3 +17,31 @@ pub fn spend_day(tab: BrowserTab, button: Str) {
   tab.click(button)
   wait(6s)
 }
+
+pub fn deed(act: Act, loser: Side) -> Incident? { Incident { act, loser } }
+
+// Plays a card, or sweeps if there's none, and leaves the round at its first beat.
+pub fn begin_day(tab: BrowserTab, deed: Incident?) {
+  if deed is some(done) {
+    tab.click(story(done.act).title)
+    tab.click(css(".way.side-{done.loser.name} button"))
+  } else {
+    tab.click("Just sweep the yard today")
+  }
+}
+
+pub fn play_days(tab: BrowserTab, deeds: [Incident?]) {
+  for deed in deeds {
+    begin_day(tab, deed)
+    wait(6s)
+  }
+}
+
+// These all make peace on Peg Lane.
+pub const two_day_peace: List<Incident?> = [deed(:rosette, :east), deed(:quilt, :west)]
+pub const three_day_peace: List<Incident?> = [deed(:rosette, :east), none, deed(:ironing, :west)]
+
+pub const sunday_peace: List<Incident?> = [
+  deed(:rosette, :east), none, none, deed(:cocoa, :west), deed(:quilt, :west), none,
+  deed(:ironing, :west),
+]

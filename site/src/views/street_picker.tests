@@ -1,5 +1,5 @@
-import test_tabs { css, open_tab, wait }
-import ./playing { open_street, spend_day }
+import test_tabs { BrowserTab, css, open_tab, wait }
+import ./playing { open_street, play_days, spend_day, sunday_peace, three_day_peace, two_day_peace }
 
 with test_tabs
 
@@ -23,6 +23,52 @@ test "a street's record outlasts starting over" {
   tab.click("Start over")
   tab.click("Streets")
   expect tab.texts(css(".record"))[..2] == ["★ Peace in 2 days", "Still feuding"]
+}
+
+fn first_record(tab: BrowserTab) -> Text {
+  tab.click("Streets")
+  record = tab.texts(css(".record"))[0]
+  tab.click("Close")
+  record
+}
+
+test "a week that's unfinished or lost sets no record" {
+  tab = open_tab("/")
+  play_days(tab, [none, none])
+  expect first_record(tab) == "Still feuding"
+  play_days(tab, [none, none, none, none, none])
+  expect tab.is_visible("The week is over, and the feud isn't.")
+  expect first_record(tab) == "Still feuding"
+}
+
+test "the record is the quickest peace so far, and only the quickest possible earns a star" {
+  tab = open_tab("/")
+  for (week, record) in [
+    (sunday_peace, "Peace in 7 days. Try for 2."),
+    (three_day_peace, "Peace in 3 days. Try for 2."),
+    (sunday_peace, "Peace in 3 days. Try for 2."),
+    (two_day_peace, "★ Peace in 2 days"),
+    (three_day_peace, "★ Peace in 2 days"),
+  ] {
+    play_days(tab, week)
+    expect first_record(tab) == record
+    tab.click("Start over")
+  }
+}
+
+test "each postcard has its own street's grudges, record and target" {
+  tab = open_tab("/")
+  tab.store(:local, "both-towers", `{"visits":[[2,{"best":3}],[3,{"best":4}],[6,{"best":6}]]}`)
+  tab.click("Streets")
+  expect tab.texts(css(".record")) == [
+    "Still feuding",
+    "★ Peace in 3 days",
+    "Peace in 4 days. Try for 3.",
+    "Still feuding",
+    "Still feuding",
+    "★ Peace in 6 days",
+  ]
+  expect tab.texts(css(".postcard .sum"))[..4] == ["12", "9", "14", "14"]
 }
 
 test "a round stops playing if another tab undoes it" {
