@@ -4,7 +4,7 @@ import ./rules/acts { Act, Concern }
 import ./rules/beats { Beat, account_at, owed_at }
 import ./rules/feud { Entry }
 import ./rules/round { Incident, Round }
-import ./rules/progress { Progress, Visit, replay }
+import ./rules/progress { Progress, replay }
 import ./rules/sides { Side }
 import ./rules/city { StreetNumber, street_at }
 import ./rules/tower { Weight }
@@ -12,7 +12,7 @@ import ./rules/tower { Weight }
 var picked: Act? = none
 pub var beat = Beat.still
 
-live saved = storage.slot("both-towers", Progress {}, on.outside_change: skip_ahead())
+live saved = storage.slot("both-towers", Progress(), on.outside_change: skip_ahead())
 pub live progress = @saved.value
 pub live number = @progress.street
 pub live street = street_at(@number)
@@ -30,17 +30,11 @@ pub fn account(side: Side) -> List<Entry> { account_at(@feud, side, @beat) }
 
 pub fn name(side: Side) -> Text { @street.houses.at(side).title }
 
-fn keep(take visit: Visit) {
-  here = @number
-  @saved.change(it => it.visits[here] = copy visit)
-}
-
 // Choosing the weight that's already there rubs it out.
 pub fn pencil(side: Side, concern: Concern, weight: Weight) {
-  var changed = @visit
-  edit page = changed.penciled.at(side)
-  page.set(concern, if page.at(concern) == weight { none } else { weight })
-  keep(changed)
+  here = @number
+  guess = if @visit.penciled.at(side).at(concern) == weight { none } else { some(weight) }
+  @saved.change(it => it.pencil(here, side, concern, guess))
 }
 
 pub fn pick(act: Act) {
@@ -88,12 +82,15 @@ pub fn restart_week() { keep_deeds([]) }
 
 fn keep_deeds(deeds: [Incident?]) {
   skip_ahead()
-  keep(@visit.with_deeds(@street, deeds))
+
+  // The change is made to the newest save, which may have another tab's notes and record in it.
+  (here, place) = (@number, @street)
+  @saved.change(it => it.set_deeds(here, place, deeds))
   @picked = none
 }
 
 pub fn go_to(number: StreetNumber) {
   skip_ahead()
-  @saved.change(it => it.street = number)
+  @saved.change(it => it.go_to(number))
   @picked = none
 }

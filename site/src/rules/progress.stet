@@ -7,7 +7,7 @@ import ./sides { Both, Side }
 import ./streets { Street }
 import ./round { Incident }
 import ./feud { Feud, past_rounds }
-import ./tower { Standards }
+import ./tower { Standards, Weight }
 
 // The player's work on one street.
 pub data Visit {
@@ -40,7 +40,7 @@ pub fn replay(street: Street, deeds: [Incident?]) -> Feud {
   feud
 }
 
-pub fn Visit.with_deeds(self, street: Street, deeds: [Incident?]) -> Visit {
+fn Visit.with_deeds(self, street: Street, deeds: [Incident?]) -> Visit {
   // Undoing, starting over or doing worse never costs the player a record or a note.
   claim if @best is some(record) { result.best is some(kept) and kept <= record }
   claim result.penciled == @penciled and result.deeds == deeds
@@ -88,7 +88,51 @@ fn inked(take notes: Notes, standards: Standards, known: [Concern]) -> Notes {
   notes
 }
 
-pub data Progress { street: StreetNumber = 1, visits: Map<Int, Visit> = Map() }
+pub type Progress { pub readonly street: StreetNumber = 1, visits: Map<Int, Visit> = Map() }
+  // Other files can't write these fields, so nothing that the player does costs them a record.
+  claim every method { keeps_records(old self, self) }
+
 pub Progress is Json
 
+spec fn keeps_records(earlier: Progress, later: Progress) -> Bool {
+  every number: StreetNumber {
+    if earlier.visit(number).best is some(record) {
+      later.visit(number).best is some(kept) and kept <= record
+    }
+  }
+}
+
+spec fn changes_only(number: StreetNumber, earlier: Progress, later: Progress) -> Bool {
+  later.street == earlier.street
+    and every other: StreetNumber { other == number or later.visit(other) == earlier.visit(other) }
+}
+
+pub fn Progress.new() -> Progress { Progress {} }
+
 pub fn Progress.visit(self, street: StreetNumber) -> Visit { @visits.get(street) else Visit {} }
+
+pub fn Progress.go_to(edit self, number: StreetNumber) {
+  claim @street == number and identical(@visits, old @visits)
+
+  @street = number
+}
+
+pub fn Progress.set_deeds(edit self, number: StreetNumber, street: Street, deeds: [Incident?]) {
+  claim @visit(number) == (old @visit(number)).with_deeds(street, deeds)
+  claim changes_only(number, old self, self)
+
+  @visits[number] = @visit(number).with_deeds(street, deeds)
+}
+
+pub fn Progress.pencil(edit self, number: StreetNumber, side: Side, concern: Concern, weight: Weight?) {
+  spec was = old @visit(number)
+  claim @visit(number).deeds == was.deeds and @visit(number).best == was.best
+  claim every tower: Side {
+    every note: Concern {
+      @visit(number).penciled.at(tower).at(note) == if tower == side and note == concern { weight } else { was.penciled.at(tower).at(note) }
+    }
+  }
+  claim changes_only(number, old self, self)
+
+  @visits.get_or_insert(number, Visit {}).penciled.at(side).set(concern, weight)
+}

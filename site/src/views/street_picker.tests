@@ -1,5 +1,7 @@
 import test_tabs { BrowserTab, css, open_tab, wait }
-import ./playing { open_street, play_days, spend_day, sunday_peace, three_day_peace, two_day_peace }
+import ./playing {
+  deed, open_street, play_days, spend_day, sunday_peace, three_day_peace, two_day_peace,
+}
 
 with test_tabs
 
@@ -78,6 +80,36 @@ test "a round stops playing if another tab undoes it" {
   second.click("Undo")
   wait(200ms)
   expect first.texts(css(".sum")) == ["12", "9"] and first.count(css(".night")) == 0
+}
+
+// Another tab has just made peace on Mangle Row and penciled a note, and this one hasn't heard.
+fn open_stale_tab() -> BrowserTab {
+  other = open_tab("/", browser: "other")
+  other.click("Streets")
+  other.click("Mangle Row")
+  other.click("Damson: food is worth 1")
+  play_days(other, [deed(:rosette, :east), deed(:fridge, :west), deed(:sign, :east)])
+
+  tab = open_street("Mangle Row")
+  tab.store(:local, "both-towers", other.stored(:local, "both-towers"), is_heard: false)
+  tab
+}
+
+test "a tab that's behind never erases another's record or notes" {
+  tab = open_stale_tab()
+  tab.click(each("Just sweep the yard today", "Quince: food is worth 5"))
+  tab.reload()
+  expect tab.attribute("Damson: food is worth 1", "aria-pressed") == "true"
+  tab.click("Streets")
+  expect tab.texts(css(".record"))[1] == "★ Peace in 3 days"
+}
+
+test "a note that's penciled in a tab that's behind leaves the other's week alone" {
+  tab = open_stale_tab()
+  tab.click("Quince: food is worth 5")
+  tab.reload()
+  expect tab.attribute("Quince: food is worth 5", "aria-pressed") == "true"
+  expect tab.is_visible("Both accounts are closed.")
 }
 
 test "a saved game is only followed as far as it keeps the rules" {
