@@ -1,3 +1,4 @@
+import ./acts { Concern }
 import ./fairness { can_end_within, expect_fair }
 
 test "every numbered street is fair, and can be settled in the days that it says and no sooner" {
@@ -16,3 +17,34 @@ test "every numbered street is fair, and can be settled in the days that it says
 test "streets are numbered in good English" {
   expect [7, 11, 13, 21, 42, 93, 100].map(ordinal).join(" ") == "7th 11th 13th 21st 42nd 93rd 100th"
 }
+
+// A save holds a street's number, and not its puzzle. If a line of this file changes, so does the
+// puzzle that players' notes, weeks and records were for, so don't just bring the file up to date.
+const published: Str = embed "published.txt"
+
+test "every act and every street is still the one that players have saved games for" {
+  set_time_limit(120s)
+  lines = Act.all.map(describe_act) + List.filled_by(last_street, i => describe_street(i + 1))
+  expect lines.size == published.lines().size
+  for i, line in published.lines() { expect lines[i] == line }
+}
+
+fn describe_act(act: Act) -> Text {
+  "{act.name}: {act.kind.name} {act.sleep} {act.food} {act.laundry} {act.pride}"
+}
+
+fn describe_street(number: StreetNumber) -> Text {
+  street = street_at(number)
+  setup = street.setup
+  owed = Feud(setup).owed
+  towers = Side.all.map(side => {
+    tower = setup.towers.at(side)
+    weights = Concern.all.map(concern => "{tower.standards.weight(concern)}").join("")
+    "{street.houses.at(side).title} {weights} owed {owed.at(side)}: {names(tower.revenges)}"
+  })
+
+  accident = "{setup.accident.act.name} {setup.accident.loser.name}"
+  "{street.name} | {towers.join(" | ")} | {accident} | {names(setup.hand)} | {street.known.size} known | {street.fewest_days} days"
+}
+
+fn names(acts: [Act]) -> Text { acts.map(act => act.name).join(" ") }

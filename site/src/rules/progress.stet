@@ -103,8 +103,9 @@ spec fn keeps_records(earlier: Progress, later: Progress) -> Bool {
 }
 
 spec fn changes_only(number: StreetNumber, earlier: Progress, later: Progress) -> Bool {
-  later.street == earlier.street
-    and every other: StreetNumber { other == number or later.visit(other) == earlier.visit(other) }
+  later.street == earlier.street and every other: StreetNumber {
+    other == number or later.visit(other) == earlier.visit(other)
+  }
 }
 
 pub fn Progress.new() -> Progress { Progress {} }
@@ -124,14 +125,22 @@ pub fn Progress.set_deeds(edit self, number: StreetNumber, street: Street, deeds
   @visits[number] = @visit(number).with_deeds(street, deeds)
 }
 
-pub fn Progress.pencil(edit self, number: StreetNumber, side: Side, concern: Concern, weight: Weight?) {
+pub fn Progress.pencil(
+  edit self,
+  number: StreetNumber,
+  side: Side,
+  concern: Concern,
+  weight: Weight?,
+) {
   spec was = old @visit(number)
   claim @visit(number).deeds == was.deeds and @visit(number).best == was.best
   claim every tower: Side {
     every note: Concern {
-      @visit(number).penciled.at(tower).at(note) == if tower == side and note == concern { weight } else { was.penciled.at(tower).at(note) }
+      @visit(number).penciled.at(tower).at(note)
+        == if tower == side and note == concern { weight } else { was.penciled.at(tower).at(note) }
     }
   }
+
   claim changes_only(number, old self, self)
 
   @visits.get_or_insert(number, Visit {}).penciled.at(side).set(concern, weight)

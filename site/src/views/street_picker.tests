@@ -135,3 +135,23 @@ test "a street can be reached by its number, if there is one" {
   tab.click("Go")
   expect tab.is_visible("42nd Street") and tab.count(css(".deed")) == 8
 }
+
+test "a game that was saved on a numbered street comes back as the same puzzle" {
+  tab = open_tab("/")
+  visit = `{"deeds":[{"act":"ironing","loser":"west"}],"penciled":{"west":{"laundry":1},"east":{}}}`
+  tab.store(:local, "both-towers", `{"street":100,"visits":[[100,` + visit + `]]}`)
+  tab.reload()
+  expect tab.is_visible("100th Street") and tab.is_visible("Tuesday morning")
+  expect tab.is_visible("Yesterday: Ironed shirts, sent from Thistle to Saffron.")
+
+  // They began owed 18 and 12, and laundry is worth 1 and 2 to them.
+  expect tab.texts(css(".report [aria-label='At dusk']")) == ["is owed 22", "is owed 4"]
+  expect tab.attribute("Thistle: laundry is worth 1", "aria-pressed") == "true"
+}
+
+test "a save that can't be read opens on the first street" {
+  tab = open_street("Mangle Row")
+  tab.store(:local, "both-towers", each("not JSON", `{"street":101}`, `{"street":0}`))
+  tab.reload()
+  expect tab.is_visible("Peg Lane") and tab.texts(css(".total")) == ["is owed 12", "is owed 9"]
+}
