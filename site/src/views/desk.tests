@@ -1,5 +1,7 @@
-import test_tabs { css, open_tab }
-import ./playing { open_street, spend_day }
+import test_tabs { BrowserTab, css, open_tab }
+import ./playing {
+  begin_day, deed, open_street, play_days, spend_day, sunday_peace, three_day_peace,
+}
 
 with test_tabs
 
@@ -91,4 +93,70 @@ test "a repayment is refused until its payer stops feeling owed" {
   expect tab.is_disabled("Ask Bluebell to repay Rosehip")
   spend_day(tab, "Ask Rosehip to repay Bluebell")
   expect tab.is_visible("Both accounts are closed.")
+}
+
+test "the night's commentary tells what a tower is owed from what its revenge is worth" {
+  tab = open_tab("/")
+  begin_day(tab, none)
+  expect tab.texts(css(".desk h2, .tale")) == [
+    "Monday night",
+    "Marigold feels owed 12. Its nearest revenge is worth 11: Trained pigeons.",
+    "Juniper feels owed 9. Its nearest revenge is worth 7: The stolen pie.",
+  ]
+}
+
+fn expect_ending(tab: BrowserTab, verdict: Str, score: Str) {
+  expect tab.texts(css(".ending p"))
+    == ["{verdict} They still agree on nothing, and they're having supper together.", "{score}"]
+}
+
+test "the ending says that the west is ahead when the east is even" {
+  tab = open_tab("/")
+  play_days(tab, three_day_peace)
+  expect tab.texts(css(".total")) == ["owes 2", "is even"]
+  expect_ending(
+    tab,
+    "Marigold thinks it came out 2 ahead, and Juniper calls it a draw.",
+    "Peace took 3 days. It can be made in 2.",
+  )
+}
+
+test "the ending says that the east is ahead when the west is even" {
+  tab = open_tab("/")
+  play_days(tab, [
+    deed(:cocoa, :east), deed(:rosette, :east), deed(:quilt, :west), deed(:ironing, :west),
+  ])
+  expect tab.texts(css(".total")) == ["is even", "owes 2"]
+  expect_ending(
+    tab,
+    "Juniper thinks it came out 2 ahead, and Marigold calls it a draw.",
+    "Peace took 4 days. It can be made in 2.",
+  )
+}
+
+test "the ending gives each tower its own lead" {
+  tab = open_street("Mangle Row")
+  play_days(tab, [deed(:rosette, :east), deed(:fridge, :west), deed(:sign, :east)])
+  expect tab.texts(css(".total")) == ["owes 2", "owes 1"]
+  expect_ending(
+    tab,
+    "Each is sure it came out ahead, Damson by 2 and Quince by 1.",
+    "Peace took 3 days. Nobody could do it sooner.",
+  )
+}
+
+test "it's peace when both towers are just even" {
+  tab = open_street("Mangle Row")
+  play_days(tab, [
+    deed(:sign, :east), deed(:soup, :west), deed(:fridge, :west), deed(:rosette, :east),
+  ])
+  expect tab.texts(css(".total")) == ["is even", "is even"]
+  expect_ending(tab, "For once, both call it a draw.", "Peace took 4 days. It can be made in 3.")
+}
+
+test "a peace that's made on Sunday is in time" {
+  tab = open_tab("/")
+  play_days(tab, sunday_peace)
+  expect tab.texts(css(".desk h2")) == ["Both accounts are closed."]
+  expect tab.texts(css(".score")) == ["Peace took 7 days. It can be made in 2."]
 }
