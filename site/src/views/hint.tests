@@ -1,10 +1,9 @@
-import test_tabs { css, open_tab }
-import ./playing { open_street, spend_day }
+import test_tabs { BrowserTab, css, open_tab }
+import ./playing { open_street, play_days, spend_day }
 
 with test_tabs
 
-test "doing as the cat says settles the hardest street in six days" {
-  tab = open_street("Line's End")
+fn follow_the_cat_for_six_days(tab: BrowserTab) {
   for days in ["6 days", "5 days", "4 days", "3 days", "2 days", "1 day"] {
     tab.click("Ask the cat")
     expect tab.is_visible("Peace is {days} away.")
@@ -14,8 +13,19 @@ test "doing as the cat says settles the hardest street in six days" {
     tab.click(parts[0])
     spend_day(tab, parts[1].replace(".", ""))
   }
+}
 
+test "doing as the cat says settles the hardest street in six days" {
+  tab = open_street("Line's End")
+  follow_the_cat_for_six_days(tab)
   expect tab.is_visible("Both accounts are closed.") and tab.is_disabled("Ask the cat")
+}
+
+test "the cat saves a week whose only peace is on Sunday" {
+  tab = open_street("Wringer Road")
+  play_days(tab, [none])
+  follow_the_cat_for_six_days(tab)
+  expect tab.texts(css(".score")) == ["Peace took 7 days. It can be made in 5."]
 }
 
 test "the cat says when a week can't be saved" {
@@ -32,6 +42,25 @@ test "the cat corrects the first note that's wrong" {
   tab.click("Ask the cat")
   tab.click("Check my notes")
   expect tab.texts(css(".secret")) == ["To Damson, laundry is worth 1."]
+}
+
+test "the cat gives away one note at a time, until both towers' are right" {
+  tab = open_street("Mangle Row")
+  for (tower, concern, weight) in [
+    ("Damson", "food", 1), ("Damson", "laundry", 1), ("Quince", "food", 3),
+    ("Quince", "laundry", 3),
+  ] {
+    tab.click("Ask the cat")
+    expect tab.count(css(".secret")) == 0
+    tab.click("Check my notes")
+    expect tab.texts(css(".secret")) == ["To {tower}, {concern} is worth {weight}."]
+    tab.click("Thanks, cat")
+    tab.click("{tower}: {concern} is worth {weight}")
+  }
+
+  tab.click("Ask the cat")
+  tab.click("Check my notes")
+  expect tab.texts(css(".secret")) == ["Your notes are right."]
 }
 
 test "the handbook opens, and Escape closes it" {
