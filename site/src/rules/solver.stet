@@ -1,6 +1,8 @@
 // Finds the quickest way to peace, for hints, for each street's target and for making new streets.
+part proofs/solver
+
 import ./acts { Act }
-import ./feud { Feud, is_willing, week }
+import ./feud { Feud, is_allowed, is_willing, week }
 import ./round { Incident, Owed, is_peace, play_round }
 import ./sides { Both, Side }
 import ./tower { Tower }
@@ -10,16 +12,79 @@ pub type Plan = List<Incident?>
 
 data Position { owed: Owed, hand: List<Act> }
 
+// Where a day leads, or none if it can't be played.
+spec fn day_after(towers: Both<Tower>, from: Position, deed: Incident?) -> Position? {
+  if is_peace(from.owed) or not is_allowed(from.owed, from.hand, deed) { return none }
+
+  // The accounts would have to overflow for this to be so.
+  if not (play_round(towers, from.owed, deed) returns _) { return none }
+  Position {
+    owed: play_round(towers, from.owed, deed).dawn,
+    hand: from.hand.filter(act => deed?.act != some(act)),
+  }
+}
+
+spec fn end_of(feud: Feud, plan: [Incident?]) -> Position? {
+  if plan.size == 0 { return Position { owed: feud.owed, hand: feud.hand } }
+  day_after(feud.towers, try end_of(feud, plan[..plan.size - 1]), plan[plan.size - 1])
+}
+
+spec fn makes_peace(feud: Feud, plan: [Incident?]) -> Bool {
+  end_of(feud, plan) is some(end) and is_peace(end.owed)
+}
+
+// Every revenge is worth at least as much to its victim as to its taker. Each street is tested for
+// it.
+spec fn has_only_outrages(towers: Both<Tower>) -> Bool {
+  (every act in towers.west.revenges { towers.east.worth(act) >= towers.west.worth(act) })
+    and (every act in towers.east.revenges { towers.west.worth(act) >= towers.east.worth(act) })
+}
+
 pub fn quickest_peace(feud: Feud, most_days: Int = week) -> Plan? {
+  spec limit = min(most_days, 7 - feud.days_used())
+
+  // Its plan can be played, and makes peace in time.
+  claim if result is some(plan) { makes_peace(feud, plan) and plan.size <= max(0, limit) }
+
+  // It never misses a way to peace, or a quicker one.
+  claim if has_only_outrages(feud.towers) {
+    every rival: Plan {
+      if makes_peace(feud, rival) and rival.size <= limit {
+        result is some(plan) and plan.size <= rival.size
+      }
+    }
+  }
+
   if feud.is_at_peace() { return List<Incident?>() }
 
   var reached = Map<Position, Plan>()
   reached[Position { owed: feud.owed, hand: feud.hand }] = []
   for days_left in reverse 0..min(most_days, week - feud.days_used()) {
+    invariant are_ways(feud, reached, limit - days_left)
+    invariant misses_nothing(feud, reached, limit - days_left, limit)
+
     var tomorrow = Map<Position, Plan>()
     for position, plan in reached {
-      for deed in position.choices() {
+      invariant are_ways(feud, tomorrow, limit - days_left)
+      invariant every done, _ in reached {
+        _rest.has(done)
+          or every deed: Incident? { is_explored(feud.towers, done, deed, tomorrow, days_left) }
+      }
+
+      spec before = tomorrow
+      choices = position.choices()
+      for at, deed in choices {
+        invariant are_ways(feud, tomorrow, limit - days_left)
+        invariant every kept: Position {
+          if before.has(kept) { tomorrow.has(kept) }
+        }
+
+        invariant every tried in choices[..at] {
+          is_explored(feud.towers, position, tried, tomorrow, days_left)
+        }
+
         next = position.after(feud.towers, deed)
+        proof one_more_day(feud, plan, deed)
         if is_peace(next.owed) { return plan + [deed] }
         if next.has_hope(feud.towers, days_left) and not tomorrow.has(next) {
           tomorrow[next] = plan + [deed]
@@ -27,6 +92,7 @@ pub fn quickest_peace(feud: Feud, most_days: Int = week) -> Plan? {
       }
     }
 
+    proof still_misses_nothing(feud, reached, tomorrow, days_left, limit)
     reached = tomorrow
   }
 
@@ -34,8 +100,14 @@ pub fn quickest_peace(feud: Feud, most_days: Int = week) -> Plan? {
 }
 
 fn Position.choices(self) -> List<Incident?> {
+  claim every deed: Incident? { result.has(deed) == is_allowed(@owed, @hand, deed) }
+
   var choices = List<Incident?>()
-  for act in @hand {
+  for at, act in @hand {
+    invariant every deed: Incident? {
+      choices.has(deed) == (deed is not none and is_allowed(@owed, @hand[..at], deed))
+    }
+
     for loser in Side.all {
       deed = Incident { act, loser }
       if is_willing(@owed, deed) { choices.push(deed) }
@@ -47,6 +119,10 @@ fn Position.choices(self) -> List<Incident?> {
 }
 
 fn Position.after(self, towers: Both<Tower>, deed: Incident?) -> Position {
+  claim if not is_peace(@owed) and is_allowed(@owed, @hand, deed) {
+    day_after(towers, self, deed) == some(result)
+  }
+
   Position {
     owed: play_round(towers, @owed, deed).dawn,
     hand: @hand.filter(act => deed?.act != some(act)),
@@ -57,6 +133,10 @@ fn Position.after(self, towers: Both<Tower>, deed: Incident?) -> Position {
 // towers' disagreement over it. This relies on every revenge being an outrage, which raises the
 // sum.
 fn Position.has_hope(self, towers: Both<Tower>, days_left: Int) -> Bool {
+  proved require days_left >= 0
+  claim if is_hopeful(towers, self, days_left) { result }
+
   bargains = @hand.map(act => (towers.west.worth(act) - towers.east.worth(act)).abs()).sorted()
+  proof best_bargains(towers, self, days_left, bargains)
   @owed.west + @owed.east <= bargains[max(0, bargains.size - days_left)..].sum()
 }
