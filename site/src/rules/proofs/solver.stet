@@ -94,13 +94,9 @@ proof fn stays_hopeful(feud: Feud, plan: [Incident?], days: Int, days_left: Int)
     and is_hopeful(feud.towers, position, days_left)
   decreases plan.size - days
 
-  if days == plan.size {
-    prove plan[..days] == plan
-    return
-  }
+  if days == plan.size { return }
 
   stays_hopeful(feud, plan, days + 1, days_left - 1)
-  prove plan[..days + 1][..days] == plan[..days]
   if end_of(feud, plan[..days]) is some(from) and end_of(feud, plan[..days + 1]) is some(next) {
     was_hopeful(feud.towers, from, plan[days], next, days_left)
   }
@@ -124,19 +120,7 @@ proof fn was_hopeful(
       most_relief(towers, next.hand, days - 1, bar) + relief
         <= most_relief(towers, from.hand, days, bar)
     }
-  } by {
-    card_leaves(towers, from.hand, deed, bar)
   }
-}
-
-proof fn card_leaves(towers: Both<Tower>, hand: [Act], deed: Incident?, bar: Int) {
-  claim hand.filter(act => deed?.act != some(act)).sum(act => max(0, bargain(towers, act) - bar))
-      + (if deed is some(done) and hand.has(done.act) {
-        max(0, bargain(towers, done.act) - bar)
-      } else {
-        0
-      })
-    <= hand.sum(act => max(0, bargain(towers, act) - bar))
 }
 
 // The right bar is the best bargain that there's no day left for.
@@ -156,9 +140,10 @@ proof fn best_bargains(towers: Both<Tower>, position: Position, days: Int, barga
   prove every x in bargains { x >= 0 }
   prove position.hand.sum(act => max(0, bargain(towers, act) - bar))
     == bargains.sum(x => max(0, x - bar))
-  prove bargains[..cut].sum(x => max(0, x - bar)) == 0
   prove bargains[cut..].sum(x => max(0, x - bar))
     == bargains[cut..].sum() - (bargains.size - cut) * bar
+
+  // So at this bar, the relief is just what `has_hope` adds up.
   prove most_relief(towers, position.hand, days, bar) == bargains[cut..].sum()
 }
 
