@@ -5,6 +5,8 @@ with test_tabs
 test "each tower hangs out what it believes it's owed" {
   tab = open_tab("/")
   expect tab.texts(css(".bedsheet text")) == ["We are owed", "12", "We are owed", "9"]
+  expect tab.attribute(css(".yard"), "aria-label")
+    == "Marigold says it is owed 12. Juniper says it is owed 9."
 }
 
 test "both chronicles list the same incidents, each at its own tower's value" {

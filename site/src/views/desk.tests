@@ -1,7 +1,10 @@
-import test_tabs { BrowserTab, css, open_tab }
+import test_tabs { BrowserTab, css, open_tab, wait }
 import ./playing {
   begin_day, deed, open_street, play_days, spend_day, sunday_peace, three_day_peace,
 }
+import ../rules/city { street_at }
+import ../rules/feud { Feud }
+import ../rules/solver { quickest_peace }
 
 with test_tabs
 
@@ -42,6 +45,15 @@ test "picking a card again puts it back" {
   tab.click("Ironed shirts")
   expect tab.count(css(".way")) == 2
   tab.click("Ironed shirts")
+  expect tab.count(css(".way")) == 0
+}
+
+test "a card that's picked on one street isn't picked on the next" {
+  tab = open_tab("/")
+  tab.click("A prize rosette")
+  expect tab.count(css(".way")) == 2
+  tab.click("Streets")
+  tab.click("Mangle Row")
   expect tab.count(css(".way")) == 0
 }
 
@@ -91,7 +103,10 @@ test "a repayment is refused until its payer stops feeling owed" {
   expect tab.is_visible("too busy")
   tab.click("A public apology")
   expect tab.is_disabled("Ask Bluebell to repay Rosehip")
-  spend_day(tab, "Ask Rosehip to repay Bluebell")
+  expect tab.is_visible("“Us, repay them?” Bluebell feels owed, and won't hear of it.")
+  tab.click("Ask Rosehip to repay Bluebell")
+  expect tab.texts(css(".tale")) == ["A public apology, paid by Rosehip to Bluebell."]
+  wait(6s)
   expect tab.is_visible("Both accounts are closed.")
 }
 
@@ -159,4 +174,11 @@ test "a peace that's made on Sunday is in time" {
   play_days(tab, sunday_peace)
   expect tab.texts(css(".desk h2")) == ["Both accounts are closed."]
   expect tab.texts(css(".score")) == ["Peace took 7 days. It can be made in 2."]
+}
+
+test "the last street's peace leads no further" {
+  tab = open_tab("/")
+  tab.store(:local, "both-towers", `{"street":100}`)
+  play_days(tab, quickest_peace(Feud(street_at(100).setup)) else [])
+  expect tab.is_visible("Both accounts are closed.") and tab.count(css(".ending button")) == 0
 }

@@ -1,5 +1,5 @@
 import test_tabs { BrowserTab, css, open_tab }
-import ./playing { open_street, play_days, spend_day }
+import ./playing { open_street, play_days, spend_day, sunday_peace }
 
 with test_tabs
 
@@ -26,6 +26,15 @@ test "the cat saves a week whose only peace is on Sunday" {
   play_days(tab, [none])
   follow_the_cat_for_six_days(tab)
   expect tab.texts(css(".score")) == ["Peace took 7 days. It can be made in 5."]
+}
+
+test "the cat says to sweep when the last card has to wait" {
+  tab = open_tab("/")
+  play_days(tab, sunday_peace[..5])
+  tab.click("Ask the cat")
+  tab.click("What should I do?")
+  expect tab.texts(css(".hint h2, .secret"))
+    == ["Peace is 2 days away.", "Just sweep the yard today."]
 }
 
 test "the cat says when a week can't be saved" {

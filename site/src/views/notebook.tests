@@ -102,3 +102,17 @@ test "a revenge has no price while a note that it needs is blank" {
     "Settles 7, but Damson counts 14",
   ]
 }
+
+test "notes outlast undoing, starting over and a visit to another street" {
+  tab = open_with_wrong_notes()
+  spend_day(tab, "Just sweep the yard today")
+  tab.click(each("Undo", "Start over"))
+  for street in ["Starch Street", "Mangle Row"] {
+    tab.click("Streets")
+    tab.click(street)
+    expect tab.count(css(".scale [aria-pressed=true]"))
+      == if street == "Mangle Row" { 8 } else { 0 }
+  }
+
+  for guess in wrong_guesses { expect tab.attribute(guess, "aria-pressed") == "true" }
+}

@@ -125,6 +125,17 @@ test "a saved game is only followed as far as it keeps the rules" {
   expect tab.is_visible("Wednesday morning")
 }
 
+test "undo takes back the last day that was played, and not one that was refused" {
+  tab = open_tab("/")
+  tab.store(
+    :local,
+    "both-towers",
+    `{"visits":[[1,{"deeds":[null,{"act":"goat","loser":"west"}]}]]}`,
+  )
+  tab.click("Undo")
+  expect tab.texts(css(".total")) == ["is owed 12", "is owed 9"]
+}
+
 test "a street can be reached by its number, if there is one" {
   tab = open_tab("/")
   tab.click("Streets")

@@ -32,6 +32,7 @@ test "the page keeps step with the rules through a week of random moves" {
 
   for day in days {
     if feud.is_over() { break }
+    expect day == "Monday" or tab.texts(css(".desk h2")) == ["{day} morning"]
     expect tab.texts(css(".week [aria-current=true]")) == ["{day.first_bytes(3)}"]
     expect tab.texts(css(".deed > b")) == feud.hand.map(act => "{story(act).title}")
 
@@ -39,6 +40,7 @@ test "the page keeps step with the rules through a week of random moves" {
     deed = deeds[rng.below(deeds.size)]
     begin_day(tab, deed)
     feud.play(deed)
+    expect tab.texts(css(".week [aria-current=true]")) == ["{day.first_bytes(3)}"]
     watch_round(tab, street, feud, day)
   }
 
@@ -89,6 +91,11 @@ fn watch_round(tab: BrowserTab, street: Street, feud: Feud, day: Str) {
   expect_accounts(tab, feud, round.dawn)
   if not feud.is_over() {
     expect tab.texts(css(".report dd")) == report(round, :west) + report(round, :east)
+    expect tab.texts(css(".report dt")) == Side.all.map(side => "{street.houses.at(side).title}")
+    expect tab.count(css(".report .settled"))
+      == [round.dusk.west, round.dusk.east, round.dawn.west, round.dawn.east].count(
+        owed => owed <= 0
+      )
   }
 }
 
