@@ -17,23 +17,59 @@ Six named streets teach the game, and 94 more are generated from their numbers, 
 
 ## The rules that it keeps
 
-These are proved, in site/src/rules:
+### Proved
+
+These are claims in site/src/rules.
+
+**The accounts**
 
 - Both accounts list the same incidents, in the same order.
 - An entry is worth a whole number of points, at least 1, which depends only on the act and on that tower's standards. Playing a day never changes the standards. What a tower feels owed is the sum of its entries.
-- A tower retaliates only if it feels owed at dusk. It then always does, unless it's busy. The sixty years of history follow this rule too.
-- Of the revenges that it knows, it takes the one nearest that amount by its own standards, and the milder if two are equally near.
-- There's peace exactly when neither account adds up to more than zero, and no day can be played after that.
-- A card can only be played from your hand, and then leaves it. A move that's refused changes nothing.
-- If your notes are right, the forecast is the round that will be played.
-- Changing a week's moves never worsens that street's record or alters its notes. Saving them is only tested.
-These are only tested:
+- While a round is acted out, the deed is entered when it lands, and then the revenges when they do. At every beat, both chronicles have the same incidents, and each adds up to its tower's figure.
 
-- A tower is busy on just the night after a mishap, and refuses to make a repayment while it feels owed. Other moves are allowed until the week ends, after seven days.
-- On all 100 streets, both towers start out owed, every revenge is worth more to its victim than to its taker, and the chronicles allow just one set of standards.
+**The night**
+
+- A tower retaliates only if it feels owed at dusk. It then always does, unless that day's mishap was its own. The sixty years of history follow this rule too.
+- Of the revenges that it knows, it takes the one nearest that amount by its own standards, and the milder if two are equally near. The revenge falls on the other tower.
+
+**The week**
+
+- There's peace exactly when neither account adds up to more than zero. The week ends then, or else after seven days, and no day can be played after that.
+- Until then you may sweep, or play any card in your hand either way round, except that a tower that feels owed won't repay. Nothing else is allowed, and a move that's refused changes nothing.
+- A card that's played leaves your hand, and every different card stays.
+- A saved week is replayed in order, up to the first move that the rules refuse.
+
+**Your notes**
+
+- They hold what you penciled, and no true standard but those that the street gives as known. Penciling one note changes no other, and no week or record.
+- Your price for an act is its amounts times your notes. There's none just when a note that it needs is blank.
+- There's a forecast just when all eight notes are filled in. It doesn't depend on the towers' true standards, and if your notes are right, it's the round that will be played.
+
+**Your records**
+
+- Changing a week's moves changes that street's record just when they make peace sooner than it, or for the first time. The record is then the number of days that they took. Your notes and the other streets are left alone.
+- None of the ways to change your progress worsens or erases a record.
+
+**The cat**
+
+- Its plan can be played, and makes peace within the week.
+- Within the days that it's asked to search, no plan is quicker, and it only gives up if there's none. That holds on any street where no revenge is worth less to its victim than to its taker.
+
+### Where the proofs stop
+
+- They cover the rules' functions. What game.stet and the views pass to those, and what they draw and save, is only tested.
+- They say nothing of a call that panics or never ends. Indexes and sums that the compiler hasn't proved safe are checked at run time, and that the generator finds each street is only tested.
+- A save is checked as it's read, for a street from 1 to 100 and notes from 1 to 5. One that fails opens as a new game. A record in it is taken on trust.
+
+### Only tested
+
+- On all 100 streets, both towers start out owed, every revenge is worth more to its victim than to its taker, no card is dealt twice, and the chronicles allow just one set of standards.
 - Each street can be settled in the number of days that it says, and no sooner.
-- The cat's way to peace is the quickest. It's compared with trying every move, from the start of every street and from random positions on the first three.
-- What the page shows and does. Page tests read back the bedsheets, chronicles, cards and forecasts. The drawings themselves were only looked at.
+- Every act and street is the one that players have saved games for. They're compared with site/src/rules/published.txt.
+- The cat is asked to search the whole of the rest of the week.
+- Only a peace in the street's fewest days earns a star.
+- Progress survives a reload. A tab that's behind doesn't erase another tab's records or notes, though a move made in it replaces that street's week. A browser can still lose one of two saves that are made within milliseconds.
+- What the page shows and does. Page tests read back the bedsheets, chronicles, cards, commentary and reports through whole weeks on nine streets, and also each ending, and the forecasts and prices with right, wrong and blank notes. The drawings themselves were only looked at.
 
 ## What the brief left open
 
@@ -43,6 +79,6 @@ These are only tested:
 
 ## The code
 
-In site/src, rules/ has the game with no vars or views, game.stet has the state, stories.stet has the chronicles' words, art/ has the drawings and views/ has the controls.
+In site/src, rules/ has the game with no vars or views, rules/proofs/ has the solver's lemmas, game.stet has the state, stories.stet has the chronicles' words, art/ has the drawings and views/ has the controls.
 
 The page uses Stet's look, icons and widgets. It leaves out extra/data_table, since a forecast is six values with nothing to sort or filter, and extra/undo, since a feud is replayed from its list of deeds and Undo just drops the last. It has no toasts or tooltips, so that whatever it has to say stays in view, on a phone too.
