@@ -48,7 +48,7 @@ These are claims in site/src/rules.
 **Your records**
 
 - Changing a week's moves changes that street's record just when they make peace sooner than it, or for the first time. The record is then the number of days that they took. Your notes and the other streets are left alone.
-- None of the ways to change your progress worsens or erases a record.
+- Penciling, playing, undoing and changing streets never worsen or erase a record.
 
 **The cat**
 

@@ -162,7 +162,8 @@ test "a game that was saved on a numbered street comes back as the same puzzle" 
 
 test "a save that can't be read opens on the first street" {
   tab = open_street("Mangle Row")
-  tab.store(:local, "both-towers", each("not JSON", `{"street":101}`, `{"street":0}`))
+  bad_note = `{"street":2,"visits":[[2,{"penciled":{"west":{"food":6},"east":{}}}]]}`
+  tab.store(:local, "both-towers", each("not JSON", `{"street":101}`, `{"street":0}`, bad_note))
   tab.reload()
   expect tab.is_visible("Peg Lane") and tab.texts(css(".total")) == ["is owed 12", "is owed 9"]
 }
