@@ -112,6 +112,19 @@ test "a note that's penciled in a tab that's behind leaves the other's week alon
   expect tab.is_visible("Both accounts are closed.")
 }
 
+test "a move in a tab that's behind only brings it up to date, and it can then play on" {
+  (tab, other) = (open_tab("/"), open_tab("/", browser: "other"))
+  play_days(tab, [none])
+  play_days(other, sunday_peace[..4])
+  tab.store(:local, "both-towers", other.stored(:local, "both-towers"), is_heard: false)
+
+  tab.click(each("Just sweep the yard today", "Undo", "Start over"))
+  expect tab.texts(css(".desk h2")) == ["Friday morning"]
+  expect tab.stored(:local, "both-towers") == other.stored(:local, "both-towers")
+  play_days(tab, sunday_peace[4..])
+  expect tab.is_visible("Both accounts are closed.")
+}
+
 test "a saved game is only followed as far as it keeps the rules" {
   tab = open_tab("/")
   tab.store(
