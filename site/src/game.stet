@@ -84,8 +84,8 @@ fn keep_deeds(deeds: [Incident?]) {
   skip_ahead()
 
   // The change is made to the newest save, which may have another tab's notes and record in it.
-  (here, place) = (@number, @street)
-  @saved.change(it => it.set_deeds(here, place, deeds))
+  (here, place, seen) = (@number, @street, @visit.deeds)
+  _ = @saved.change(it => it.set_deeds(here, place, seen, deeds))
   @picked = none
 }
 

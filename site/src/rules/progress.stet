@@ -115,11 +115,26 @@ pub fn Progress.go_to(edit self, number: StreetNumber) {
   @street = number
 }
 
-pub fn Progress.set_deeds(edit self, number: StreetNumber, street: Street, deeds: [Incident?]) {
-  claim @visit(number) == (old @visit(number)).with_deeds(street, deeds)
+// Replaces the week that the player has `seen`. Returns false if another tab has changed it since.
+pub fn Progress.set_deeds(
+  edit self,
+  number: StreetNumber,
+  street: Street,
+  seen: [Incident?],
+  deeds: [Incident?],
+) -> Bool {
+  spec was = old @visit(number)
+  claim result == (was.deeds == seen)
+  claim @visit(number) == if result { was.with_deeds(street, deeds) } else { was }
   claim changes_only(number, old self, self)
 
+  // Nobody loses a day that they haven't seen.
+  claim every day, deed in was.deeds {
+    @visit(number).deeds.get(day) == some(deed) or seen.get(day) == some(deed)
+  }
+
   @visits[number] = @visit(number).with_deeds(street, deeds)
+  true
 }
 
 pub fn Progress.pencil(
