@@ -49,6 +49,7 @@ These are claims in site/src/rules.
 
 - Changing a week's moves changes that street's record just when they make peace sooner than it, or for the first time. The record is then the number of days that they took. Your notes and the other streets are left alone.
 - Penciling, playing, undoing and changing streets never worsen or erase a record.
+- A week is changed just when the saved one is the one that you were looking at, so you never lose a day that you haven't seen.
 
 **The cat**
 
@@ -68,7 +69,7 @@ These are claims in site/src/rules.
 - Every act and street is the one that players have saved games for. They're compared with site/src/rules/published.txt.
 - The cat is asked to search the whole of the rest of the week.
 - Only a peace in the street's fewest days earns a star.
-- Progress survives a reload. A tab that's behind doesn't erase another tab's records or notes, though a move made in it replaces that street's week. A browser can still lose one of two saves that are made within milliseconds.
+- Progress survives a reload. A tab that's behind doesn't erase another tab's records or other notes. If that street's week has changed, a move or an Undo in it only brings it up to date. A browser can still lose one of two saves that are made within milliseconds.
 - What the page shows and does. Page tests read back the bedsheets, chronicles, cards, commentary and reports through whole weeks on nine streets, and also each ending, and the forecasts and prices with right, wrong and blank notes. The drawings themselves were only looked at.
 
 ## What the brief left open

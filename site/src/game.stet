@@ -45,7 +45,7 @@ pub fn pick(act: Act) {
 
 pub fn spend_day(deed: Incident?) {
   if @feud.refusal(deed) is not none { return }
-  keep_deeds(@visit.deeds[..@feud.days_used()] + [deed])
+  if not keep_deeds(@visit.deeds[..@feud.days_used()] + [deed]) { return }
   if @feud.rounds.last() is some(round) { show(round) }
 }
 
@@ -76,17 +76,20 @@ pub fn skip_ahead() {
   @beat = :still
 }
 
-pub fn undo_day() { keep_deeds(@visit.deeds[..max(0, @feud.days_used() - 1)]) }
+pub fn undo_day() {
+  _ = keep_deeds(@visit.deeds[..max(0, @feud.days_used() - 1)])
+}
 
-pub fn restart_week() { keep_deeds([]) }
+pub fn restart_week() { _ = keep_deeds([]) }
 
-fn keep_deeds(deeds: [Incident?]) {
+// Returns false if this tab was behind, in which case it now shows the newer week.
+fn keep_deeds(deeds: [Incident?]) -> Bool {
   skip_ahead()
+  @picked = none
 
   // The change is made to the newest save, which may have another tab's notes and record in it.
   (here, place, seen) = (@number, @street, @visit.deeds)
-  _ = @saved.change(it => it.set_deeds(here, place, seen, deeds))
-  @picked = none
+  @saved.change(it => it.set_deeds(here, place, seen, deeds))
 }
 
 pub fn go_to(number: StreetNumber) {

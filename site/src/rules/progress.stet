@@ -133,6 +133,7 @@ pub fn Progress.set_deeds(
     @visit(number).deeds.get(day) == some(deed) or seen.get(day) == some(deed)
   }
 
+  if @visit(number).deeds != seen { return false }
   @visits[number] = @visit(number).with_deeds(street, deeds)
   true
 }

@@ -125,6 +125,17 @@ test "a move in a tab that's behind only brings it up to date, and it can then p
   expect tab.is_visible("Both accounts are closed.")
 }
 
+test "a week can be played when nothing can be saved, and is saved once there's room" {
+  tab = open_tab("/")
+  tab.set_storage_full(true)
+  play_days(tab, two_day_peace)
+  expect tab.has_text(css("body"), "Your changes couldn't be saved on this device.")
+  tab.set_storage_full(false)
+  tab.click("On to the next street")
+  tab.reload()
+  expect first_record(tab) == "★ Peace in 2 days"
+}
+
 test "a saved game is only followed as far as it keeps the rules" {
   tab = open_tab("/")
   tab.store(
