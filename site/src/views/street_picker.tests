@@ -125,6 +125,17 @@ test "a move in a tab that's behind only brings it up to date, and it can then p
   expect tab.is_visible("Both accounts are closed.")
 }
 
+test "a tab that's behind stays on the street that the player is working on" {
+  tab = open_street("Mangle Row")
+  tab.store(:local, "both-towers", `{"street":6}`, is_heard: false)
+  (button, heading) = each(
+    ("Just sweep the yard today", "Monday night"),
+    ("Quince: food is worth 5", "Damson and Quince have been getting even for sixty years."),
+  )
+  tab.click(button)
+  expect tab.texts(css(".street, .desk h2")) == ["Mangle Row", heading]
+}
+
 test "a week can be played when nothing can be saved, and is saved once there's room" {
   tab = open_tab("/")
   tab.set_storage_full(true)
