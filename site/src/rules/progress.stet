@@ -88,6 +88,8 @@ fn inked(take notes: Notes, standards: Standards, known: [Concern]) -> Notes {
 pub type Progress { pub readonly street: StreetNumber = 1, visits: Map<Int, Visit> = Map() }
   // Other files can't write these fields, so nothing that the player does costs them a record.
   claim every method { keeps_records(old self, self) }
+  // The player's work never goes to a street that they aren't shown.
+  claim every method { changes_only(@street, old self, self) }
 
 pub Progress is Json
 
@@ -100,7 +102,7 @@ spec fn keeps_records(earlier: Progress, later: Progress) -> Bool {
 }
 
 spec fn changes_only(number: StreetNumber, earlier: Progress, later: Progress) -> Bool {
-  later.street == earlier.street and every other: StreetNumber {
+  later.street == number and every other: StreetNumber {
     other == number or later.visit(other) == earlier.visit(other)
   }
 }
