@@ -50,6 +50,7 @@ These are claims in site/src/rules.
 - Changing a week's moves changes that street's record just when they make peace sooner than it, or for the first time. The record is then the number of days that they took. Your notes and the other streets are left alone.
 - Penciling, playing, undoing and changing streets never worsen or erase a record.
 - A week is changed just when the saved one is the one that you were looking at, so you never lose a day that you haven't seen.
+- Penciling or changing a week leaves you on that street, wherever another tab had gone.
 
 **The cat**
 

@@ -89,7 +89,7 @@ pub type Progress { pub readonly street: StreetNumber = 1, visits: Map<Int, Visi
   // Other files can't write these fields, so nothing that the player does costs them a record.
   claim every method { keeps_records(old self, self) }
   // The player's work never goes to a street that they aren't shown.
-  claim every method { changes_only(@street, old self, self) }
+  claim every method { works_only_on(@street, old self, self) }
 
 pub Progress is Json
 
@@ -101,7 +101,8 @@ spec fn keeps_records(earlier: Progress, later: Progress) -> Bool {
   }
 }
 
-spec fn changes_only(number: StreetNumber, earlier: Progress, later: Progress) -> Bool {
+// The player ends up on this street, wherever another tab had gone, and no other street changes.
+spec fn works_only_on(number: StreetNumber, earlier: Progress, later: Progress) -> Bool {
   later.street == number and every other: StreetNumber {
     other == number or later.visit(other) == earlier.visit(other)
   }
@@ -128,13 +129,14 @@ pub fn Progress.set_deeds(
   spec was = old @visit(number)
   claim result == (was.deeds == seen)
   claim @visit(number) == if result { was.with_deeds(street, deeds) } else { was }
-  claim changes_only(number, old self, self)
+  claim works_only_on(number, old self, self)
 
   // Nobody loses a day that they haven't seen.
   claim every day, deed in was.deeds {
     @visit(number).deeds.get(day) == some(deed) or seen.get(day) == some(deed)
   }
 
+  @street = number
   if @visit(number).deeds != seen { return false }
   @visits[number] = @visit(number).with_deeds(street, deeds)
   true
@@ -156,7 +158,8 @@ pub fn Progress.pencil(
     }
   }
 
-  claim changes_only(number, old self, self)
+  claim works_only_on(number, old self, self)
 
+  @street = number
   @visits.get_or_insert(number, Visit {}).penciled.at(side).set(concern, weight)
 }
