@@ -52,9 +52,11 @@ test "a card that's picked on one street isn't picked on the next" {
   tab = open_tab("/")
   tab.click("A prize rosette")
   expect tab.count(css(".way")) == 2
-  tab.click("Streets")
-  tab.click("Mangle Row")
-  expect tab.count(css(".way")) == 0
+  mover = if each(false, true) { open_tab("/") } else { tab }
+  mover.click("Streets")
+  mover.click("Mangle Row")
+  wait(200ms)
+  expect tab.is_visible("Mangle Row") and tab.count(css(".way")) == 0
 }
 
 test "undo takes back a day and its night, and returns the card" {
