@@ -43,6 +43,13 @@ pub fn pick(act: Act) {
   Window.scroll_into_view("desk")
 }
 
+// A card is picked for one morning on one street, and it may be another tab that leaves those.
+task put_card_back {
+  restart on @number, @visit.deeds
+
+  @picked = none
+}
+
 pub fn spend_day(deed: Incident?) {
   if @feud.refusal(deed) is not none { return }
   if not keep_deeds(@visit.deeds[..@feud.days_used()] + [deed]) { return }
@@ -85,7 +92,6 @@ pub fn restart_week() { _ = keep_deeds([]) }
 // Returns false if this tab was behind, in which case it now shows the newer week.
 fn keep_deeds(deeds: [Incident?]) -> Bool {
   skip_ahead()
-  @picked = none
 
   // The change is made to the newest save, which may have another tab's notes and record in it.
   (here, place, seen) = (@number, @street, @visit.deeds)
@@ -95,5 +101,4 @@ fn keep_deeds(deeds: [Incident?]) -> Bool {
 pub fn go_to(number: StreetNumber) {
   skip_ahead()
   @saved.change(it => it.go_to(number))
-  @picked = none
 }

@@ -13,6 +13,13 @@ pub view Hint(on.close) {
   var secret = ""
   live plan = quickest_peace(game.feud)
 
+  // Another tab may change the game while this is open.
+  task forget_secret {
+    restart on game.number, game.visit
+
+    @secret = ""
+  }
+
   <dialog.Dialog aria-label="The cat's advice" on.close={on.close()}>
     <div class="hint" aria-live="polite">
       <svg class="inked" viewBox="-20 -32 44 36" width="110" aria-hidden="true"><Cat/></svg>
