@@ -103,6 +103,15 @@ test "a revenge has no price while a note that it needs is blank" {
   ]
 }
 
+test "with blank notes, the order of the revenges doesn't say which is milder" {
+  tab = open_street("Starch Street")
+  tab.click(css("#tower-west [role=tab]", text: "Up their sleeve"))
+
+  // This is their order among the acts. To Bluebell they're worth 2, 13, 6, 23 and 11.
+  expect tab.texts(css("#tower-west li h3"))
+    == ["Salted sugar", "Midnight tuba", "The stolen pie", "Fireworks", "A box of mice"]
+}
+
 test "notes outlast undoing, starting over and a visit to another street" {
   tab = open_with_wrong_notes()
   spend_day(tab, "Just sweep the yard today")
