@@ -54,6 +54,20 @@ pub fn Notes.worth(self, act: Act) -> Int? {
   worth
 }
 
+// Those that have no price come first.
+pub fn Notes.cheapest_first(self, acts: [Act]) -> List<Act> {
+  claim is_permutation(result, acts)
+
+  // The notes and the table of acts settle every place, so the order that a street happens to list
+  // them in can't give away their true worth.
+  claim every i in 1..result.size {
+    (before, after) = (@worth(result[i - 1]) else 0, @worth(result[i]) else 0)
+    before < after or (before == after and Int(result[i - 1]) <= Int(result[i]))
+  }
+
+  acts.sorted_by(act => @worth(act) else 0)
+}
+
 // The tower as the caretaker imagines it, once nothing is blank.
 fn Notes.imagine(self, tower: Tower) -> Tower? {
   Tower { ..tower, standards: Standards(try @sleep, try @food, try @laundry, try @pride) }

@@ -11,7 +11,7 @@ pub view Sleeve(side: Side) {
 
   <p class="how">{rule_of(:revenge)}" These values are from your notes."</p>
   <ul>
-    for act in revenges.sorted_by(known => game.notes.at(side).worth(known) else 0) {
+    for act in game.notes.at(side).cheapest_first(revenges) {
       <li>
         <PropIcon act={act}/>
         <div>
