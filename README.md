@@ -43,6 +43,7 @@ These are claims in site/src/rules.
 
 - They hold what you penciled, and no true standard but those that the street gives as known. Penciling one note changes no other, and no week or record.
 - Your price for an act is its amounts times your notes. There's none just when a note that it needs is blank.
+- A tower's revenges are listed by those prices, unpriced first, and in a fixed order where they tie, so the list gives nothing away.
 - There's a forecast just when all eight notes are filled in. It doesn't depend on the towers' true standards, and if your notes are right, it's the round that will be played.
 
 **Your records**

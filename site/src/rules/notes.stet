@@ -65,7 +65,7 @@ pub fn Notes.cheapest_first(self, acts: [Act]) -> List<Act> {
     before < after or (before == after and Int(result[i - 1]) <= Int(result[i]))
   }
 
-  acts.sorted_by(act => @worth(act) else 0)
+  acts.sorted_by(act => (@worth(act) else 0, Int(act)))
 }
 
 // The tower as the caretaker imagines it, once nothing is blank.
