@@ -1,5 +1,5 @@
 import test_tabs { css, open_tab, wait }
-import ./playing { open_street, spend_day }
+import ./playing { begin_day, open_street, play_days, spend_day, two_day_peace }
 
 with test_tabs
 
@@ -65,4 +65,13 @@ test "at peace the accounts are stamped, the horns are rubbed out and supper is 
   expect tab.count(css(".stamp, .supper")) == 0 and tab.count(css(".horns")) == 16
   wait(6s)
   expect tab.count(css(".stamp, .supper")) == 3 and tab.count(css(".horns")) == 0
+}
+
+test "the cat's button doesn't give away a peace before the deed has landed" {
+  tab = open_tab("/")
+  play_days(tab, two_day_peace[..1])
+  begin_day(tab, two_day_peace[1])
+  expect tab.texts(css(".total")) == ["is owed 6", "is even"]
+  tab.click("Ask the cat")
+  expect tab.texts(css(".hint h2")) == ["There's nothing left to settle."]
 }
