@@ -1,5 +1,8 @@
-import test_tabs { css, open_tab, wait }
+import test_tabs { BrowserTab, css, open_tab, wait }
 import ./playing { begin_day, open_street, play_days, spend_day, two_day_peace }
+import ../rules/feud { Feud }
+import ../rules/solver { quickest_peace }
+import ../rules/streets { named_streets }
 
 with test_tabs
 
@@ -74,4 +77,31 @@ test "the cat's button doesn't give away a peace before the deed has landed" {
   expect tab.texts(css(".total")) == ["is owed 6", "is even"]
   tab.click("Ask the cat")
   expect tab.texts(css(".hint h2")) == ["There's nothing left to settle."]
+}
+
+fn shows_no_early_peace(tab: BrowserTab) -> Bool {
+  signs = tab.count(css("header button:disabled, .stamp, .supper, .ending"))
+    + tab.count(css(".record"), showing: "Peace")
+  signs == 0 or tab.count(css("#picture .bedsheet.settled")) == 2
+}
+
+test "nothing tells of peace until both bedsheets do, whatever is opened during the last round" {
+  set_time_limit(120s)
+  street = named_streets[each(0..3)]
+  plan = quickest_peace(Feud(street.setup)) else panic("every street can be settled")
+  tab = open_street(street.name)
+  tab.set_frame_rate(4)
+  play_days(tab, plan[..plan.size - 1])
+
+  button = each(none, some("Rules"), some("Streets"), some("Ask the cat"))
+  always(
+    () => shows_no_early_peace(tab),
+    () => {
+      begin_day(tab, plan[plan.size - 1])
+      if button is some(label) { tab.click(label) }
+      wait(6s)
+    },
+  )
+
+  expect tab.count(css("header button:disabled, .stamp, .supper, .ending")) == 5
 }
