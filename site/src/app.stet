@@ -14,23 +14,23 @@ type Popup = hint | help | streets
 view Page() {
   var popup: Popup? = none
 
+  // The cat and the postcards both know how the round ends.
+  fn open_after_round(next: Popup) {
+    game.skip_ahead()
+    @popup = next
+  }
+
   houses = game.street.houses
 
   <div class="page light" style.--west={houses.west.color} style.--east={houses.east.color}>
     <header>
       <h1>"Both Towers Are Owed"</h1>
       <p class="street">{game.street.name}</p>
-      <button
-        disabled={game.feud.is_at_peace()}
-        on.click={
-          game.skip_ahead()
-          @popup = :hint
-        }
-      >
+      <button disabled={game.is_celebrating} on.click={open_after_round(:hint)}>
         <Icon name={icons.cat}/>"Ask the cat"
       </button>
       <button on.click={@popup = :help}><Icon name={icons.book_open}/>"Rules"</button>
-      <button on.click={@popup = :streets}><Icon name={icons.signpost}/>"Streets"</button>
+      <button on.click={open_after_round(:streets)}><Icon name={icons.signpost}/>"Streets"</button>
     </header>
     <main>
       <div class="middle">

@@ -23,7 +23,9 @@ pub view Hint(on.close) {
   <dialog.Dialog aria-label="The cat's advice" on.close={on.close()}>
     <div class="hint" aria-live="polite">
       <svg class="inked" viewBox="-20 -32 44 36" width="110" aria-hidden="true"><Cat/></svg>
-      if @plan is some(days) {
+      if @plan is some([]) {
+        <h2>"There's nothing left to settle."</h2>
+      } else if @plan is some(days) {
         <h2>"Peace is {days.size.with_noun("day", "days")} away."</h2>
       } else {
         <h2>"There's no way to peace from here."</h2>
