@@ -4,8 +4,8 @@ A puzzle about ending a feud. Two apartment towers have been getting even for si
 
 It's a page of HTML and SVG, written in Stet. Stet's pages are experimental, and this one has only been tried in Chromium.
 
-    stet run                 # serves it on port 8080, and needs Node 22.15 or later
-    stet test && stet prove
+    stet run                             # serves it on port 8080, and needs Node 22.15 or later
+    stet test --scripts && stet prove    # needs Chromium and Python 3
 
 ## How to play
 
@@ -71,7 +71,7 @@ These are claims in site/src/rules.
 - Every act and street is the one that players have saved games for. They're compared with site/src/rules/published.txt.
 - The cat is asked to search the whole of the rest of the week.
 - Only a peace in the street's fewest days earns a star.
-- Progress survives a reload. A tab that's behind doesn't erase another tab's records or other notes. If that street's week has changed, a move or an Undo in it only brings it up to date. A browser can still lose one of two saves that are made within milliseconds.
+- Progress survives a reload, and a browser that's killed a few seconds later. A game that an earlier version saved is carried on. A tab that's behind doesn't erase another tab's records or other notes. If that street's week has changed, a move or an Undo in it only brings it up to date. A browser can still lose one of two saves that are made within milliseconds.
 - What the page shows and does. Page tests read back the bedsheets, chronicles, cards, commentary and reports through whole weeks on nine streets, and also each ending, and the forecasts and prices with right, wrong and blank notes. The drawings themselves were only looked at.
 
 ## What the brief left open

@@ -12,7 +12,13 @@ import ./rules/tower { Weight }
 var picked: Act? = none
 pub var beat = Beat.still
 
-live saved = storage.slot("both-towers", Progress(), on.outside_change: skip_ahead())
+// Only the area :unsent outlasts a browser that's killed. Earlier versions saved in :local, so
+// that's read until there's a save here.
+live old_save = storage.slot("both-towers", Progress())
+
+live saved =
+  storage.slot("both-towers", @old_save.value, area: :unsent, on.outside_change: skip_ahead())
+
 pub live progress = @saved.value
 pub live number = @progress.street
 pub live street = street_at(@number)

@@ -180,7 +180,7 @@ test "a peace that's made on Sunday is in time" {
 
 test "the last street's peace leads no further" {
   tab = open_tab("/")
-  tab.store(:local, "both-towers", `{"street":100}`)
+  tab.store(:unsent, "both-towers", `{"street":100}`)
   play_days(tab, quickest_peace(Feud(street_at(100).setup)) else [])
   expect tab.is_visible("Both accounts are closed.") and tab.count(css(".ending button")) == 0
 }

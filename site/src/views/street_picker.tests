@@ -1,4 +1,4 @@
-import test_tabs { BrowserTab, css, open_tab, wait }
+import test_tabs { BrowserTab, css, open_blank_tab, open_tab, wait }
 import ./playing {
   deed, open_street, play_days, spend_day, sunday_peace, three_day_peace, two_day_peace,
 }
@@ -60,7 +60,7 @@ test "the record is the quickest peace so far, and only the quickest possible ea
 
 test "each postcard has its own street's grudges, record and target" {
   tab = open_tab("/")
-  tab.store(:local, "both-towers", `{"visits":[[2,{"best":3}],[3,{"best":4}],[6,{"best":6}]]}`)
+  tab.store(:unsent, "both-towers", `{"visits":[[2,{"best":3}],[3,{"best":4}],[6,{"best":6}]]}`)
   tab.click("Streets")
   expect tab.texts(css(".record")) == [
     "Still feuding",
@@ -91,7 +91,7 @@ fn open_stale_tab() -> BrowserTab {
   play_days(other, [deed(:rosette, :east), deed(:fridge, :west), deed(:sign, :east)])
 
   tab = open_street("Mangle Row")
-  tab.store(:local, "both-towers", other.stored(:local, "both-towers"), is_heard: false)
+  tab.store(:unsent, "both-towers", other.stored(:unsent, "both-towers"), is_heard: false)
   tab
 }
 
@@ -116,18 +116,18 @@ test "a move in a tab that's behind only brings it up to date, and it can then p
   (tab, other) = (open_tab("/"), open_tab("/", browser: "other"))
   play_days(tab, [none])
   play_days(other, sunday_peace[..4])
-  tab.store(:local, "both-towers", other.stored(:local, "both-towers"), is_heard: false)
+  tab.store(:unsent, "both-towers", other.stored(:unsent, "both-towers"), is_heard: false)
 
   tab.click(each("Just sweep the yard today", "Undo", "Start over"))
   expect tab.texts(css(".desk h2")) == ["Friday morning"]
-  expect tab.stored(:local, "both-towers") == other.stored(:local, "both-towers")
+  expect tab.stored(:unsent, "both-towers") == other.stored(:unsent, "both-towers")
   play_days(tab, sunday_peace[4..])
   expect tab.is_visible("Both accounts are closed.")
 }
 
 test "a tab that's behind stays on the street that the player is working on" {
   tab = open_street("Mangle Row")
-  tab.store(:local, "both-towers", `{"street":6}`, is_heard: false)
+  tab.store(:unsent, "both-towers", `{"street":6}`, is_heard: false)
   (button, heading) = each(
     ("Just sweep the yard today", "Monday night"),
     ("Quince: food is worth 5", "Damson and Quince have been getting even for sixty years."),
@@ -150,7 +150,7 @@ test "a week can be played when nothing can be saved, and is saved once there's 
 test "a saved game is only followed as far as it keeps the rules" {
   tab = open_tab("/")
   tab.store(
-    :local,
+    :unsent,
     "both-towers",
     `{"visits":[[1,{"deeds":[null,{"act":"goat","loser":"west"},null]}]]}`,
   )
@@ -163,7 +163,7 @@ test "a saved game is only followed as far as it keeps the rules" {
 test "undo takes back the last day that was played, and not one that was refused" {
   tab = open_tab("/")
   tab.store(
-    :local,
+    :unsent,
     "both-towers",
     `{"visits":[[1,{"deeds":[null,{"act":"goat","loser":"west"}]}]]}`,
   )
@@ -185,7 +185,7 @@ test "a street can be reached by its number, if there is one" {
 test "a game that was saved on a numbered street comes back as the same puzzle" {
   tab = open_tab("/")
   visit = `{"deeds":[{"act":"ironing","loser":"west"}],"penciled":{"west":{"laundry":1},"east":{}}}`
-  tab.store(:local, "both-towers", `{"street":100,"visits":[[100,` + visit + `]]}`)
+  tab.store(:unsent, "both-towers", `{"street":100,"visits":[[100,` + visit + `]]}`)
   tab.reload()
   expect tab.is_visible("100th Street") and tab.is_visible("Tuesday morning")
   expect tab.is_visible("Yesterday: Ironed shirts, sent from Thistle to Saffron.")
@@ -198,7 +198,21 @@ test "a game that was saved on a numbered street comes back as the same puzzle" 
 test "a save that can't be read opens on the first street" {
   tab = open_street("Mangle Row")
   bad_note = `{"street":2,"visits":[[2,{"penciled":{"west":{"food":6},"east":{}}}]]}`
-  tab.store(:local, "both-towers", each("not JSON", `{"street":101}`, `{"street":0}`, bad_note))
+  tab.store(:unsent, "both-towers", each("not JSON", `{"street":101}`, `{"street":0}`, bad_note))
   tab.reload()
   expect tab.is_visible("Peg Lane") and tab.texts(css(".total")) == ["is owed 12", "is owed 9"]
+}
+
+test "a game that an earlier version saved is carried on, and its save is left as it was" {
+  visit = `{"deeds":[null],"penciled":{"west":{"food":1},"east":{}}}`
+  old_save = `{"street":2,"visits":[[1,{"best":2}],[2,` + visit + `]]}`
+  tab = open_blank_tab()
+  tab.store(:local, "both-towers", old_save)
+  tab.visit("/")
+  play_days(tab, [none])
+  tab.reload()
+  expect tab.texts(css(".street, .desk h2")) == ["Mangle Row", "Wednesday morning"]
+  expect tab.attribute("Damson: food is worth 1", "aria-pressed") == "true"
+  expect first_record(tab) == "★ Peace in 2 days"
+  expect tab.stored(:local, "both-towers") == some(old_save)
 }

@@ -26,7 +26,7 @@ test "the page keeps step with the rules through a week of random moves" {
   street = street_at(number)
   var feud = Feud(street.setup)
   tab = open_tab("/")
-  tab.store(:local, "both-towers", "\{\"street\":{number}}")
+  tab.store(:unsent, "both-towers", "\{\"street\":{number}}")
   expect tab.texts(css(".desk footer p"))
     == ["Peace can be made here in {street.fewest_days} days."]
 
