@@ -1,4 +1,4 @@
-import test_tabs { BrowserTab, css, open_blank_tab, open_tab, wait }
+import test_tabs { BrowserTab, TabStorageArea, css, open_blank_tab, open_tab, wait }
 import ./playing {
   deed, open_street, play_days, spend_day, sunday_peace, three_day_peace, two_day_peace,
 }
@@ -215,4 +215,19 @@ test "a game that an earlier version saved is carried on, and its save is left a
   expect tab.attribute("Damson: food is worth 1", "aria-pressed") == "true"
   expect first_record(tab) == "★ Peace in 2 days"
   expect tab.stored(:local, "both-towers") == some(old_save)
+}
+
+test "the player is told of a save that can't be read, and its text outlasts their next move" {
+  damaged = `{"street":2,"visits":[[1,{"best":2}],[2,{"penciled":{"west":{"food":6},"east":{}}}]]}`
+  (area, kept_as): (TabStorageArea, Str) =
+    each((:unsent, "both-towers.unread"), (:local, "both-towers"))
+  tab = open_tab("/")
+  expect tab.count(css(".warning")) == 0
+  tab.store(area, "both-towers", damaged)
+  tab.reload()
+  expect tab.texts(css(".warning"))
+    == ["Your saved game couldn't be read, so the page has opened without it."]
+  play_days(tab, [none])
+  expect tab.count(css(".warning")) == 0
+  expect tab.stored(area, kept_as) == some(damaged)
 }
