@@ -62,7 +62,7 @@ These are claims in site/src/rules.
 
 - They cover the rules' functions. What game.stet and the views pass to those, and what they draw and save, is only tested.
 - They say nothing of a call that panics or never ends. Indexes and sums that the compiler hasn't proved safe are checked at run time, and that the generator finds each street is only tested.
-- A save is checked as it's read, for a street from 1 to 100 and notes from 1 to 5. One that fails opens as a new game. A record in it is taken on trust.
+- A save is checked as it's read, for a street from 1 to 100 and notes from 1 to 5. One that fails anywhere is set aside whole, and the page says so. A record in a save is taken on trust, so one that's edited to be impossible can never be beaten.
 
 ### Only tested
 
