@@ -30,14 +30,14 @@ These are claims in site/src/rules.
 **The night**
 
 - A tower retaliates only if it feels owed at dusk. It then always does, unless that day's mishap was its own. The sixty years of history follow this rule too.
-- Of the revenges that it knows, it takes the one nearest that amount by its own standards, and the milder if two are equally near. The revenge falls on the other tower.
+- Of the revenges that it knows, it takes the one nearest that amount by its own standards, and the one that it values less if two are equally near. If it values them the same, it takes the first in its street's own list, which the page doesn't show. The revenge falls on the other tower.
 
 **The week**
 
 - There's peace exactly when neither account adds up to more than zero. The week ends then, or else after seven days, and no day can be played after that.
 - Until then you may sweep, or play any card in your hand either way round, except that a tower that feels owed won't repay. Nothing else is allowed, and a move that's refused changes nothing.
 - A card that's played leaves your hand, and every different card stays.
-- A saved week is replayed in order, up to the first move that the rules refuse.
+- A saved week is replayed in order, from that street's own accident and cards, up to the first move that the rules refuse.
 
 **Your notes**
 

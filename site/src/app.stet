@@ -35,7 +35,9 @@ view Page() {
     <main>
       <div class="middle">
         if game.is_save_unreadable {
-          <p class="alert warning" role="alert">"Your saved game couldn't be read, so the page has opened without it."</p>
+          <p class="alert warning" role="alert">
+            "Your saved game couldn't be read, so the page has opened without it."
+          </p>
         }
         <div class="picture" id="picture"><Scene/><Week/></div>
         <Hand/>

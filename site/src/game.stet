@@ -19,7 +19,9 @@ live old_save = storage.slot("both-towers", Progress())
 live saved =
   storage.slot("both-towers", @old_save.value, area: :unsent, on.outside_change: skip_ahead())
 
-pub live is_save_unreadable = @saved.is_unreadable or (@saved.found is none and @old_save.is_unreadable)
+pub live is_save_unreadable =
+  @saved.is_unreadable or (@saved.found is none and @old_save.is_unreadable)
+
 pub live progress = @saved.value
 pub live number = @progress.street
 pub live street = street_at(@number)

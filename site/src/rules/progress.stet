@@ -1,6 +1,6 @@
 // What the player has done. Everything else is worked out from this.
 import json { Json }
-import ./acts { Concern }
+import ./acts { Act, Concern }
 import ./city { StreetNumber }
 import ./notes { Notes }
 import ./sides { Both, Side }
@@ -26,6 +26,16 @@ pub fn replay(street: Street, deeds: [Incident?]) -> Feud {
   claim every day in 0..result.days_used() { result.rounds[past_rounds + day].deed == deeds[day] }
   claim if deeds.get(result.days_used()) is some(next) { result.refusal(next) is not none }
 
+  // It's this street's own history, and its own cards, less those that were played.
+  claim every i in 0..past_rounds {
+    result.rounds[i].deed == if i == 0 { some(street.setup.accident) } else { none }
+  }
+
+  claim every act: Act {
+    result.hand.has(act)
+      == (street.setup.hand.has(act) and not plays(deeds[..result.days_used()], act))
+  }
+
   var feud = Feud(street.setup)
   for today, deed in deeds {
     invariant feud.rounds.size == past_rounds + today
@@ -36,6 +46,8 @@ pub fn replay(street: Street, deeds: [Incident?]) -> Feud {
 
   feud
 }
+
+spec fn plays(deeds: [Incident?], act: Act) -> Bool { deeds.any(deed => deed?.act == some(act)) }
 
 fn Visit.with_deeds(self, street: Street, deeds: [Incident?]) -> Visit {
   // Undoing, starting over or doing worse never costs the player a record or a note.

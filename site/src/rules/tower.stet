@@ -51,6 +51,11 @@ pub fn Tower.revenge_for(self, owed: Int) -> Act? {
   claim (result is none) == (owed <= 0)
   claim if result is some(act) { @is_nearest(act, owed) }
 
+  // Of two that are worth the same, it's always the first. Saved weeks depend on that.
+  claim every i, other in @revenges {
+    if result is some(act) and @worth(other) == @worth(act) { @revenges[..i + 1].has(act) }
+  }
+
   if owed <= 0 { return none }
   @revenges.min_by(act => ((@worth(act) - owed).abs(), @worth(act)))
 }

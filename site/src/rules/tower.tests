@@ -24,3 +24,9 @@ test "of two revenges that are equally near, a tower takes the milder" {
   expect light_sleepers.revenge_for(7) == some(:socks)
   expect Tower { ..light_sleepers, revenges: [:doorbell, :socks] }.revenge_for(7) == some(:socks)
 }
+
+test "of two revenges that are worth the same, a tower takes the one that it lists first" {
+  // These are each worth 2 to it.
+  revenges: Revenges = each([:salt, :socks], [:socks, :salt])
+  expect Tower { standards: Standards(5, 1, 1, 3), revenges }.revenge_for(9) == some(revenges[0])
+}
