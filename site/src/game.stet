@@ -27,6 +27,7 @@ pub live number = @progress.street
 pub live street = street_at(@number)
 pub live visit = @progress.visit(@number)
 pub live feud = replay(@street, @visit.deeds)
+pub live last_round = @feud.rounds.last() else panic("every feud has a history")
 pub live notes = @visit.notes(@street)
 pub live chosen = @feud.hand.first_where(act => act == @picked)
 
@@ -61,8 +62,7 @@ task put_card_back {
 
 pub fn spend_day(deed: Incident?) {
   if @feud.refusal(deed) is not none { return }
-  if not keep_deeds(@visit.deeds[..@feud.days_used()] + [deed]) { return }
-  if @feud.rounds.last() is some(round) { show(round) }
+  if keep_deeds(@visit.deeds[..@feud.days_used()] + [deed]) { show(@last_round) }
 }
 
 action show(round: Round) {

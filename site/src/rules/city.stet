@@ -6,7 +6,7 @@ import ./round { Incident }
 import ./sides { Both, Side }
 import ./solver { quickest_peace }
 import ./streets { Street, named_streets }
-import ./tower { Revenges, Standards, Tower, Weight, max_weight }
+import ./tower { Standards, Tower, Weight, max_weight }
 
 // The city stops here so that the tests can try every street.
 pub const last_street = 100
@@ -65,7 +65,7 @@ fn draw_tower(edit rng: Rng, standards: Standards, neighbor: Standards) -> Tower
   outrages =
     Act.all.filter(act => act.kind == :revenge and neighbor.worth(act) > standards.worth(act))
   if outrages.size < 5 { return none }
-  Tower { standards, revenges: try Revenges.of(rng.sample(outrages, 5)) }
+  Tower { standards, revenges: rng.sample(outrages, 5) }
 }
 
 fn draw_acts(edit rng: Rng, kind: Kind, count: Size) -> List<Act> {

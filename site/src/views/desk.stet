@@ -51,7 +51,7 @@ view Arrival() {
 }
 
 view Commentary() {
-  round = game.feud.rounds.last() else return
+  round = game.last_round
   day = date_of(game.feud.rounds.size - 1)
 
   if game.beat.is_night {
@@ -70,7 +70,7 @@ view Commentary() {
 }
 
 view Morning() {
-  round = game.feud.rounds.last() else return
+  round = game.last_round
 
   <div class="report">
     <div class="news">

@@ -3,7 +3,7 @@ import ../art/yard { Light, Yard }
 import ../game
 
 pub view Scene() {
-  round = game.feud.rounds.last() else return
+  round = game.last_round
   light: Light = if game.is_celebrating {
     :sunset
   } else if game.beat.is_night {
