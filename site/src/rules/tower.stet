@@ -37,12 +37,15 @@ pub data Tower { standards: Standards, revenges: Revenges }
 
 pub fn Tower.worth(self, act: Act) -> Int { @standards.worth(act) }
 
-// No other revenge is nearer to the amount, and none that's just as near is milder.
+// No other revenge is nearer to the amount, and none that's just as near is milder. Of two that are
+// worth the same it's always the first, and saved weeks depend on that.
 pub spec fn Tower.is_nearest(self, act: Act, owed: Int) -> Bool {
   miss = (@worth(act) - owed).abs()
-  @revenges.has(act) and every other in @revenges {
+  @revenges.has(act) and every i, other in @revenges {
     other_miss = (@worth(other) - owed).abs()
-    miss < other_miss or (miss == other_miss and @worth(act) <= @worth(other))
+    miss < other_miss
+      or (miss == other_miss and @worth(act) < @worth(other))
+      or (@worth(act) == @worth(other) and @revenges[..i + 1].has(act))
   }
 }
 
@@ -50,11 +53,6 @@ pub spec fn Tower.is_nearest(self, act: Act, owed: Int) -> Bool {
 pub fn Tower.revenge_for(self, owed: Int) -> Act? {
   claim (result is none) == (owed <= 0)
   claim if result is some(act) { @is_nearest(act, owed) }
-
-  // Of two that are worth the same, it's always the first. Saved weeks depend on that.
-  claim every i, other in @revenges {
-    if result is some(act) and @worth(other) == @worth(act) { @revenges[..i + 1].has(act) }
-  }
 
   if owed <= 0 { return none }
   @revenges.min_by(act => ((@worth(act) - owed).abs(), @worth(act)))
