@@ -7,6 +7,15 @@ It's a page of HTML and SVG, written in Stet. Stet's pages are experimental, and
     stet run                             # serves it on port 8080, and needs Node 22.15 or later
     stet test --scripts && stet prove    # needs Chromium and Python 3
 
+## Open questions for the owner
+
+1. **Which of two equal revenges should a tower take?** On 52 streets, a tower knows two that are worth the same to it. It takes the first in a list that the player can't see, so only the forecast says which. On 25 of them that can be the one its victim minds more, though the handbook says "the milder of two". Taking the gentler would be fairer, but would change puzzles that players have saves for.
+2. **Should the numbered streets show their records?** They're saved for all 100, but only the six postcards show one.
+3. **Should Start over be undoable?** It sits beside Undo, and drops the week at once. Notes and records stay.
+4. **Should a damaged save be salvaged street by street?** One bad value now sets aside all of it. Its text is kept in the browser, but the page can't bring it back.
+5. **Should a record have to be earned?** One that's typed into the save is believed, even at −3 days. Checking it would mean saving the winning week, which today's records don't have.
+6. **Should each tab keep its own street?** They now all follow whichever was used last.
+
 ## How to play
 
 1. **Read the chronicles.** Every act is made of sleep, food, laundry and pride, and each tower gives each of those from 1 to 5 points a unit. Pencil in your guesses, and the chronicle ticks the entries that they fit.
@@ -50,7 +59,7 @@ These are claims in site/src/rules.
 
 - Changing a week's moves changes that street's record just when they make peace sooner than it, or for the first time. The record is then the number of days that they took. Your notes and the other streets are left alone.
 - Penciling, playing, undoing and changing streets never worsen or erase a record.
-- A week is changed just when the saved one is the one that you were looking at, so you never lose a day that you haven't seen.
+- A change to a week is taken just when the saved week is the one that it was made from, so it never drops a day that you haven't seen.
 - Penciling or changing a week leaves you on that street, wherever another tab had gone.
 
 **The cat**
@@ -69,9 +78,11 @@ These are claims in site/src/rules.
 - On all 100 streets, both towers start out owed, every revenge is worth more to its victim than to its taker, no card is dealt twice, and the chronicles allow just one set of standards.
 - Each street can be settled in the number of days that it says, and no sooner.
 - Every act and street is the one that players have saved games for. They're compared with site/src/rules/published.txt.
-- The cat is asked to search the whole of the rest of the week.
+- The cat looks as far as Sunday from Tuesday on, and at least six days ahead on Monday, which is all that any street needs.
 - Only a peace in the street's fewest days earns a star.
 - Progress survives a reload, and a browser that's killed a few seconds later. A game that an earlier version saved is carried on. A tab that's behind doesn't erase another tab's records or other notes. If that street's week has changed, a move or an Undo in it only brings it up to date. A browser can still lose one of two saves that are made within milliseconds.
+- When another tab changes the street or the week, this one follows, puts back its card and drops the cat's advice.
+- Nothing on the page tells of a peace before the picture has shown it.
 - What the page shows and does. Page tests read back the bedsheets, chronicles, cards, commentary and reports through whole weeks on nine streets, and also each ending, and the forecasts and prices with right, wrong and blank notes. The drawings themselves were only looked at.
 
 ## What the brief left open
@@ -82,6 +93,6 @@ These are claims in site/src/rules.
 
 ## The code
 
-In site/src, rules/ has the game with no vars or views, rules/proofs/ has the solver's lemmas, game.stet has the state, stories.stet has the chronicles' words, art/ has the drawings and views/ has the controls.
+In site/src, rules/ has the game with no vars or views, rules/proofs/ has the solver's lemmas, game.stet has the state, stories.stet has the chronicles' words, art/ has the drawings and views/ has the controls. test/ has a script that kills a real browser.
 
 The page uses Stet's look, icons and widgets. It leaves out extra/data_table, since a forecast is six values with nothing to sort or filter, and extra/undo, since a feud is replayed from its list of deeds and Undo just drops the last. It has no toasts or tooltips, so that whatever it has to say stays in view, on a phone too.
