@@ -1,5 +1,6 @@
 // What Streets says of the player's records.
 import test_tabs { BrowserTab, css, open_tab }
+import ../rules/city { StreetNumber, street_at }
 import ./playing { deed, play_days }
 
 with test_tabs
@@ -42,4 +43,56 @@ test "a numbered street shows its record, and then its star, after starting over
   expect tab.name_of(tile(8)) == "8th Street: ★ Peace in 3 days"
   expect tab.texts(css(".tile.starred small")) == ["★ 3 days"]
   expect tab.texts(css(".tally")) == ["1 of 100 streets at peace, 1 with a star."]
+}
+
+type Slack = Int where 0 <= it <= 5
+
+// Each street that's given was settled in so many days more than it needs, or else on Sunday.
+fn expect_shown(current: StreetNumber, wins: [(StreetNumber, Slack)]) {
+  var saved = List<Text>(), stars = 0
+  var wordings = List.filled(100, Text("Still feuding"))
+  var faces = List.filled(100, Text(""))
+  for number, slack in Map.of(wins, win => win) {
+    fewest = street_at(number).fewest_days
+    days = min(fewest + slack, 7)
+    saved.push("[{number},\{\"best\":{days}\}]")
+    if slack == 0 {
+      stars += 1
+      wordings[number - 1] = "★ Peace in {days} days"
+      faces[number - 1] = "★ {days} days"
+    } else {
+      wordings[number - 1] = "Peace in {days} days. Try for {fewest}."
+      faces[number - 1] = "{days} days"
+    }
+  }
+
+  tab = open_tab("/")
+  tab.store(:unsent, "both-towers", "\{\"street\":{current},\"visits\":[{saved.join(",")}]\}")
+  tab.reload()
+  expect tab.count(css(".warning")) == 0
+  tab.click("Streets")
+  expect tab.texts(css(".postcard .record")) == wordings[..6]
+  expect tab.texts(css(".tile b")) == List.filled_by(94, i => "{i + 7}")
+  expect tab.texts(css(".tile small")) == faces[6..].filter(face => face != "")
+  for (number, _) in wins.filter(win => win.0 > 6) {
+    expect tab.name_of(tile(number)) == "{street_at(number).name}: {wordings[number - 1]}"
+  }
+
+  expect tab.texts(css(".tally")) == ["{saved.size} of 100 streets at peace, {stars} with a star."]
+  expect tab.name_of(css("dialog [aria-current=true]")).starts_with(street_at(current).name)
+}
+
+test "Streets shows every record in a save, and no other" (
+  current: StreetNumber,
+  wins: List<(StreetNumber, Slack)>,
+) {
+  set_time_limit(120s)
+  expect_shown(current, wins)
+}
+
+test "Streets shows a record for each of the 100 streets at once" {
+  set_time_limit(120s)
+  var wins = List<(StreetNumber, Slack)>()
+  for number in 1..=100 { wins.push((number, number % 3)) }
+  expect_shown(100, wins)
 }
