@@ -10,11 +10,10 @@ It's a page of HTML and SVG, written in Stet. Stet's pages are experimental, and
 ## Open questions for the owner
 
 1. **Which of two equal revenges should a tower take?** On 52 streets, a tower knows two that are worth the same to it. It takes the first in a list that the player can't see, so only the forecast says which. On 25 of them that can be the one its victim minds more, though the handbook says "the milder of two". Taking the gentler would be fairer, but would change puzzles that players have saves for.
-2. **Should the numbered streets show their records?** They're saved for all 100, but only the six postcards show one.
-3. **Should Start over be undoable?** It sits beside Undo, and drops the week at once. Notes and records stay.
-4. **Should a damaged save be salvaged street by street?** One bad value now sets aside all of it. Its text is kept in the browser, but the page can't bring it back.
-5. **Should a record have to be earned?** One that's typed into the save is believed, even at −3 days. Checking it would mean saving the winning week, which today's records don't have.
-6. **Should each tab keep its own street?** They now all follow whichever was used last.
+2. **Should Start over be undoable?** It sits beside Undo, and drops the week at once. Notes and records stay.
+3. **Should a damaged save be salvaged street by street?** One bad value now sets aside all of it. Its text is kept in the browser, but the page can't bring it back.
+4. **Should a record have to be earned?** One that's typed into the save is believed, even at −3 days. Checking it would mean saving the winning week, which today's records don't have.
+5. **Should each tab keep its own street?** They now all follow whichever was used last.
 
 ## How to play
 
@@ -22,7 +21,7 @@ It's a page of HTML and SVG, written in Stet. Stet's pages are experimental, and
 2. **Spend a day.** Pick a card, and choose which way round to do it. Look for what one tower gives cheaply and the other prizes. The forecast comes from your notes, so it's only as good as they are.
 3. **Mind the night.** A tower that feels owed at dusk gets even. There's peace on the first morning when neither feels owed.
 
-Six named streets teach the game, and 94 more are generated from their numbers, each with its own pair of towers. Undo is free, the cat gives hints, and your progress is saved in the browser.
+Six named streets teach the game, and 94 more are generated from their numbers, each with its own pair of towers. Streets shows your record on all 100, with a star where nobody could do it sooner. Undo is free, the cat gives hints, and your progress is saved in the browser.
 
 ## The rules that it keeps
 
@@ -80,6 +79,7 @@ These are claims in site/src/rules.
 - Every act and street is the one that players have saved games for. They're compared with site/src/rules/published.txt.
 - The cat looks as far as Sunday from Tuesday on, and at least six days ahead on Monday, which is all that any street needs.
 - Only a peace in the street's fewest days earns a star.
+- Streets shows every street's record, on a postcard or a tile, marks the current street, and totals all 100.
 - Progress survives a reload, and a browser that's killed a few seconds later. A game that an earlier version saved is carried on. A tab that's behind doesn't erase another tab's records or other notes. If that street's week has changed, a move or an Undo in it only brings it up to date. A browser can still lose one of two saves that are made within milliseconds.
 - When another tab changes the street or the week, this one follows, puts back its card and drops the cat's advice.
 - Nothing on the page tells of a peace before the picture has shown it.

@@ -25,13 +25,22 @@ pub fn street_at(number: StreetNumber) -> Street {
     fewest_days = days_to_settle(Feud(setup)) else continue
     houses = named_streets[number % named_streets.size].houses
     return Street {
-      name: "{ordinal(number)} Street",
+      name: street_name(number),
       houses: Both { west: houses.east, east: houses.west },
       setup,
       fewest_days,
     }
   }
 }
+
+pub fn street_name(number: StreetNumber) -> Text {
+  if named_streets.get(number - 1) is some(named) { named.name } else { "{ordinal(number)} Street" }
+}
+
+// Drawing every street takes too long for a page, so this is worked out when the page is built.
+const all_fewest_days = List.filled_by(last_street, i => street_at(i + 1).fewest_days)
+
+pub fn fewest_days_on(number: StreetNumber) -> Int { all_fewest_days[number - 1] }
 
 fn ordinal(number: Int) -> Text {
   match (number / 10 % 10, number % 10) {

@@ -14,6 +14,14 @@ test "every numbered street is fair, and can be settled in the days that it says
   }
 }
 
+test "a street's name and fewest days are the same whether or not it's drawn" {
+  set_time_limit(120s)
+  for number in 1..=last_street {
+    street = street_at(number)
+    expect street_name(number) == street.name and fewest_days_on(number) == street.fewest_days
+  }
+}
+
 test "streets are numbered in good English" {
   expect [7, 11, 13, 21, 42, 93, 100].map(ordinal).join(" ") == "7th 11th 13th 21st 42nd 93rd 100th"
 }

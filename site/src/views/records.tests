@@ -86,7 +86,6 @@ test "Streets shows every record in a save, and no other" (
   current: StreetNumber,
   wins: List<(StreetNumber, Slack)>,
 ) {
-  set_time_limit(120s)
   expect_shown(current, wins)
 }
 
@@ -95,4 +94,15 @@ test "Streets shows a record for each of the 100 streets at once" {
   var wins = List<(StreetNumber, Slack)>()
   for number in 1..=100 { wins.push((number, number % 3)) }
   expect_shown(100, wins)
+}
+
+test "on a phone, the tiles fit, and are large enough to tap" {
+  tab = open_tab("/")
+  tab.resize(each(320, 390), 640)
+  tab.store(:unsent, "both-towers", `{"street":100,"visits":[[100,{"best":5}]]}`)
+  tab.click("Streets")
+  expect not tab.overflows_horizontally(css("dialog")) and not tab.overflows_horizontally(tile(100))
+  expect tab.bounding_boxes(css(".tile")).all(box => box.width >= 44.0 and box.height >= 44.0)
+  tab.click(tile(99))
+  expect tab.is_visible("99th Street")
 }

@@ -2,7 +2,8 @@ import widgets/dialog
 import ../art/yard { Yard }
 import ../game
 import ../rules/feud { Feud }
-import ../rules/city { StreetNumber, last_street }
+import ../rules/city { StreetNumber, fewest_days_on, last_street, street_name }
+import ../rules/records { record_on, tally }
 import ../rules/streets { named_streets }
 
 pub view StreetPicker(on.close) {
@@ -13,6 +14,8 @@ pub view StreetPicker(on.close) {
     on.close()
   }
 
+  total = tally(game.progress)
+
   <dialog.Dialog class="picker" aria-label="Streets" on.close={on.close()}>
     <header>
       <h2>"Every street has its two towers"</h2>
@@ -21,11 +24,20 @@ pub view StreetPicker(on.close) {
     <div class="streets">
       for number in 1..=named_streets.size { <Postcard number={number} on.choose={go_to(number)}/> }
     </div>
+    <p class="tally">
+      "{total.at_peace} of {last_street} streets at peace, {total.starred} with a star."
+    </p>
+    // This comes before the tiles, so that it isn't 94 presses of Tab away.
     <form on.submit={if @wanted is some(number) { go_to(number) }}>
       <p>"The city has {last_street} streets in all. Try number"</p>
       <input aria-label="Street number" inputmode="numeric" value={edit @wanted}/>
       <button disabled={@wanted is none}>"Go"</button>
     </form>
+    <div class="tiles">
+      for number in named_streets.size + 1..=last_street {
+        <Tile number={number} on.choose={go_to(number)}/>
+      }
+    </div>
   </dialog.Dialog>
 }
 
@@ -42,12 +54,35 @@ view Postcard(number: StreetNumber, on.choose) {
   >
     <Yard houses={street.houses} owed={Feud(street.setup).owed}/>
     <b>"{number}. {street.name}"</b>
-    <span class="record">
-      match game.progress.visit(number).best {
-        none => "Still feuding"
-        some(days) if days <= street.fewest_days => "★ Peace in {days} days"
-        some(days) => "Peace in {days} days. Try for {street.fewest_days}."
-      }
-    </span>
+    <span class="record">{wording(number)}</span>
   </button>
+}
+
+view Tile(number: StreetNumber, on.choose) {
+  record = record_on(game.progress, number)
+
+  <button
+    class="plain tile"
+    class.feuding={record is :feuding}
+    class.settled={record is :settled(_)}
+    class.starred={record is :starred(_)}
+    aria-label="{street_name(number)}: {wording(number)}"
+    aria-current={number == game.number}
+    on.click={on.choose()}
+  >
+    <b>"{number}"</b>
+    match record {
+      :feuding => {}
+      :settled(days) => <small>"{days} days"</small>
+      :starred(days) => <small>"★ {days} days"</small>
+    }
+  </button>
+}
+
+fn wording(number: StreetNumber) -> Text {
+  match record_on(game.progress, number) {
+    :feuding => "Still feuding"
+    :settled(days) => "Peace in {days} days. Try for {fewest_days_on(number)}."
+    :starred(days) => "★ Peace in {days} days"
+  }
 }

@@ -1,0 +1,21 @@
+// What the player has to show for each street.
+import ./city { StreetNumber, fewest_days_on, last_street }
+import ./progress { Progress }
+
+pub type Record = feuding | settled(days: Int) | starred(days: Int)
+
+pub fn record_on(progress: Progress, number: StreetNumber) -> Record {
+  days = progress.visit(number).best else return :feuding
+  if days <= fewest_days_on(number) { :starred(days) } else { :settled(days) }
+}
+
+// A starred street is at peace too.
+pub data Tally { at_peace: Int, starred: Int }
+
+pub fn tally(progress: Progress) -> Tally {
+  records = List.filled_by(last_street, i => record_on(progress, i + 1))
+  Tally {
+    at_peace: records.count(record => record != :feuding),
+    starred: records.count(record => record is :starred(_)),
+  }
+}
