@@ -1,5 +1,7 @@
 // What the page makes of a save that's damaged.
+import json
 import test_tabs { BrowserTab, TabStorageArea, css, open_tab }
+import ./rules/progress { Progress }
 import ./views/playing { play_days }
 
 with test_tabs
@@ -64,4 +66,45 @@ test "a save of which nothing can be read opens a new game, and says so" {
   tab = open_save(each("not JSON", "", "[]", `{"street":101}`, `{"visits":[[101,{"best":3}]]}`))
   expect tab.texts(css(".street, .warning")) == ["Peg Lane", unreadable]
   expect in_streets(tab, ".tally") == ["0 of 100 streets at peace, 0 with a star."]
+}
+
+// The week, the notes and the record of two streets.
+table Part     | sound: Str                        | damaged: Str                    | dropped: Str {
+  early_week   | `[{"act":"sign","loser":"east"}]` | `[null,{"act":"sign"}]`         | `[]`
+  early_notes  | `{"west":{"food":1},"east":{}}`   | `{"west":{"food":0},"east":{}}` | `{"west":{},"east":{}}`
+  early_record | `4`                               | `"4"`                           | `null`
+  late_week    | `[null,null]`                     | `7`                             | `[]`
+  late_notes   | `{"west":{},"east":{"pride":5}}`  | `{"east":{"pride":5}}`          | `{"west":{},"east":{}}`
+  late_record  | `3`                               | `3.5`                           | `null`
+}
+
+fn save_of(value: fn(Part) -> Str) -> Text {
+  early = visit_of(value(:early_week), value(:early_notes), value(:early_record))
+  late = visit_of(value(:late_week), value(:late_notes), value(:late_record))
+  `{"visits":[[2,` + early + `],[8,` + late + `]]}`
+}
+
+fn visit_of(week: Str, notes: Str, record: Str) -> Text {
+  `{"deeds":` + week + `,"penciled":` + notes + `,"best":` + record + `}`
+}
+
+test "whichever parts are damaged, the next move saves all the others" {
+  broken = Part.all.filter(_ => each(false, true))
+  save = save_of(part => if broken.has(part) { part.damaged } else { part.sound })
+
+  // The tab may have opened with this save, or have heard of it, or be yet to hear.
+  tab = open_tab("/")
+  (is_heard, is_reloaded) = each((true, true), (true, false), (false, false))
+  tab.store(:unsent, "both-towers", save, is_heard: is_heard)
+  if is_reloaded { tab.reload() }
+  expect tab.count(css(".warning")) == if is_heard and broken.size > 0 { 1 } else { 0 }
+  tab.click("Just sweep the yard today")
+
+  kept = json.decode<Progress>(tab.stored(:unsent, "both-towers") else "")
+  rest =
+    json.decode<Progress>(save_of(part => if broken.has(part) { part.dropped } else { part.sound }))
+  expect kept.visit(2) == rest.visit(2) and kept.visit(8) == rest.visit(8)
+  expect kept.visit(1).deeds == [none] and tab.count(css(".warning")) == 0
+  expect tab.stored(:unsent, "both-towers.unread")
+    == if broken.size > 0 { some(save) } else { none }
 }
