@@ -11,9 +11,8 @@ It's a page of HTML and SVG, written in Stet. Stet's pages are experimental, and
 
 1. **Which of two equal revenges should a tower take?** On 52 streets, a tower knows two that are worth the same to it. It takes the first in a list that the player can't see, so only the forecast says which. On 25 of them that can be the one its victim minds more, though the handbook says "the milder of two". Taking the gentler would be fairer, but would change puzzles that players have saves for.
 2. **Should Start over be undoable?** It sits beside Undo, and drops the week at once. Notes and records stay.
-3. **Should a damaged save be salvaged street by street?** One bad value now sets aside all of it. Its text is kept in the browser, but the page can't bring it back.
-4. **Should a record have to be earned?** One that's typed into the save is believed, even at −3 days. Checking it would mean saving the winning week, which today's records don't have.
-5. **Should each tab keep its own street?** They now all follow whichever was used last.
+3. **Should a record have to be earned?** One that's typed into the save is believed, even at −3 days. Checking it would mean saving the winning week, which today's records don't have.
+4. **Should each tab keep its own street?** They now all follow whichever was used last.
 
 ## How to play
 
@@ -70,7 +69,7 @@ These are claims in site/src/rules.
 
 - They cover the rules' functions. What game.stet and the views pass to those, and what they draw and save, is only tested.
 - They say nothing of a call that panics or never ends. Indexes and sums that the compiler hasn't proved safe are checked at run time, and that the generator finds each street is only tested.
-- A save is checked as it's read, for a street from 1 to 100 and notes from 1 to 5. One that fails anywhere is set aside whole, and the page says so. A record in a save is taken on trust, so one that's edited to be impossible can never be beaten.
+- A save is checked as it's read, for streets from 1 to 100 and notes from 1 to 5. A record in a save is taken on trust, so one that's edited to be impossible can never be beaten.
 
 ### Only tested
 
@@ -81,6 +80,7 @@ These are claims in site/src/rules.
 - Only a peace in the street's fewest days earns a star.
 - Streets shows every street's record, on a postcard or a tile, marks the current street, and totals all 100.
 - Progress survives a reload, and a browser that's killed a few seconds later. A game that an earlier version saved is carried on. A tab that's behind doesn't erase another tab's records or other notes. If that street's week has changed, a move or an Undo in it only brings it up to date. A browser can still lose one of two saves that are made within milliseconds.
+- A damaged save loses only its damaged parts, then and after the next move. The parts are the current street, which falls back to Peg Lane, and each street's week, notes and record. Whatever is under a number that's no street is dropped. The page warns until it next saves, and the damaged text is kept in the browser. A sound save opens as it was, with no warning, and a move that the rules refuse isn't damage.
 - When another tab changes the street or the week, this one follows, puts back its card and drops the cat's advice.
 - Nothing on the page tells of a peace before the picture has shown it.
 - What the page shows and does. Page tests read back the bedsheets, chronicles, cards, commentary and reports through whole weeks on nine streets, and also each ending, and the forecasts and prices with right, wrong and blank notes. The drawings themselves were only looked at.
@@ -90,9 +90,11 @@ These are claims in site/src/rules.
 - The towers make up their minds together at dusk, so both may strike in one night.
 - A mishap is blamed on the other tower, which counts it as if it had done it.
 - A favor or a repayment adds to what its giver feels owed, and takes from what its receiver does.
+- A save is set aside whole if it isn't JSON, or if it's damaged and has no part that can be read.
+- A street that's saved twice counts as damage. It keeps the quicker record, and the first week and notes that aren't blank.
 
 ## The code
 
-In site/src, rules/ has the game with no vars or views, rules/proofs/ has the solver's lemmas, game.stet has the state, stories.stet has the chronicles' words, art/ has the drawings and views/ has the controls. test/ has a script that kills a real browser.
+In site/src, rules/ has the game with no vars or views, rules/proofs/ has the solver's lemmas, game.stet has the state, saving.stet keeps it in the browser, stories.stet has the chronicles' words, art/ has the drawings and views/ has the controls. test/ has a script that kills a real browser.
 
 The page uses Stet's look, icons and widgets. It leaves out extra/data_table, since a forecast is six values with nothing to sort or filter, and extra/undo, since a feud is replayed from its list of deeds and Undo just drops the last. It has no toasts or tooltips, so that whatever it has to say stays in view, on a phone too.

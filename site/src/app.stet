@@ -7,9 +7,16 @@ import ./views/hint { Hint }
 import ./views/scene { Scene }
 import ./views/week { Week }
 import ./game
+import ./saving { Condition }
 import ./views/dossier { Dossier }
 
 type Popup = hint | help | streets
+
+table warning_of(condition: Condition) -> Str? {
+  :missing or :sound => none
+  :salvaged          => "Part of your saved game couldn't be read. The rest has been kept."
+  :unreadable        => "Your saved game couldn't be read, so the page has opened without it."
+}
 
 view Page() {
   var popup: Popup? = none
@@ -34,10 +41,8 @@ view Page() {
     </header>
     <main>
       <div class="middle">
-        if game.is_save_unreadable {
-          <p class="alert warning" role="alert">
-            "Your saved game couldn't be read, so the page has opened without it."
-          </p>
+        if warning_of(game.save_condition) is some(warning) {
+          <p class="alert warning" role="alert">{warning}</p>
         }
         <div class="picture" id="picture"><Scene/><Week/></div>
         <Hand/>

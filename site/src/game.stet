@@ -1,5 +1,4 @@
 // The state of play, and everything that changes it.
-import storage
 import ./rules/acts { Act, Concern }
 import ./rules/beats { Beat, account_at, owed_at }
 import ./rules/feud { Entry }
@@ -8,21 +7,23 @@ import ./rules/progress { Progress, replay }
 import ./rules/sides { Side }
 import ./rules/city { StreetNumber, street_at }
 import ./rules/tower { Weight }
+import ./saving { saved_game }
 
 var picked: Act? = none
 pub var beat = Beat.still
 
 // Only the area :unsent outlasts a browser that's killed. Earlier versions saved in :local, so
 // that's read until there's a save here.
-live old_save = storage.slot("both-towers", Progress())
+live old_save = saved_game(:local, Progress())
+live saved = saved_game(:unsent, @old_save.progress, on.outside_change: skip_ahead())
 
-live saved =
-  storage.slot("both-towers", @old_save.value, area: :unsent, on.outside_change: skip_ahead())
+pub live save_condition = if @saved.condition == :missing {
+  @old_save.condition
+} else {
+  @saved.condition
+}
 
-pub live is_save_unreadable =
-  @saved.is_unreadable or (@saved.found is none and @old_save.is_unreadable)
-
-pub live progress = @saved.value
+pub live progress = @saved.progress
 pub live number = @progress.street
 pub live street = street_at(@number)
 pub live visit = @progress.visit(@number)

@@ -68,6 +68,31 @@ test "a save of which nothing can be read opens a new game, and says so" {
   expect in_streets(tab, ".tally") == ["0 of 100 streets at peace, 0 with a star."]
 }
 
+test "a note, an Undo or a change of street saves what was salvaged, as a day does" {
+  tab = open_save(bad_note)
+  presses: List<Text> = each(["Quince: food is worth 5"], ["Undo"], ["Streets", "Peg Lane"])
+  for button in presses { tab.click(button) }
+  tab.reload()
+  expect tab.count(css(".warning")) == 0
+  expect in_streets(tab, ".record")[..3] == records_beside_bad_note
+  expect tab.stored(:unsent, "both-towers.unread") == some(Text(bad_note))
+}
+
+test "a second damaged text is kept beside the first, even if there was no room at first" {
+  tab = open_save("not JSON")
+  play_days(tab, [none])
+  tab.store(:unsent, "both-towers", bad_note)
+  tab.set_storage_full(true)
+  play_days(tab, [none])
+  tab.set_storage_full(false)
+  play_days(tab, [none])
+  tab.reload()
+  expect tab.is_visible("Thursday morning")
+  expect in_streets(tab, ".record")[..3] == records_beside_bad_note
+  expect tab.stored(:unsent, "both-towers.unread") == some(Text("not JSON"))
+  expect tab.stored(:unsent, "both-towers.unread.2") == some(Text(bad_note))
+}
+
 // The week, the notes and the record of two streets.
 table Part     | sound: Str                        | damaged: Str                    | dropped: Str {
   early_week   | `[{"act":"sign","loser":"east"}]` | `[null,{"act":"sign"}]`         | `[]`
@@ -92,8 +117,9 @@ test "whichever parts are damaged, the next move saves all the others" {
   broken = Part.all.filter(_ => each(false, true))
   save = save_of(part => if broken.has(part) { part.damaged } else { part.sound })
 
-  // The tab may have opened with this save, or have heard of it, or be yet to hear.
+  // The tab has read an earlier save. It may open again, or hear of this one, or be yet to hear.
   tab = open_tab("/")
+  tab.store(:unsent, "both-towers", `{"street":1}`)
   (is_heard, is_reloaded) = each((true, true), (true, false), (false, false))
   tab.store(:unsent, "both-towers", save, is_heard: is_heard)
   if is_reloaded { tab.reload() }

@@ -1,7 +1,7 @@
 // What the player has done. Everything else is worked out from this.
 import json { Json }
 import ./acts { Act, Concern }
-import ./city { StreetNumber }
+import ./city { StreetNumber, last_street }
 import ./notes { Notes }
 import ./sides { Both, Side }
 import ./streets { Street }
@@ -98,6 +98,8 @@ fn inked(take notes: Notes, standards: Standards, known: [Concern]) -> Notes {
 }
 
 pub type Progress { pub readonly street: StreetNumber = 1, visits: Map<Int, Visit> = Map() }
+  // A save is checked for this as it's read.
+  claim every number, _ in @visits { 1 <= number <= last_street }
   // Other files can't write these fields, so nothing that the player does costs them a record.
   claim every method { keeps_records(old self, self) }
   // The player's work never goes to a street that they aren't shown.
@@ -121,6 +123,12 @@ spec fn works_only_on(number: StreetNumber, earlier: Progress, later: Progress) 
 }
 
 pub fn Progress.new() -> Progress { Progress {} }
+
+pub fn Progress.restore(street: StreetNumber, take visits: Map<Int, Visit>) -> Progress {
+  proved require every number, _ in visits { 1 <= number <= last_street }
+
+  Progress { street, visits }
+}
 
 pub fn Progress.visit(self, street: StreetNumber) -> Visit { @visits.get(street) else Visit {} }
 

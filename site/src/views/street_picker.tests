@@ -155,7 +155,7 @@ test "a saved game is only followed as far as it keeps the rules" {
     `{"visits":[[1,{"deeds":[null,{"act":"goat","loser":"west"},null]}]]}`,
   )
   tab.reload()
-  expect tab.is_visible("Tuesday morning")
+  expect tab.is_visible("Tuesday morning") and tab.count(css(".warning")) == 0
   spend_day(tab, "Just sweep the yard today")
   expect tab.is_visible("Wednesday morning")
 }
@@ -197,7 +197,7 @@ test "a game that was saved on a numbered street comes back as the same puzzle" 
 
 test "a save that can't be read opens on the first street" {
   tab = open_street("Mangle Row")
-  bad_note = `{"street":2,"visits":[[2,{"penciled":{"west":{"food":6},"east":{}}}]]}`
+  bad_note = `{"visits":[[2,{"penciled":{"west":{"food":6},"east":{}}}]]}`
   tab.store(:unsent, "both-towers", each("not JSON", `{"street":101}`, `{"street":0}`, bad_note))
   tab.reload()
   expect tab.is_visible("Peg Lane") and tab.texts(css(".total")) == ["is owed 12", "is owed 9"]
@@ -218,7 +218,7 @@ test "a game that an earlier version saved is carried on, and its save is left a
 }
 
 test "the player is told of a save that can't be read, and its text outlasts their next move" {
-  damaged = `{"street":2,"visits":[[1,{"best":2}],[2,{"penciled":{"west":{"food":6},"east":{}}}]]}`
+  damaged = `{"street":2,"visits":[[1,{"be`
   (area, kept_as): (TabStorageArea, Str) =
     each((:unsent, "both-towers.unread"), (:local, "both-towers"))
   tab = open_tab("/")
