@@ -2,7 +2,7 @@
 import json
 import test_tabs { BrowserTab, TabStorageArea, css, open_tab }
 import ./rules/progress { Progress }
-import ./views/playing { play_days }
+import ./views/playing { play_days, two_day_peace }
 
 with test_tabs
 
@@ -60,6 +60,23 @@ test "a street that doesn't exist and an act that doesn't exist cost no other pa
   tab.click("Mangle Row")
   expect tab.is_visible("Damson and Quince have been getting even for sixty years.")
   expect tab.attribute("Damson: food is worth 1", "aria-pressed") == "true"
+}
+
+test "a record that its street doesn't allow is dropped, and can then be earned" {
+  tab = open_save(
+    `{"visits":[[1,{"best":-3}],[2,{"best":2}],[3,{"best":8}],[4,{"best":7}],[7,{"best":5}],[8,{"best":2}]]}`
+  )
+  tab.click("Streets")
+  expect tab.texts(css(".record"))[..4]
+    == ["Still feuding", "Still feuding", "Still feuding", "Peace in 7 days. Try for 4."]
+  expect tab.is_visible("7th Street: ★ Peace in 5 days")
+  expect tab.is_visible("8th Street: Still feuding")
+  expect tab.texts(css(".tally")) == ["2 of 100 streets at peace, 1 with a star."]
+  tab.click("Close")
+  expect tab.texts(css(".warning")) == [salvaged]
+
+  play_days(tab, two_day_peace)
+  expect in_streets(tab, ".record")[0] == "★ Peace in 2 days"
 }
 
 test "a save of which nothing can be read opens a new game, and says so" {
