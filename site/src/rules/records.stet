@@ -5,6 +5,14 @@ import ./progress { Progress }
 pub type Record = feuding | settled(days: Int) | starred(days: Int)
 
 pub fn record_on(progress: Progress, number: StreetNumber) -> Record {
+  // It's the street's own record, the street allows it, and just the fewest days have a star.
+  spec best = progress.visit(number).best
+  claim match result {
+    :feuding => best is none
+    :settled(days) => best == some(days) and fewest_days_on(number) < days <= 7
+    :starred(days) => best == some(days) and days == fewest_days_on(number)
+  }
+
   days = progress.visit(number).best else return :feuding
   if days <= fewest_days_on(number) { :starred(days) } else { :settled(days) }
 }
