@@ -11,8 +11,7 @@ It's a page of HTML and SVG, written in Stet. Stet's pages are experimental, and
 
 1. **Which of two equal revenges should a tower take?** On 52 streets, a tower knows two that are worth the same to it. It takes the first in a list that the player can't see, so only the forecast says which. On 25 of them that can be the one its victim minds more, though the handbook says "the milder of two". Taking the gentler would be fairer, but would change puzzles that players have saves for.
 2. **Should Start over be undoable?** It sits beside Undo, and drops the week at once. Notes and records stay.
-3. **Should a record have to be earned?** One that's typed into the save is believed, even at −3 days. Checking it would mean saving the winning week, which today's records don't have.
-4. **Should each tab keep its own street?** They now all follow whichever was used last.
+3. **Should each tab keep its own street?** They now all follow whichever was used last.
 
 ## How to play
 
@@ -56,6 +55,7 @@ These are claims in site/src/rules.
 **Your records**
 
 - Changing a week's moves changes that street's record just when they make peace sooner than it, or for the first time. The record is then the number of days that they took. Your notes and the other streets are left alone.
+- Every record is from its street's fewest days to seven, and has a star just when it's the fewest.
 - Penciling, playing, undoing and changing streets never worsen or erase a record.
 - A change to a week is taken just when the saved week is the one that it was made from, so it never drops a day that you haven't seen.
 - Penciling or changing a week leaves you on that street, wherever another tab had gone.
@@ -69,7 +69,8 @@ These are claims in site/src/rules.
 
 - They cover the rules' functions. What game.stet and the views pass to those, and what they draw and save, is only tested.
 - They say nothing of a call that panics or never ends. Indexes and sums that the compiler hasn't proved safe are checked at run time, and that the generator finds each street is only tested.
-- A save is checked as it's read, for streets from 1 to 100 and notes from 1 to 5. A record in a save is taken on trust, so one that's edited to be impossible can never be beaten.
+- A save is checked as it's read, for streets from 1 to 100, notes from 1 to 5 and records that their streets allow. Any such record is believed.
+- That a newly won record isn't below its street's fewest days is checked on every move. Those days come from a table, which is only tested against the streets.
 
 ### Only tested
 
@@ -77,10 +78,9 @@ These are claims in site/src/rules.
 - Each street can be settled in the number of days that it says, and no sooner.
 - Every act and street is the one that players have saved games for. They're compared with site/src/rules/published.txt.
 - The cat looks as far as Sunday from Tuesday on, and at least six days ahead on Monday, which is all that any street needs.
-- Only a peace in the street's fewest days earns a star.
-- Streets shows every street's record, on a postcard or a tile, marks the current street, and totals all 100.
+- Streets shows every street's record and star, on a postcard or a tile, marks the current street, and totals all 100.
 - Progress survives a reload, and a browser that's killed a few seconds later. A game that an earlier version saved is carried on. A tab that's behind doesn't erase another tab's records or other notes. If that street's week has changed, a move or an Undo in it only brings it up to date. A browser can still lose one of two saves that are made within milliseconds.
-- A damaged save loses only its damaged parts, then and after the next move. The parts are the current street, which falls back to Peg Lane, and each street's week, notes and record. Whatever is under a number that's no street is dropped. The page warns until it next saves, and the damaged text is kept in the browser. A sound save opens as it was, with no warning, and a move that the rules refuse isn't damage.
+- A damaged save loses only its damaged parts, then and after the next move. The parts are the current street, which falls back to Peg Lane, and each street's week, notes and record. A record that its street doesn't allow is dropped, and so is whatever is under a number that's no street. The page warns until it next saves, and the damaged text is kept in the browser. A sound save opens as it was, with no warning, and a move that the rules refuse isn't damage.
 - When another tab changes the street or the week, this one follows, puts back its card and drops the cat's advice.
 - Nothing on the page tells of a peace before the picture has shown it.
 - What the page shows and does. Page tests read back the bedsheets, chronicles, cards, commentary and reports through whole weeks on nine streets, and also each ending, and the forecasts and prices with right, wrong and blank notes. The drawings themselves were only looked at.

@@ -1,7 +1,7 @@
 // The numbered streets. Each is drawn from its number, so it's the same for every player.
 import random { Rng }
 import ./acts { Act, Kind }
-import ./feud { Feud, Setup }
+import ./feud { Feud, Setup, week }
 import ./round { Incident }
 import ./sides { Both, Side }
 import ./solver { quickest_peace }
@@ -37,10 +37,26 @@ pub fn street_name(number: StreetNumber) -> Text {
   if named_streets.get(number - 1) is some(named) { named.name } else { "{ordinal(number)} Street" }
 }
 
-// Drawing every street takes too long for a page, so this is worked out when the page is built.
-const all_fewest_days = List.filled_by(last_street, i => street_at(i + 1).fewest_days)
+// Drawing every street takes too long for a page, so these are written out, and tested against the
+// streets. They decide which saved records are believed.
+const all_fewest_days = [
+  2, 3, 3, 4, 5, 6, 5, 3, 4, 4,
+  4, 3, 5, 3, 4, 5, 5, 4, 4, 4,
+  5, 3, 5, 4, 5, 5, 3, 3, 5, 3,
+  3, 3, 4, 5, 3, 3, 3, 4, 4, 4,
+  3, 5, 5, 5, 3, 3, 4, 4, 4, 4,
+  4, 5, 5, 3, 3, 3, 5, 4, 3, 4,
+  5, 4, 4, 3, 4, 4, 5, 5, 4, 5,
+  4, 4, 5, 5, 4, 4, 4, 3, 4, 4,
+  4, 5, 5, 4, 5, 5, 5, 5, 4, 5,
+  4, 3, 5, 4, 4, 5, 4, 5, 4, 5,
+]
 
 pub fn fewest_days_on(number: StreetNumber) -> Int { all_fewest_days[number - 1] }
+
+pub fn is_possible_record(number: StreetNumber, days: Int) -> Bool {
+  fewest_days_on(number) <= days <= week
+}
 
 fn ordinal(number: Int) -> Text {
   match (number / 10 % 10, number % 10) {

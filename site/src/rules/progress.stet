@@ -1,7 +1,7 @@
 // What the player has done. Everything else is worked out from this.
 import json { Json }
 import ./acts { Act, Concern }
-import ./city { StreetNumber, last_street }
+import ./city { StreetNumber, is_possible_record }
 import ./notes { Notes }
 import ./sides { Both, Side }
 import ./streets { Street }
@@ -99,13 +99,19 @@ fn inked(take notes: Notes, standards: Standards, known: [Concern]) -> Notes {
 
 pub type Progress { pub readonly street: StreetNumber = 1, visits: Map<Int, Visit> = Map() }
   // A save is checked for this as it's read.
-  claim every number, _ in @visits { 1 <= number <= last_street }
+  claim every number, visit in @visits { is_sound(number, visit) }
   // Other files can't write these fields, so nothing that the player does costs them a record.
   claim every method { keeps_records(old self, self) }
   // The player's work never goes to a street that they aren't shown.
   claim every method { works_only_on(@street, old self, self) }
 
 pub Progress is Json
+
+// The street is a real one, and allows the record.
+fn is_sound(number: Int, visit: Visit) -> Bool {
+  street = StreetNumber.of(number) else return false
+  is_possible_record(street, visit.best else return true)
+}
 
 spec fn keeps_records(earlier: Progress, later: Progress) -> Bool {
   every number: StreetNumber {
@@ -125,7 +131,7 @@ spec fn works_only_on(number: StreetNumber, earlier: Progress, later: Progress) 
 pub fn Progress.new() -> Progress { Progress {} }
 
 pub fn Progress.restore(street: StreetNumber, take visits: Map<Int, Visit>) -> Progress {
-  proved require every number, _ in visits { 1 <= number <= last_street }
+  proved require every number, visit in visits { is_sound(number, visit) }
 
   Progress { street, visits }
 }
@@ -158,7 +164,9 @@ pub fn Progress.set_deeds(
 
   @street = number
   if @visit(number).deeds != seen { return false }
-  @visits[number] = @visit(number).with_deeds(street, deeds)
+  visit = @visit(number).with_deeds(street, deeds)
+  if not is_sound(number, visit) { panic("no street can be settled sooner than it says") }
+  @visits[number] = visit
   true
 }
 

@@ -1,6 +1,7 @@
 import ./beats { Beat, account_at }
 import ./city { street_at }
 import ./notes { forecast }
+import ./salvage { salvage }
 
 // This is in the form that the page saves, and has every part of it.
 const sample: Str = `{"street":2,"visits":[[1,{"deeds":[{"act":"rosette","loser":"east"},{"act":"quilt","loser":"west"}],"penciled":{"west":{},"east":{}},"best":2}],[2,{"deeds":[{"act":"sign","loser":"east"},null],"penciled":{"west":{"food":1,"laundry":4},"east":{"food":3,"laundry":3}}}]]}`
@@ -13,11 +14,12 @@ test "a save is read, and written back as it was" {
   expect json.encode(progress) == sample
 }
 
-test "a save with any one digit changed is either refused or can be played on" {
+test "a save with any one digit changed can be played on, whole or salvaged" {
   for at in 0..sample.size {
     if not sample[at].is_digit() { continue }
     for digit in 0..=9 {
-      progress = json.try_decode<Progress>("{sample[..at]}{digit}{sample[at + 1..]}") else continue
+      save = "{sample[..at]}{digit}{sample[at + 1..]}"
+      progress = json.try_decode<Progress>(save) else salvage(save) else panic("the rest is sound")
       expect_playable(progress.street, progress.visit(progress.street))
     }
   }

@@ -14,7 +14,7 @@ pub fn record_on(progress: Progress, number: StreetNumber) -> Record {
   }
 
   days = progress.visit(number).best else return :feuding
-  if days <= fewest_days_on(number) { :starred(days) } else { :settled(days) }
+  if days == fewest_days_on(number) { :starred(days) } else { :settled(days) }
 }
 
 // A starred street is at peace too.

@@ -1,6 +1,6 @@
 // Gets what it can out of a save that can't be read as a whole.
 import json { Json, Node }
-import ./city { StreetNumber }
+import ./city { StreetNumber, is_possible_record }
 import ./notes { Notes }
 import ./progress { Progress, Visit }
 import ./round { Incident }
@@ -29,7 +29,7 @@ pub fn salvage(text: Str) -> Progress? {
       if visit.penciled == Visit {}.penciled { visit.penciled = penciled }
     }
 
-    if sound<Int>(parts.at("best")) is some(days) {
+    if sound<Int>(parts.at("best")) is some(days) and is_possible_record(number, days) {
       edit visit = visits.get_or_insert(number, Visit {})
       visit.best = min(days, visit.best else days)
     }

@@ -1,4 +1,4 @@
-import ./city { last_street }
+import ./city { fewest_days_on, last_street }
 
 // Each of these is damage to a week, to notes, to a record, to a visit and to a street's number.
 const junk: List<Text> = [
@@ -30,6 +30,10 @@ test "every part that's sound is kept, and no other" (
 
     fields = Field.all.map(field => "\"{field.name}\":{values[Int(field)]}").join(",")
     written.push("[{number},\{{fields}\}]")
+    if visit.best is some(days) and (days < fewest_days_on(number) or days > 7) {
+      visit.best = none
+    }
+
     expected[number] = visit
   }
 
@@ -59,4 +63,16 @@ test "a street that's saved twice keeps the work from both, and the quicker reco
   twice = each(week + "," + notes, notes + "," + week)
   expect salvage(`{"visits":[` + twice + `]}`)
     == json.try_decode<Progress>(`{"visits":[` + both + `]}`)
+}
+
+test "on every street, a record is believed just when it's from the fewest days to seven" {
+  for number in 1..=last_street {
+    for days in -1..=9 {
+      save = "\{\"street\":1,\"visits\":[[{number},\{\"best\":{days}\}]]\}"
+      is_possible = fewest_days_on(number) <= days <= 7
+      expect (json.try_decode<Progress>(save) is not none) == is_possible
+      expect salvage(save).map(kept => kept.visit(number).best)
+        == some(if is_possible { some(days) } else { none })
+    }
+  }
 }
