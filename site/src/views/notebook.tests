@@ -41,6 +41,28 @@ test "a tower's revenges are listed from the mildest, with what each side makes 
   ]
 }
 
+test "the handbook and a tower's sleeve give both rules for ties, and don't promise the milder" {
+  tab = open_street("13th Street: Still feuding")
+  expect tab.attribute(css(".yard"), "aria-label")
+    == "Quince says it is owed 9. Damson says it is owed 35."
+
+  // To Damson, Salted sugar is worth 2 as well, and Quince would have counted it as 4 and not 10.
+  expect tab.texts(css("#tower-east .entry h3"))[0] == "2026 The mustache"
+  expect tab.texts(css(".entry:first-child .points")) == ["+10", "−2"]
+
+  (button, place) = each(
+    (Text("Rules"), css("dialog")),
+    (css("#tower-east [role=tab]", text: "Up their sleeve"), css(".how")),
+  )
+  tab.click(button)
+  expect tab.has_text(place, "Of two that are equally near, it takes the one that it values less.")
+  expect tab.has_text(
+    place,
+    "Of two that it values the same, it always takes the same one, and the forecast shows which.",
+  )
+  expect not tab.has_text(place, "milder")
+}
+
 // In truth, food and laundry are worth 1 each to Damson, and 3 each to Quince.
 const wrong_guesses: List<Text> = [
   "Damson: food is worth 2",
