@@ -57,3 +57,17 @@ pub fn Tower.revenge_for(self, owed: Int) -> Act? {
   if owed <= 0 { return none }
   @revenges.min_by(act => ((@worth(act) - owed).abs(), @worth(act)))
 }
+
+// These are the two promises that the page makes about ties, in the order that it makes them.
+pub proof fn ties_go_as_told(tower: Tower, owed: Int, owed_later: Int) {
+  claim if tower.revenge_for(owed) is some(act) {
+    every other in tower.revenges {
+      is_as_near = (tower.worth(other) - owed).abs() == (tower.worth(act) - owed).abs()
+      if is_as_near { tower.worth(act) <= tower.worth(other) }
+    }
+  }
+
+  claim if tower.revenge_for(owed) is some(act) and tower.revenge_for(owed_later) is some(later) {
+    if tower.worth(act) == tower.worth(later) { act == later }
+  }
+}
