@@ -7,19 +7,13 @@ It's a page of HTML and SVG, written in Stet. Stet's pages are experimental, and
     stet run                             # serves it on port 8080, and needs Node 22.15 or later
     stet test --scripts && stet prove    # needs Chromium and Python 3
 
-## Open questions for the owner
-
-1. **Which of two equal revenges should a tower take?** On 52 streets, a tower knows two that are worth the same to it. It takes the first in a list that the player can't see, so only the forecast says which. On 25 of them that can be the one its victim minds more, though the handbook says "the milder of two". Taking the gentler would be fairer, but would change puzzles that players have saves for.
-2. **Should Start over be undoable?** It sits beside Undo, and drops the week at once. Notes and records stay.
-3. **Should each tab keep its own street?** They now all follow whichever was used last.
-
 ## How to play
 
 1. **Read the chronicles.** Every act is made of sleep, food, laundry and pride, and each tower gives each of those from 1 to 5 points a unit. Pencil in your guesses, and the chronicle ticks the entries that they fit.
 2. **Spend a day.** Pick a card, and choose which way round to do it. Look for what one tower gives cheaply and the other prizes. The forecast comes from your notes, so it's only as good as they are.
 3. **Mind the night.** A tower that feels owed at dusk gets even. There's peace on the first morning when neither feels owed.
 
-Six named streets teach the game, and 94 more are generated from their numbers, each with its own pair of towers. Streets shows your record on all 100, with a star where nobody could do it sooner. Undo is free, the cat gives hints, and your progress is saved in the browser.
+Six named streets teach the game, and 94 more are generated from their numbers, each with its own pair of towers. Streets shows your record on all 100, with a star where nobody could do it sooner. Undo is free, but Start over can't be undone. The cat gives hints, and your progress is saved in the browser, where all tabs follow one street.
 
 ## The rules that it keeps
 
@@ -36,7 +30,7 @@ These are claims in site/src/rules.
 **The night**
 
 - A tower retaliates only if it feels owed at dusk. It then always does, unless that day's mishap was its own. The sixty years of history follow this rule too.
-- Of the revenges that it knows, it takes the one nearest that amount by its own standards, and the one that it values less if two are equally near. If it values them the same, it takes the first in its street's own list, which the page doesn't show. The revenge falls on the other tower.
+- Of the revenges that it knows, it takes the one nearest that amount by its own standards, and the one that it values less if two are equally near. If it values them the same, it always takes the same one, whichever its victim minds more. That's the first in its street's own list, which the page doesn't show. The revenge falls on the other tower.
 
 **The week**
 
@@ -97,4 +91,4 @@ These are claims in site/src/rules.
 
 In site/src, rules/ has the game with no vars or views, rules/proofs/ has the solver's lemmas, game.stet has the state, saving.stet keeps it in the browser, stories.stet has the chronicles' words, art/ has the drawings and views/ has the controls. test/ has a script that kills a real browser.
 
-The page uses Stet's look, icons and widgets. It leaves out extra/data_table, since a forecast is six values with nothing to sort or filter, and extra/undo, since a feud is replayed from its list of deeds and Undo just drops the last. It has no toasts or tooltips, so that whatever it has to say stays in view, on a phone too.
+The page uses Stet's look, icons and widgets. It leaves out extra/data_table, since a forecast is six values with nothing to sort or filter, and extra/undo, since a feud is replayed from its list of deeds and Undo just drops the last. It leaves out widgets/list_keys, which moves along one row or column, since the tiles wrap and a street's number can be typed. It has no toasts or tooltips, so that whatever it has to say stays in view, on a phone too.

@@ -236,7 +236,7 @@ pub table rule_of(kind: Kind) -> Str {
   :favor     => "Either tower will send a favor if you ask."
   :repayment => "A tower will only repay if it doesn't feel owed."
   :mishap    => "The victim blames the other tower, but is too busy to strike tonight."
-  :revenge   => "A tower that feels owed at dusk picks the revenge nearest that amount, or the milder of two."
+  :revenge   => "A tower that feels owed at dusk picks the revenge nearest that amount. Of two that are equally near, it takes the one that it values less. Of two that it values the same, it always takes the same one, and the forecast shows which."
 }
 
 pub const weekdays: List<Text> = [

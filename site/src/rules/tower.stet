@@ -37,8 +37,8 @@ pub data Tower { standards: Standards, revenges: Revenges }
 
 pub fn Tower.worth(self, act: Act) -> Int { @standards.worth(act) }
 
-// No other revenge is nearer to the amount, and none that's just as near is milder. Of two that are
-// worth the same it's always the first, and saved weeks depend on that.
+// No other revenge is nearer to the amount, and none that's just as near is worth less to this
+// tower. Of two that are worth the same it's always the first, and saved weeks depend on that.
 pub spec fn Tower.is_nearest(self, act: Act, owed: Int) -> Bool {
   miss = (@worth(act) - owed).abs()
   @revenges.has(act) and every i, other in @revenges {

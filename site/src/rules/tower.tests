@@ -20,7 +20,7 @@ test "the nearest revenge may fall short or go too far" {
   expect light_sleepers.revenge_for(900) == some(:rooster)
 }
 
-test "of two revenges that are equally near, a tower takes the milder" {
+test "of two revenges that are equally near, a tower takes the one that it values less" {
   expect light_sleepers.revenge_for(7) == some(:socks)
   expect Tower { ..light_sleepers, revenges: [:doorbell, :socks] }.revenge_for(7) == some(:socks)
 }

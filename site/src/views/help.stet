@@ -18,7 +18,7 @@ pub view Help(on.close) {
     <Tip act={:apology} title="Repayments are large.">{rule_of(:repayment)}</Tip>
     <Tip act={:pipe} title="Mishaps buy time.">{rule_of(:mishap)}</Tip>
     <Tip act={:tuba} title="Mind the night.">
-      {rule_of(:revenge)}" Its victim always thinks that it went too far."
+      {rule_of(:revenge)}" A revenge's victim always thinks that it went too far."
     </Tip>
     <Tip act={:feast} title="Make peace.">
       "You have seven days to reach a morning on which neither tower feels owed."
