@@ -30,7 +30,7 @@ These are claims in site/src/rules.
 **The night**
 
 - A tower retaliates only if it feels owed at dusk. It then always does, unless that day's mishap was its own. The sixty years of history follow this rule too.
-- Of the revenges that it knows, it takes the one nearest that amount by its own standards, and the one that it values less if two are equally near. If it values them the same, it always takes the same one, whichever its victim minds more. That's the first in its street's own list, which the page doesn't show. The revenge falls on the other tower.
+- Of the revenges that it knows, it takes the one nearest that amount by its own standards, and the one that it values less if two are equally near. If it values them the same, it always takes the same one, even if its victim would mind the other less. That's the first in its street's own list, which the page doesn't show. The revenge falls on the other tower.
 
 **The week**
 
@@ -64,7 +64,7 @@ These are claims in site/src/rules.
 - They cover the rules' functions. What game.stet and the views pass to those, and what they draw and save, is only tested.
 - They say nothing of a call that panics or never ends. Indexes and sums that the compiler hasn't proved safe are checked at run time, and that the generator finds each street is only tested.
 - A save is checked as it's read, for streets from 1 to 100, notes from 1 to 5 and records that their streets allow. Any such record is believed.
-- That a newly won record isn't below its street's fewest days is checked on every move. Those days come from a table, which is only tested against the streets.
+- A street's fewest days come from a table, which is only tested against the streets. A move that would set a quicker record would be stopped by a check at run time.
 
 ### Only tested
 
