@@ -15,6 +15,19 @@ It's a page of HTML and SVG, written in Stet. Stet's pages are experimental, and
 
 Six named streets teach the game, and 94 more are generated from their numbers, each with its own pair of towers. Streets shows your record on all 100, with a star where nobody could do it sooner. Undo is free, but Start over can't be undone. The cat gives hints, and your progress is saved in the browser, where all tabs follow one street.
 
+Once all eight notes are filled in, sweeping has a forecast too. It still takes one press.
+
+### The avenues
+
+Twelve avenues, all open from the start, have the streets' rules and two more.
+
+- **No trick works twice.** A revenge that a tower takes during your week is spent, and is crossed out in "Up their sleeve". The tower chooses the nearest of those it has left, with ties as before. With none left it does nothing, and stays owed. Undo and Start over give them back.
+- **The almanac** is fixed for each avenue, and all seven days of it are always shown. In rain, no favor can be sent. In wind, favors go only with the wind. A tower that's out takes no revenge that night, spends none and stays owed, but can still suffer one. Weather never stops a repayment, a mishap, sweeping or a revenge.
+
+When an owed tower doesn't strike, forecasts and reports give the first reason that applies: "too busy", "out tonight" or "nothing left". The sixty years of history have no almanac, may repeat a revenge, and spend none.
+
+The first avenue introduces spent revenges, the next three rain, wind and outings, and the rest mix them. Their fewest days never fall, from three to seven. From the fifth on, taking the best forecast each morning always loses. Peace on Line's End or 100th Street offers the first avenue, and each but the last leads to the next. Notes, records, saving, salvage and tabs work as on streets, and Streets totals the avenues on a line of their own.
+
 ## The rules that it keeps
 
 ### Proved
