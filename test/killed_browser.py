@@ -16,6 +16,7 @@ import threading
 import time
 
 CHROMIUM = os.environ.get("CHROME_PATH") or os.environ.get("CHROME") or "chromium"
+STREET = "Mangle Row: Still feuding"
 NOTE = "Quince: food is worth 5"
 
 
@@ -88,7 +89,7 @@ def main():
 
     with tempfile.TemporaryDirectory(ignore_cleanup_errors=True) as profile:
         with open_until_killed(profile, address) as tab:
-            for label in ["Streets", "Mangle Row", NOTE, "Just sweep the yard today"]:
+            for label in ["Streets", STREET, NOTE, "Just sweep the yard today"]:
                 tab.click(label)
             tab.expect_game("The note and the day weren't taken.")
 

@@ -1,4 +1,5 @@
 import test_tabs { css, open_tab }
+import ./views/playing { way_to }
 
 with test_tabs
 
@@ -43,7 +44,7 @@ test "on a phone, the page fits, and it scrolls to the choice and then to the ya
   tab = open_tab("/")
   tab.resize(360, 640)
   tab.click("Streets")
-  tab.click("Wringer Road")
+  tab.click(way_to("Wringer Road"))
   tab.click("The warm fridge")
   expect not tab.overflows_horizontally(css("html"))
   expect tab.bounding_box("Stage it at Thistle").y < 600.0

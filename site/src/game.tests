@@ -16,7 +16,7 @@ const loose_ends: List<List<Text>> = [
 ]
 
 const moves: List<List<Text>> = [
-  ["Streets", "Starch Street"],
+  ["Streets", "Starch Street: Still feuding"],
   ["Dumpling soup", "Send from Damson to Quince"],
   ["Undo"],
 ]

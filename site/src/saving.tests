@@ -2,7 +2,7 @@
 import json
 import test_tabs { BrowserTab, TabStorageArea, css, open_tab }
 import ./rules/progress { Progress }
-import ./views/playing { play_days, two_day_peace }
+import ./views/playing { play_days, two_day_peace, way_to }
 
 with test_tabs
 
@@ -57,7 +57,7 @@ test "a street that doesn't exist and an act that doesn't exist cost no other pa
   expect tab.texts(css(".street, .warning")) == ["Peg Lane", salvaged]
   expect in_streets(tab, ".tally") == ["1 of 100 streets at peace, 1 with a star."]
   tab.click("Streets")
-  tab.click("Mangle Row")
+  tab.click(way_to("Mangle Row"))
   expect tab.is_visible("Damson and Quince have been getting even for sixty years.")
   expect tab.attribute("Damson: food is worth 1", "aria-pressed") == "true"
 }
@@ -87,7 +87,7 @@ test "a save of which nothing can be read opens a new game, and says so" {
 
 test "a note, an Undo or a change of street saves what was salvaged, as a day does" {
   tab = open_save(bad_note)
-  presses: List<Text> = each(["Quince: food is worth 5"], ["Undo"], ["Streets", "Peg Lane"])
+  presses: List<Text> = each(["Quince: food is worth 5"], ["Undo"], ["Streets", way_to("Peg Lane")])
   for button in presses { tab.click(button) }
   tab.reload()
   expect tab.count(css(".warning")) == 0

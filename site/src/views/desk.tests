@@ -1,6 +1,6 @@
 import test_tabs { BrowserTab, css, open_tab, wait }
 import ./playing {
-  begin_day, deed, open_street, play_days, spend_day, sunday_peace, three_day_peace,
+  begin_day, deed, open_street, play_days, spend_day, sunday_peace, three_day_peace, way_to,
 }
 import ../rules/city { street_at }
 import ../rules/feud { Feud }
@@ -16,7 +16,7 @@ test "a card shows what each tower thinks it's worth, as far as the notes go" {
     == ["Juniper: 4", "Juniper: 19", "Juniper: 20", "Juniper: 16"]
 
   tab.click("Streets")
-  tab.click("Mangle Row")
+  tab.click(way_to("Mangle Row"))
   expect tab.texts(css(".worth.side-west"))
     == ["Damson: ?", "Damson: 20", "Damson: ?", "Damson: ?", "Damson: 15"]
   tab.click("A prize rosette")
@@ -54,7 +54,7 @@ test "a card that's picked on one street isn't picked on the next" {
   expect tab.count(css(".way")) == 2
   mover = if each(false, true) { open_tab("/") } else { tab }
   mover.click("Streets")
-  mover.click("Mangle Row")
+  mover.click(way_to("Mangle Row"))
   wait(200ms)
   expect tab.is_visible("Mangle Row") and tab.count(css(".way")) == 0
 }

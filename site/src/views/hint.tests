@@ -1,5 +1,5 @@
 import test_tabs { BrowserTab, css, open_tab, wait }
-import ./playing { open_street, play_days, spend_day, sunday_peace }
+import ./playing { open_street, play_days, spend_day, sunday_peace, way_to }
 
 with test_tabs
 
@@ -78,7 +78,7 @@ test "the cat takes back its advice when another tab goes to a different street"
   tab.click("Check my notes")
   expect tab.texts(css(".secret")) == ["Your notes are right."]
   other.click("Streets")
-  other.click("Starch Street")
+  other.click(way_to("Starch Street"))
   wait(200ms)
   expect tab.texts(css(".street, .hint h2, .secret")) == ["Starch Street", "Peace is 3 days away."]
 }

@@ -1,5 +1,5 @@
 import test_tabs { BrowserTab, css, open_tab }
-import ./playing { open_street, spend_day }
+import ./playing { open_street, spend_day, way_to }
 
 with test_tabs
 
@@ -13,7 +13,7 @@ test "the first street's standards are known, and can't be changed" {
 test "a chronicle marks the entries that a guess fits, and those that it doesn't" {
   tab = open_tab("/")
   tab.click("Streets")
-  tab.click("Mangle Row")
+  tab.click(way_to("Mangle Row"))
   tab.click("Damson: food is worth 2")
 
   // The beet balloons get no mark, since laundry is still blank.
@@ -42,7 +42,7 @@ test "a tower's revenges are listed from the mildest, with what each side makes 
 }
 
 test "the handbook and a tower's sleeve give both rules for ties, and don't promise the milder" {
-  tab = open_street("13th Street: Still feuding")
+  tab = open_street("13th Street")
   expect tab.attribute(css(".yard"), "aria-label")
     == "Quince says it is owed 9. Damson says it is owed 35."
 
@@ -140,7 +140,7 @@ test "notes outlast undoing, starting over and a visit to another street" {
   tab.click(each("Undo", "Start over"))
   for street in ["Starch Street", "Mangle Row"] {
     tab.click("Streets")
-    tab.click(street)
+    tab.click(way_to(street))
     expect tab.count(css(".scale [aria-pressed=true]"))
       == if street == "Mangle Row" { 8 } else { 0 }
   }

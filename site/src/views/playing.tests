@@ -5,10 +5,13 @@ import ../rules/round { Incident }
 import ../rules/sides { Side }
 import ../stories { story }
 
+// A postcard or a tile in Streets, whatever its record.
+pub fn way_to(name: Str) -> Text { css("dialog [aria-label^=\"{name}:\"]") }
+
 pub fn open_street(name: Str) -> BrowserTab {
   tab = open_tab("/")
   tab.click("Streets")
-  tab.click(name)
+  tab.click(way_to(name))
   tab
 }
 

@@ -106,3 +106,22 @@ test "on a phone, the tiles fit, and are large enough to tap" {
   tab.click(tile(99))
   expect tab.is_visible("99th Street")
 }
+
+test "a screen reader hears each postcard's record" {
+  tab = open_tab("/")
+  tab.store(:unsent, "both-towers", `{"visits":[[2,{"best":3}],[3,{"best":4}]]}`)
+  tab.click("Streets")
+  expect [1, 2, 3].map(number => tab.name_of(css(".streets > :nth-child({number})"))) == [
+    "Peg Lane: Still feuding",
+    "Mangle Row: ★ Peace in 3 days",
+    "Starch Street: Peace in 4 days. Try for 3.",
+  ]
+}
+
+test "on a phone, Close is beside the heading" {
+  tab = open_tab("/")
+  tab.resize(each(320, 390), 640)
+  tab.click("Streets")
+  (heading, close) = (tab.bounding_box(css("dialog h2")), tab.bounding_box("Close"))
+  expect close.x >= heading.x + heading.width and close.y < heading.y + heading.height
+}

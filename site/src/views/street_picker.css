@@ -1,5 +1,6 @@
 .picker { width: min(880px, 94vw); max-width: none }
-header { display: flex; align-items: center; justify-content: space-between; gap: 8px }
+header { display: flex; flex-wrap: nowrap; align-items: center; justify-content: space-between; gap: 8px }
+header button { flex: none }
 .streets { display: grid; grid-template-columns: repeat(auto-fill, minmax(min(230px, 45%), 1fr)); gap: 12px }
 .postcard { display: flex; flex-direction: column; align-items: stretch; justify-content: start; gap: 0; overflow: hidden; padding: 0 0 8px; border: 2px solid var(--ink); border-radius: 8px; background: white; text-align: center }
 .postcard:hover, .postcard[aria-current="true"] { background: #fdf2c6 }
@@ -20,6 +21,7 @@ input { width: 5em }
 
 @media (max-width: 679px) {
   .picker { padding: 16px 12px }
+  h2 { font-size: 20px }
   .tally { font-size: 15px }
 }
 

@@ -46,7 +46,7 @@ view Postcard(number: StreetNumber, on.choose) {
 
   <button
     class="plain postcard"
-    aria-label={street.name}
+    aria-label="{street.name}: {wording(number)}"
     aria-current={number == game.number}
     style.--west={street.houses.west.color}
     style.--east={street.houses.east.color}

@@ -1,6 +1,6 @@
 import test_tabs { BrowserTab, TabStorageArea, css, open_blank_tab, open_tab, wait }
 import ./playing {
-  deed, open_street, play_days, spend_day, sunday_peace, three_day_peace, two_day_peace,
+  deed, open_street, play_days, spend_day, sunday_peace, three_day_peace, two_day_peace, way_to,
 }
 
 with test_tabs
@@ -86,7 +86,7 @@ test "a round stops playing if another tab undoes it" {
 fn open_stale_tab() -> BrowserTab {
   other = open_tab("/", browser: "other")
   other.click("Streets")
-  other.click("Mangle Row")
+  other.click(way_to("Mangle Row"))
   other.click("Damson: food is worth 1")
   play_days(other, [deed(:rosette, :east), deed(:fridge, :west), deed(:sign, :east)])
 
