@@ -2,8 +2,13 @@
 h2 { font-size: 20px; font-weight: 700; line-height: 1.2 }
 .tale { font: 16px/1.3 var(--serif) }
 footer { display: flex; flex-wrap: wrap; align-items: center; justify-content: space-between; gap: 6px }
-.report { display: grid; grid-template-columns: repeat(auto-fit, minmax(min(250px, 100%), 1fr)); align-items: center; gap: 14px }
+.morning { display: grid; grid-template-columns: repeat(auto-fit, minmax(min(250px, 100%), 1fr)); align-items: end; gap: 14px }
+.report, .sweep { display: grid; gap: 5px }
+footer .sweep { flex: 0 1 290px }
 .skip { align-self: end }
-.news { display: grid; justify-items: start; gap: 6px }
 .ending { display: grid; justify-items: center; gap: 12px; max-width: 480px; margin: 22px auto; text-align: center }
 .ending h2 { font-size: 28px }
+
+@media (max-width: 679px) {
+  footer .sweep { flex-grow: 1 }
+}

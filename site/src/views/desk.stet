@@ -3,6 +3,7 @@ import ./choice { Choice }
 import ./outcome { Outcome }
 import ../game
 import ../rules/city { StreetNumber }
+import ../rules/notes { forecast }
 import ../rules/round { Incident }
 import ../rules/sides { Side }
 import ../stories { date_of, story }
@@ -72,13 +73,13 @@ view Commentary() {
 view Morning() {
   round = game.last_round
 
-  <div class="report">
-    <div class="news">
+  <div class="morning">
+    <div class="report">
       <h2>"{date_of(game.feud.rounds.size)} morning"</h2>
       <p class="tale">"Yesterday: {news(round.deed)}"</p>
-      <Sweep/>
+      <Outcome round={round}/>
     </div>
-    <Outcome round={round}/>
+    <Sweep/>
   </div>
 }
 
@@ -95,7 +96,12 @@ fn news(deed: Incident?) -> Text {
 }
 
 view Sweep() {
-  <button class="small" on.click={game.spend_day(none)}>"Just sweep the yard today"</button>
+  <div class="sweep">
+    <button class="small" on.click={game.spend_day(none)}>"Just sweep the yard today"</button>
+    if forecast(game.feud, game.notes, none) is some(round) {
+      <Outcome round={round} is_forecast={true}/>
+    }
+  </div>
 }
 
 view Peace() {

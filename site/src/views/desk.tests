@@ -184,3 +184,21 @@ test "the last street's peace leads no further" {
   play_days(tab, quickest_peace(Feud(street_at(100).setup)) else [])
   expect tab.is_visible("Both accounts are closed.") and tab.count(css(".ending button")) == 0
 }
+
+test "sweeping is forecast each morning, and takes one press" {
+  tab = open_tab("/")
+  monday: List<Text> = [
+    "is owed 12", "Trained pigeons", "is owed 14", "is owed 9", "The stolen pie", "is owed 30",
+  ]
+  expect tab.texts(css(".sweep dd")) == monday
+  spend_day(tab, "Just sweep the yard today")
+  expect tab.texts(css(".report dd")) == monday
+
+  for _ in ["Tuesday", "Wednesday"] {
+    foretold = tab.texts(css(".sweep dd"))
+    spend_day(tab, "Just sweep the yard today")
+    expect tab.texts(css(".report dd")) == foretold and foretold[1] == "The rooster"
+  }
+
+  expect tab.texts(css(".total")) == ["is owed 16", "is owed 36"]
+}

@@ -96,6 +96,15 @@ test "there's no forecast while any one note is blank" {
   expect tab.count(css(".outcome")) == 0
 }
 
+test "sweeping has no forecast while any one note is blank, and still takes one press" {
+  tab = open_with_wrong_notes()
+  expect tab.count(css(".sweep .outcome")) == 1
+  tab.click(wrong_guesses[each(0..4)])
+  expect tab.count(css(".sweep .outcome")) == 0
+  spend_day(tab, "Just sweep the yard today")
+  expect tab.is_visible("Tuesday morning") and tab.count(css(".sweep .outcome")) == 0
+}
+
 test "the cards and the revenges are priced by the notes, however wrong" {
   tab = open_with_wrong_notes()
   expect tab.texts(css(".worth.side-west"))
