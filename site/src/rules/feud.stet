@@ -1,6 +1,7 @@
 // A whole feud: sixty years of getting even, and then the caretaker's week.
 import ./acts { Act }
-import ./round { Incident, Owed, Round, is_peace, play_round, points }
+import ./almanac { Almanac, Weather, day_in }
+import ./round { Conditions, Incident, Owed, Round, Spent, is_peace, play_round, points }
 import ./sides { Both, Side }
 import ./tower { Tower }
 
@@ -9,18 +10,26 @@ pub const past_rounds = 5
 pub const week = 7
 
 // All that's needed to set up a feud: who they are, how it began, and what the caretaker can do.
-pub data Setup { towers: Both<Tower>, accident: Incident, hand: List<Act> }
+pub data Setup {
+  towers: Both<Tower>,
+  accident: Incident,
+  hand: List<Act>,
+  // Only an avenue has one. Even a blank one means that revenges are spent.
+  almanac: Almanac? = none,
+}
 
-pub type Refusal = at_peace | out_of_time | not_in_hand | unwilling
+pub type Refusal = at_peace | out_of_time | not_in_hand | unwilling | weather
 
 // One line of a tower's account.
 pub data Entry { round: Int, incident: Incident, points: Int }
 
 pub type Feud {
   pub readonly towers: Both<Tower>,
+  pub readonly almanac: Almanac?,
   pub readonly hand: List<Act>,
   pub readonly rounds: List<Round>,
   pub readonly owed: Owed,
+  pub readonly spent: Spent,
 }
   claim every round in @rounds {
     round.is_lawful_for(@towers, :west) and round.is_lawful_for(@towers, :east)
@@ -32,6 +41,46 @@ pub type Feud {
     and @owed.east == total(@towers, :east, @rounds)
   // No week has an eighth day.
   claim @rounds.size <= past_rounds + 7
+  // Each round has its own day of the almanac, and keeps to its weather.
+  claim every i, round in @rounds {
+    round.conditions.day == day_in(@almanac, i - past_rounds)
+      and round.conditions.day.weather.allows(round.deed)
+  }
+  claim every i, round in @rounds {
+    is_spent_before(round.conditions.spent, @almanac, @rounds, i)
+  }
+  claim is_spent_before(@spent, @almanac, @rounds, @rounds.size)
+
+// What's spent is just what each tower has taken earlier in an avenue's week.
+pub spec fn is_spent_before(spent: Spent, almanac: Almanac?, rounds: [Round], index: Int) -> Bool {
+  every side: Side {
+    every act: Act {
+      spent.at(side).has(act)
+        == (almanac is not none and any i in past_rounds..min(index, rounds.size) {
+          rounds[i].revenge.at(side) == some(act)
+        })
+    }
+  }
+}
+
+// This says what must never happen on an avenue, in the player's terms.
+pub proof fn avenues_keep_their_word(feud: Feud, almanac: Almanac, day: Int, side: Side) {
+  require feud.almanac == some(almanac) and 0 <= day < feud.days_used()
+
+  spec round = feud.rounds[past_rounds + day]
+
+  // No tower takes the same revenge twice in a week, or any on its night out.
+  claim if round.revenge.at(side) is some(act) {
+    almanac[day].out != some(side) and every earlier in 0..day {
+      feud.rounds[past_rounds + earlier].revenge.at(side) != some(act)
+    }
+  }
+
+  // No favor is sent in the rain, or against the wind.
+  claim if round.deed is some(deed) and deed.act.kind == :favor and deed.loser == side {
+    almanac[day].weather == :fair or almanac[day].weather == :wind(side)
+  }
+}
 
 spec fn owed_before(rounds: [Round], index: Int) -> Owed {
   if 0 < index <= rounds.size { rounds[index - 1].dawn } else { Both { west: 0, east: 0 } }
@@ -44,7 +93,7 @@ spec fn total(towers: Both<Tower>, side: Side, rounds: [Round]) -> Int {
 // The history isn't written by hand. It follows from the accident, by the rules that still hold.
 pub fn Feud.new(setup: Setup) -> Feud {
   claim result.towers == setup.towers and result.hand == setup.hand
-  claim result.rounds.size == past_rounds
+  claim result.almanac == setup.almanac and result.rounds.size == past_rounds
 
   // Nothing but the accident and the towers' revenges happened before the caretaker came.
   claim every i, round in result.rounds {
@@ -53,9 +102,11 @@ pub fn Feud.new(setup: Setup) -> Feud {
 
   var feud = Feud {
     towers: setup.towers,
+    almanac: setup.almanac,
     hand: setup.hand,
     rounds: [],
     owed: Both { west: 0, east: 0 },
+    spent: Both { west: [], east: [] },
   }
 
   feud.add_round(setup.accident)
@@ -65,12 +116,28 @@ pub fn Feud.new(setup: Setup) -> Feud {
 
 fn Feud.add_round(edit self, deed: Incident?) {
   proved require @rounds.size < past_rounds + 7
-  claim @towers == old @towers and @hand == old @hand
-  claim @rounds == old @rounds + [play_round(@towers, old @owed, deed)]
+  proved require @today().day.weather.allows(deed)
+  claim @towers == old @towers and @almanac == old @almanac and @hand == old @hand
+  claim @rounds == old @rounds + [play_round(@towers, old @today(), old @owed, deed)]
 
-  round = play_round(@towers, @owed, deed)
+  round = play_round(@towers, @today(), @owed, deed)
   @owed = round.dawn
+  @spent = spent_after(@towers, @almanac, @days_used(), round)
   @rounds.push(round)
+}
+
+// These are kept in each tower's own order, so that the solver can tell when two weeks have met.
+pub fn spent_after(towers: Both<Tower>, almanac: Almanac?, day: Int, round: Round) -> Spent {
+  before = round.conditions.spent
+  if almanac is none or day < 0 { return before }
+  Both {
+    west: towers.west.revenges.filter(act => before.west.has(act) or round.revenge.west == act),
+    east: towers.east.revenges.filter(act => before.east.has(act) or round.revenge.east == act),
+  }
+}
+
+pub fn Feud.today(self) -> Conditions {
+  Conditions { day: day_in(@almanac, @days_used()), spent: @spent }
 }
 
 pub fn Feud.days_used(self) -> Int { @rounds.size - past_rounds }
@@ -93,20 +160,24 @@ pub fn is_willing(owed: Owed, deed: Incident) -> Bool {
 }
 
 // The caretaker may do nothing, or play any card in hand either way round, except that a tower that
-// feels owed won't repay.
-pub spec fn is_allowed(owed: Owed, hand: [Act], deed: Incident?) -> Bool {
+// feels owed won't repay, and the weather may stop a favor.
+pub spec fn is_allowed(owed: Owed, hand: [Act], weather: Weather, deed: Incident?) -> Bool {
   done = deed else return true
-  hand.has(done.act) and not (done.act.kind == :repayment and owed.at(done.loser) > 0)
+  hand.has(done.act)
+    and not (done.act.kind == :repayment and owed.at(done.loser) > 0)
+    and weather.allows(deed)
 }
 
 pub fn Feud.refusal(self, deed: Incident?) -> Refusal? {
-  claim (result is none) == (not @is_over() and is_allowed(@owed, @hand, deed))
+  claim (result is none)
+    == (not @is_over() and is_allowed(@owed, @hand, @today().day.weather, deed))
 
   if @is_at_peace() { return :at_peace }
   if @days_used() >= week { return :out_of_time }
   incident = try deed
   if not @hand.has(incident.act) { return :not_in_hand }
   if not is_willing(@owed, incident) { return :unwilling }
+  if not @today().day.weather.allows(deed) { return :weather }
   none
 }
 
@@ -115,9 +186,9 @@ pub fn Feud.play(edit self, deed: Incident?) {
   claim fails == (old @refusal(deed) is not none)
   claim if old @is_over() { fails }
   claim if fails { identical(self, old self) }
-  claim @towers == old @towers
+  claim @towers == old @towers and @almanac == old @almanac
   claim if succeeds {
-    @rounds == old @rounds + [play_round(@towers, old @owed, deed)]
+    @rounds == old @rounds + [play_round(@towers, old @today(), old @owed, deed)]
   }
 
   claim if succeeds and deed is some(done) { (old @hand).has(done.act) and not @hand.has(done.act) }

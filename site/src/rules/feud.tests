@@ -1,3 +1,4 @@
+import ./almanac { Day }
 import ./tower { Standards }
 
 // The west values its revenges at 6, 7, 9, 11 and 16, and the east its own at 6, 7, 11, 13 and 16.
@@ -88,4 +89,50 @@ test "no day can be played after peace" {
   feud.play(deed(:quilt, :west))
   expect feud.owed == Both { west: -1, east: -1 }
   expect feud.play(each(none, some(deed(:alarm, :west)))) fails Refusal.at_peace
+}
+
+fn avenue(monday: Day) -> Feud {
+  var almanac: Almanac = [Day {}; 7]
+  almanac[0] = monday
+  Feud(Setup { ..setup, almanac })
+}
+
+test "the sixty years have no almanac, and spend nothing" {
+  feud = avenue(Day { weather: :rain, out: :west })
+  expect feud.rounds == Feud(setup).rounds and feud.spent == Both { west: [], east: [] }
+}
+
+test "a revenge is spent on an avenue, even if its almanac is blank, and never on a street" {
+  var street = Feud(setup), blank = avenue(Day {})
+  for _ in 0..3 {
+    street.play(none)
+    blank.play(none)
+  }
+
+  expect street.rounds[past_rounds..].filter_map(round => round.revenge.west)
+    == [:pigeons, :rooster, :rooster]
+  expect street.spent == Both { west: [], east: [] }
+  expect blank.rounds[past_rounds..].filter_map(round => round.revenge.west)
+    == [:pigeons, :rooster, :beets]
+  expect blank.spent.west == [:beets, :pigeons, :rooster]
+}
+
+test "rain stops every favor, and wind those that go against it, for that day only" {
+  (weather, senders): (Weather, List<Side>) =
+    each((:rain, []), (:wind(:west), [:west]), (:wind(:east), [:east]))
+  var feud = avenue(Day { weather })
+  for side in Side.all {
+    expect feud.refusal(deed(:quilt, side)) == if senders.has(side) { none } else { some(:weather) }
+    expect feud.refusal(deed(:alarm, side)) is none
+  }
+
+  feud.play(none)
+  expect Side.all.all(side => feud.refusal(deed(:quilt, side)) is none)
+}
+
+test "a tower that's out stays owed and spends nothing, and can still be struck" {
+  var feud = avenue(Day { out: :west })
+  feud.play(none)
+  expect feud.rounds[past_rounds].incidents() == [deed(:pie, :west)]
+  expect feud.owed == Both { west: 25, east: 2 } and feud.spent == Both { west: [], east: [:pie] }
 }

@@ -3,7 +3,7 @@ import json { Json }
 import ./acts { Act, Concern }
 import ./feud { Feud }
 import ./round { Incident, Round, play_round }
-import ./sides { Both }
+import ./sides { Both, Side }
 import ./tower { Standards, Tower, Weight }
 
 pub data Notes {
@@ -89,14 +89,25 @@ pub proof fn right_notes_fit(notes: Notes, tower: Tower, act: Act) {
 
 // What a deed would lead to if the notes were right.
 pub fn forecast(feud: Feud, notes: Both<Notes>, deed: Incident?) -> Round? {
-  claim (result is not none) == (notes.west.are_full() and notes.east.are_full())
+  spec today = feud.today()
+  claim (result is not none)
+    == (notes.west.are_full() and notes.east.are_full() and today.day.weather.allows(deed))
   claim if notes.west.are_right(feud.towers.west) and notes.east.are_right(feud.towers.east) {
-    result == some(play_round(feud.towers, feud.owed, deed))
+    if result is some(round) { round == play_round(feud.towers, today, feud.owed, deed) }
   }
 
+  // However wrong the notes are, it foretells no spent revenge, and none by a tower that's out.
+  claim every side: Side {
+    if result is some(round) and round.revenge.at(side) is some(act) {
+      not feud.spent.at(side).has(act) and today.day.out != some(side)
+    }
+  }
+
+  conditions = feud.today()
+  if not conditions.day.weather.allows(deed) { return none }
   west = try notes.west.imagine(feud.towers.west)
   east = try notes.east.imagine(feud.towers.east)
-  play_round(Both { west, east }, feud.owed, deed)
+  play_round(Both { west, east }, conditions, feud.owed, deed)
 }
 
 // The forecast can't give the puzzle away. Feuds that look alike to the player get the same one,
@@ -108,7 +119,7 @@ pub proof fn forecast_ignores_true_standards(
   notes: Both<Notes>,
   deed: Incident?,
 ) {
-  require feud.owed == other.owed
+  require feud.owed == other.owed and feud.today() == other.today()
   require feud.towers.west.revenges == other.towers.west.revenges
   require feud.towers.east.revenges == other.towers.east.revenges
   claim forecast(feud, notes, deed) == forecast(other, notes, deed)

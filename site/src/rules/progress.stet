@@ -21,7 +21,7 @@ pub Visit is Json
 
 // A saved game may have been edited, so this stops at the first deed that the rules refuse.
 pub fn replay(street: Street, deeds: [Incident?]) -> Feud {
-  claim result.towers == street.setup.towers
+  claim result.towers == street.setup.towers and result.almanac == street.setup.almanac
   claim 0 <= result.days_used() <= deeds.size
   claim every day in 0..result.days_used() { result.rounds[past_rounds + day].deed == deeds[day] }
   claim if deeds.get(result.days_used()) is some(next) { result.refusal(next) is not none }

@@ -1,6 +1,7 @@
 // A round is a day, on which one thing may happen, and then a night, in which the towers get even.
 import json { Json }
 import ./acts { Act }
+import ./almanac { Day }
 import ./sides { Both, Side }
 import ./tower { Tower }
 
@@ -31,7 +32,20 @@ fn is_busy(side: Side, deed: Incident?) -> Bool {
   deed is some(incident) and incident.act.kind == :mishap and incident.loser == side
 }
 
-pub data Round { morning: Owed, deed: Incident?, dusk: Owed, revenge: Both<Act?>, dawn: Owed }
+// The revenges that each tower can't take again.
+pub type Spent = Both<List<Act>>
+
+// What an avenue adds to a round. On a street, and in the sixty years, it's blank.
+pub data Conditions { day: Day = Day {}, spent: Spent = Both { west: [], east: [] } }
+
+pub data Round {
+  conditions: Conditions,
+  morning: Owed,
+  deed: Incident?,
+  dusk: Owed,
+  revenge: Both<Act?>,
+  dawn: Owed,
+}
 
 pub fn Round.revenge_by(self, side: Side) -> Incident? {
   // A revenge is the one that its tower chose, and never falls on that tower itself.
@@ -64,9 +78,11 @@ pub spec fn Round.is_lawful_for(self, towers: Both<Tower>, side: Side) -> Bool {
 
   // This is said afresh, since a slip in `is_busy` would otherwise change the rule too.
   had_mishap = @deed?.act.kind == some(:mishap) and @deed?.loser == some(side)
+  is_free = not had_mishap and @conditions.day.out != some(side)
+  spent = @conditions.spent.at(side)
   retaliates_rightly = match @revenge.at(side) {
-    some(act) => owed > 0 and not had_mishap and towers.at(side).is_nearest(act, owed)
-    none => owed <= 0 or had_mishap
+    some(act) => owed > 0 and is_free and towers.at(side).is_nearest(act, owed, spent)
+    none => owed <= 0 or not is_free or towers.at(side).has_nothing_left(spent)
   }
 
   owed == @morning.at(side) + by_day
@@ -74,8 +90,13 @@ pub spec fn Round.is_lawful_for(self, towers: Both<Tower>, side: Side) -> Bool {
     and retaliates_rightly
 }
 
-pub fn play_round(towers: Both<Tower>, morning: Owed, deed: Incident?) -> Round {
-  claim result.morning == morning and result.deed == deed
+pub fn play_round(
+  towers: Both<Tower>,
+  conditions: Conditions,
+  morning: Owed,
+  deed: Incident?,
+) -> Round {
+  claim result.conditions == conditions and result.morning == morning and result.deed == deed
   claim result.is_lawful_for(towers, :west) and result.is_lawful_for(towers, :east)
 
   // A peace that's made by day is never broken in the night.
@@ -84,16 +105,20 @@ pub fn play_round(towers: Both<Tower>, morning: Owed, deed: Incident?) -> Round 
   dusk = entered(towers, morning, deed)
 
   // Both towers make up their minds at dusk, so neither knows what the other is about to do.
-  revenge = Both { west: plot(towers, :west, dusk, deed), east: plot(towers, :east, dusk, deed) }
-  var round = Round { morning, deed, dusk, revenge, dawn: dusk }
+  revenge = Both {
+    west: plot(towers, conditions, :west, dusk, deed),
+    east: plot(towers, conditions, :east, dusk, deed),
+  }
+
+  var round = Round { conditions, morning, deed, dusk, revenge, dawn: dusk }
   round.dawn = entered(towers, round.dawn, round.revenge_by(:west))
   round.dawn = entered(towers, round.dawn, round.revenge_by(:east))
   round
 }
 
-fn plot(towers: Both<Tower>, side: Side, dusk: Owed, deed: Incident?) -> Act? {
-  if is_busy(side, deed) { return none }
-  towers.at(side).revenge_for(dusk.at(side))
+fn plot(towers: Both<Tower>, conditions: Conditions, side: Side, dusk: Owed, deed: Incident?) -> Act? {
+  if is_busy(side, deed) or conditions.day.out == side { return none }
+  towers.at(side).revenge_for(dusk.at(side), spent: conditions.spent.at(side))
 }
 
 fn entered(towers: Both<Tower>, owed: Owed, incident: Incident?) -> Owed {

@@ -2,31 +2,49 @@
 part proofs/solver
 
 import ./acts { Act }
-import ./feud { Feud, is_allowed, is_willing, week }
-import ./round { Incident, Owed, is_peace, play_round }
+import ./almanac { Weather, day_in }
+import ./feud { Feud, is_allowed, is_willing, spent_after, week }
+import ./round { Conditions, Incident, Owed, Spent, is_peace, play_round }
 import ./sides { Both, Side }
 import ./tower { Tower }
 
 // A deed for each day, or none for a day on which the caretaker does nothing.
 pub type Plan = List<Incident?>
 
-data Position { owed: Owed, hand: List<Act> }
+data Position { day: Int, owed: Owed, hand: List<Act>, spent: Spent }
+
+fn Position.new(feud: Feud) -> Position {
+  Position { day: feud.days_used(), owed: feud.owed, hand: feud.hand, spent: feud.spent }
+}
+
+fn Position.conditions(self, feud: Feud) -> Conditions {
+  Conditions { day: day_in(feud.almanac, @day), spent: @spent }
+}
+
+fn Position.weather(self, feud: Feud) -> Weather { day_in(feud.almanac, @day).weather }
 
 // Where a day leads, or none if it can't be played.
-spec fn day_after(towers: Both<Tower>, from: Position, deed: Incident?) -> Position? {
-  if is_peace(from.owed) or not is_allowed(from.owed, from.hand, deed) { return none }
+spec fn day_after(feud: Feud, from: Position, deed: Incident?) -> Position? {
+  if is_peace(from.owed) or not is_allowed(from.owed, from.hand, from.weather(feud), deed) {
+    return none
+  }
 
-  // The accounts would have to overflow for this to be so.
-  if not (play_round(towers, from.owed, deed) returns _) { return none }
+  // The accounts or the days would have to overflow for this to be so.
+  if not (play_round(feud.towers, from.conditions(feud), from.owed, deed) returns _) { return none }
+  if from.day == Int.max_value() { return none }
+
+  round = play_round(feud.towers, from.conditions(feud), from.owed, deed)
   Position {
-    owed: play_round(towers, from.owed, deed).dawn,
+    day: from.day + 1,
+    owed: round.dawn,
     hand: from.hand.filter(act => deed?.act != some(act)),
+    spent: spent_after(feud.towers, feud.almanac, from.day, round),
   }
 }
 
 spec fn end_of(feud: Feud, plan: [Incident?]) -> Position? {
-  if plan.size == 0 { return Position { owed: feud.owed, hand: feud.hand } }
-  day_after(feud.towers, try end_of(feud, plan[..plan.size - 1]), plan[plan.size - 1])
+  if plan.size == 0 { return Position(feud) }
+  day_after(feud, try end_of(feud, plan[..plan.size - 1]), plan[plan.size - 1])
 }
 
 spec fn makes_peace(feud: Feud, plan: [Incident?]) -> Bool {
@@ -58,7 +76,7 @@ pub fn quickest_peace(feud: Feud, most_days: Int = week) -> Plan? {
   if feud.is_at_peace() { return List<Incident?>() }
 
   var reached = Map<Position, Plan>()
-  reached[Position { owed: feud.owed, hand: feud.hand }] = []
+  reached[Position(feud)] = []
   for days_left in reverse 0..min(most_days, week - feud.days_used()) {
     invariant are_ways(feud, reached, limit - days_left)
     invariant misses_nothing(feud, reached, limit - days_left, limit)
@@ -68,11 +86,11 @@ pub fn quickest_peace(feud: Feud, most_days: Int = week) -> Plan? {
       invariant are_ways(feud, tomorrow, limit - days_left)
       invariant every done, _ in reached {
         _rest.has(done)
-          or every deed: Incident? { is_explored(feud.towers, done, deed, tomorrow, days_left) }
+          or every deed: Incident? { is_explored(feud, done, deed, tomorrow, days_left) }
       }
 
       spec before = tomorrow
-      choices = position.choices()
+      choices = position.choices(position.weather(feud))
       for at, deed in choices {
         invariant are_ways(feud, tomorrow, limit - days_left)
         invariant every kept: Position {
@@ -80,10 +98,10 @@ pub fn quickest_peace(feud: Feud, most_days: Int = week) -> Plan? {
         }
 
         invariant every tried in choices[..at] {
-          is_explored(feud.towers, position, tried, tomorrow, days_left)
+          is_explored(feud, position, tried, tomorrow, days_left)
         }
 
-        next = position.after(feud.towers, deed)
+        next = position.after(feud, deed)
         proof one_more_day(feud, plan, deed)
         if is_peace(next.owed) { return plan + [deed] }
         if next.has_hope(feud.towers, days_left) and not tomorrow.has(next) {
@@ -99,18 +117,18 @@ pub fn quickest_peace(feud: Feud, most_days: Int = week) -> Plan? {
   none
 }
 
-fn Position.choices(self) -> List<Incident?> {
-  claim every deed: Incident? { result.has(deed) == is_allowed(@owed, @hand, deed) }
+fn Position.choices(self, weather: Weather) -> List<Incident?> {
+  claim every deed: Incident? { result.has(deed) == is_allowed(@owed, @hand, weather, deed) }
 
   var choices = List<Incident?>()
   for at, act in @hand {
     invariant every deed: Incident? {
-      choices.has(deed) == (deed is not none and is_allowed(@owed, @hand[..at], deed))
+      choices.has(deed) == (deed is not none and is_allowed(@owed, @hand[..at], weather, deed))
     }
 
     for loser in Side.all {
       deed = Incident { act, loser }
-      if is_willing(@owed, deed) { choices.push(deed) }
+      if is_willing(@owed, deed) and weather.allows(deed) { choices.push(deed) }
     }
   }
 
@@ -118,14 +136,17 @@ fn Position.choices(self) -> List<Incident?> {
   choices
 }
 
-fn Position.after(self, towers: Both<Tower>, deed: Incident?) -> Position {
-  claim if not is_peace(@owed) and is_allowed(@owed, @hand, deed) {
-    day_after(towers, self, deed) == some(result)
+fn Position.after(self, feud: Feud, deed: Incident?) -> Position {
+  claim if not is_peace(@owed) and is_allowed(@owed, @hand, @weather(feud), deed) {
+    day_after(feud, self, deed) == some(result)
   }
 
+  round = play_round(feud.towers, @conditions(feud), @owed, deed)
   Position {
-    owed: play_round(towers, @owed, deed).dawn,
+    day: @day + 1,
+    owed: round.dawn,
     hand: @hand.filter(act => deed?.act != some(act)),
+    spent: spent_after(feud.towers, feud.almanac, @day, round),
   }
 }
 

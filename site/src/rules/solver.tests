@@ -7,7 +7,7 @@ test "the solver agrees with trying everything, from any position" (picks: List<
   var feud = Feud(named_streets[which % 3].setup)
   for pick in picks[..min(picks.size, 5)] {
     if feud.is_over() { break }
-    choices = Position { owed: feud.owed, hand: feud.hand }.choices()
+    choices = Position(feud).choices(feud.today().day.weather)
     feud.play(choices[Int(pick) % choices.size])
   }
 
@@ -38,7 +38,7 @@ test "the solver looks to the end of the week and no further, on any street" (
   var feud = Feud(street_at(number).setup)
   for pick in picks {
     if feud.is_over() { return }
-    choices = Position { owed: feud.owed, hand: feud.hand }.choices()
+    choices = Position(feud).choices(feud.today().day.weather)
     feud.play(choices[Int(pick) % choices.size])
   }
 

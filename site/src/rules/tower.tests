@@ -30,3 +30,9 @@ test "of two revenges that are worth the same, a tower takes the one that it lis
   revenges: Revenges = each([:salt, :socks], [:socks, :salt])
   expect Tower { standards: Standards(5, 1, 1, 3), revenges }.revenge_for(9) == some(revenges[0])
 }
+
+test "a tower takes the nearest of the revenges that it has left, or else none" {
+  expect light_sleepers.revenge_for(11, spent: [:doorbell]) == some(:socks)
+  expect light_sleepers.revenge_for(1, spent: [:doorbell, :socks]) == some(:rooster)
+  expect light_sleepers.revenge_for(9, spent: [:rooster, :doorbell, :socks]) is none
+}

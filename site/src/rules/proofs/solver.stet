@@ -9,7 +9,7 @@ spec fn are_ways(feud: Feud, reached: Map<Position, Plan>, days: Int) -> Bool {
 
 proof fn one_more_day(feud: Feud, plan: [Incident?], deed: Incident?) {
   claim if end_of(feud, plan) is some(end) {
-    end_of(feud, plan + [deed]) == day_after(feud.towers, end, deed)
+    end_of(feud, plan + [deed]) == day_after(feud, end, deed)
   }
 }
 
@@ -27,14 +27,14 @@ spec fn misses_nothing(feud: Feud, reached: Map<Position, Plan>, days: Int, limi
 
 // The deed makes no peace, and where it leads has been kept unless that's hopeless.
 spec fn is_explored(
-  towers: Both<Tower>,
+  feud: Feud,
   from: Position,
   deed: Incident?,
   tomorrow: Map<Position, Plan>,
   days_left: Int,
 ) -> Bool {
-  next = day_after(towers, from, deed) else return true
-  not is_peace(next.owed) and (tomorrow.has(next) or not is_hopeful(towers, next, days_left))
+  next = day_after(feud, from, deed) else return true
+  not is_peace(next.owed) and (tomorrow.has(next) or not is_hopeful(feud.towers, next, days_left))
 }
 
 proof fn still_misses_nothing(
@@ -47,7 +47,7 @@ proof fn still_misses_nothing(
   require 0 <= days_left < limit
   require misses_nothing(feud, reached, limit - days_left - 1, limit)
   require every from, _ in reached {
-    every deed: Incident? { is_explored(feud.towers, from, deed, tomorrow, days_left) }
+    every deed: Incident? { is_explored(feud, from, deed, tomorrow, days_left) }
   }
 
   claim misses_nothing(feud, tomorrow, limit - days_left, limit)
@@ -63,7 +63,7 @@ proof fn still_misses_nothing(
     stays_hopeful(feud, rival, days, days_left)
     prove rival[..days][..days - 1] == rival[..days - 1]
     if end_of(feud, rival[..days - 1]) is some(from) {
-      prove is_explored(feud.towers, from, rival[days - 1], tomorrow, days_left)
+      prove is_explored(feud, from, rival[days - 1], tomorrow, days_left)
     }
   }
 }
@@ -98,21 +98,16 @@ proof fn stays_hopeful(feud: Feud, plan: [Incident?], days: Int, days_left: Int)
 
   stays_hopeful(feud, plan, days + 1, days_left - 1)
   if end_of(feud, plan[..days]) is some(from) and end_of(feud, plan[..days + 1]) is some(next) {
-    was_hopeful(feud.towers, from, plan[days], next, days_left)
+    was_hopeful(feud, from, plan[days], next, days_left)
   }
 }
 
-proof fn was_hopeful(
-  towers: Both<Tower>,
-  from: Position,
-  deed: Incident?,
-  next: Position,
-  days: Int,
-) {
-  require has_only_outrages(towers) and day_after(towers, from, deed) == some(next)
-  require is_hopeful(towers, next, days - 1)
-  claim is_hopeful(towers, from, days)
+proof fn was_hopeful(feud: Feud, from: Position, deed: Incident?, next: Position, days: Int) {
+  require has_only_outrages(feud.towers) and day_after(feud, from, deed) == some(next)
+  require is_hopeful(feud.towers, next, days - 1)
+  claim is_hopeful(feud.towers, from, days)
 
+  towers = feud.towers
   relief = if deed is some(done) { bargain(towers, done.act) } else { 0 }
   prove from.owed.west + from.owed.east <= next.owed.west + next.owed.east + relief
   prove every bar: Int {
@@ -152,12 +147,10 @@ pub fn day_after_is_play(feud: Feud, deed: Incident?) -> ProofOnly<Bool> fails n
   claim result
 
   if feud.days_used() >= week { return proof_only(true) }
-  today = Position { owed: feud.owed, hand: feud.hand }
+  today = Position(feud)
   var played = copy feud
-  played.play(deed) catch _ {
-    return proof_only(day_after(feud.towers, today, deed) is none)
-  }
+  played.play(deed) catch _ { return proof_only(day_after(feud, today, deed) is none) }
 
-  tomorrow = Position { owed: played.owed, hand: played.hand }
-  proof_only(day_after(feud.towers, today, deed) == some(tomorrow))
+  tomorrow = Position(played)
+  proof_only(day_after(feud, today, deed) == some(tomorrow))
 }
