@@ -1,4 +1,5 @@
 import ./acts { Concern }
+import ./avenues { Avenue }
 import ./fairness { can_end_within, expect_fair }
 
 test "every numbered street is fair, and can be settled in the days that it says and no sooner" {
@@ -30,9 +31,11 @@ test "streets are numbered in good English" {
 // puzzle that players' notes, weeks and records were for, so don't just bring the file up to date.
 const published: Str = embed "published.txt"
 
-test "every act and every street is still the one that players have saved games for" {
+test "every act, street and avenue is still the one that players have saved games for" {
   set_time_limit(120s)
-  lines = Act.all.map(describe_act) + List.filled_by(last_street, i => describe_street(i + 1))
+  lines = Act.all.map(describe_act)
+    + List.filled_by(last_street, i => describe_street(street_at(i + 1)))
+    + Avenue.all.map(describe_avenue)
   expect lines.size == published.lines().size
   for i, line in published.lines() { expect lines[i] == line }
 }
@@ -41,8 +44,21 @@ fn describe_act(act: Act) -> Text {
   "{act.name}: {act.kind.name} {act.sleep} {act.food} {act.laundry} {act.pride}"
 }
 
-fn describe_street(number: StreetNumber) -> Text {
-  street = street_at(number)
+fn describe_avenue(avenue: Avenue) -> Text {
+  days = (avenue.street().setup.almanac else panic("every avenue has one")).map(day => {
+    weather: Text = match day.weather {
+      :fair => "fair"
+      :rain => "rain"
+      :wind(from) => "wind from {from.name}"
+    }
+
+    if day.out is some(side) { "{weather} and {side.name} out" } else { weather }
+  })
+
+  "{avenue.name}: {describe_street(avenue.street())} | {days.join(", ")}"
+}
+
+fn describe_street(street: Street) -> Text {
   setup = street.setup
   owed = Feud(setup).owed
   towers = Side.all.map(side => {

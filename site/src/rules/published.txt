@@ -133,3 +133,15 @@ Line's End | Poppy 3124 owed 6: socks kippers mice beets fireworks | Indigo 2453
 98th Street | Rosehip 4514 owed 15: pie limerick bloomers beets kippers | Bluebell 1545 owed 23: rooster mice doorbell fireworks tuba | pipe west | cocoa scarves soup rosette breakfast hush pink souffle | 0 known | 5 days
 99th Street | Foxglove 3541 owed 14: limerick doorbell rooster fireworks tuba | Laurel 5131 owed 10: socks pie beets mice salt | sign east | rosette cocoa slippers cake breakfast hush fridge pink | 0 known | 4 days
 100th Street | Thistle 1315 owed 18: socks fireworks rooster goat kippers | Saffron 4324 owed 12: limerick pie bloomers review mustache | pipe east | ironing cocoa slippers scarves washer apology alarm pink | 0 known | 5 days
+conjurer: Conjurer Avenue | Aster 3113 owed 14: goat pigeons bloomers pie socks | Tansy 1243 owed 6: limerick doorbell rooster tuba fireworks | pink west | ironing scarves cocoa washer alarm sign | 0 known | 3 days | fair, fair, fair, fair, fair, fair, fair
+umbrella: Umbrella Avenue | Sorrel 1334 owed 5: tuba rooster fireworks limerick beets | Lupin 5144 owed 19: pie review mice salt goat | sign east | slippers cocoa quilt hush pipe alarm | 0 known | 3 days | fair, rain, fair, fair, fair, fair, rain
+windmill: Windmill Avenue | Teasel 4155 owed 15: mice goat rooster kippers salt | Campion 4351 owed 15: bloomers beets limerick review tuba | souffle east | cocoa rosette slippers soup hush apology pink sign | 0 known | 4 days | wind from west, fair, wind from west, wind from east, fair, fair, fair
+playhouse: Playhouse Avenue | Dahlia 1135 owed 7: fireworks doorbell tuba rooster mice | Fennel 3125 owed 10: goat beets pigeons socks bloomers | sign east | ironing soup rosette scarves hush feast souffle pipe | 0 known | 4 days | fair and east out, fair, fair and east out, fair, fair, fair, fair and west out
+weathervane: Weathervane Avenue | Hollyhock 3143 owed 11: goat salt mice rooster pie | Larkspur 3312 owed 18: fireworks kippers limerick review bloomers | sign east | ironing rosette soup cake breakfast hush pipe alarm | 0 known | 5 days | fair, fair and east out, fair and west out, rain, wind from east, rain, fair
+barometer: Barometer Avenue | Myrtle 4234 owed 8: socks pigeons goat beets kippers | Zinnia 2241 owed 17: pie mustache rooster mice review | fridge east | cocoa scarves cake slippers washer feast sign alarm | 0 known | 5 days | wind from east and east out, rain, wind from west, fair, fair, fair, fair
+puddle: Puddle Avenue | Clover 2345 owed 16: rooster doorbell goat tuba fireworks | Peony 4431 owed 26: socks beets bloomers pigeons pie | alarm east | ironing quilt rosette cocoa apology breakfast pink sign | 0 known | 5 days | fair and west out, fair, rain, wind from east, fair, rain, rain and east out
+kite: Kite Avenue | Yarrow 1442 owed 10: doorbell bloomers rooster pigeons mustache | Iris 4135 owed 24: beets pie mice goat salt | pink east | rosette quilt ironing scarves apology washer sign alarm | 0 known | 6 days | fair, wind from west and east out, wind from east, fair, wind from west, rain, fair and west out
+bandstand: Bandstand Avenue | Orchid 5434 owed 28: fireworks pigeons socks kippers beets | Nettle 5241 owed 5: goat limerick pie mice bloomers | souffle west | quilt ironing rosette slippers breakfast apology pipe fridge | 0 known | 6 days | rain, rain, fair and east out, wind from east and west out, fair and east out, fair, fair
+chimney: Chimney Avenue | Hazel 3321 owed 9: limerick bloomers tuba pie review | Gentian 2315 owed 24: rooster goat doorbell kippers mice | alarm west | ironing rosette cocoa quilt breakfast apology souffle sign | 0 known | 6 days | fair, wind from east, fair, rain and east out, rain and west out, wind from west, fair
+thunder: Thunder Avenue | Bramble 4124 owed 17: beets mice salt review kippers | Willow 1433 owed 22: fireworks bloomers tuba doorbell pigeons | souffle east | scarves slippers cocoa rosette feast breakfast fridge sign | 0 known | 7 days | wind from west and east out, wind from east and east out, fair, fair, fair, rain and west out, fair
+rainbow: Rainbow Avenue | Primrose 2352 owed 6: kippers salt fireworks goat pie | Heather 3551 owed 14: limerick mustache beets bloomers review | pipe west | cake cocoa quilt ironing feast apology sign souffle | 0 known | 7 days | wind from west, rain, fair, wind from east and east out, wind from east and west out, fair, rain and west out
