@@ -5,7 +5,7 @@ import ./rules/feud { Entry }
 import ./rules/round { Incident, Round }
 import ./rules/progress { Progress, replay }
 import ./rules/sides { Side }
-import ./rules/city { StreetNumber, street_at }
+import ./rules/places { Place }
 import ./rules/tower { Weight }
 import ./saving { saved_game }
 
@@ -24,9 +24,9 @@ pub live save_condition = if @saved.condition == :missing {
 }
 
 pub live progress = @saved.progress
-pub live number = @progress.street
-pub live street = street_at(@number)
-pub live visit = @progress.visit(@number)
+pub live place = @progress.place()
+pub live street = @place.puzzle()
+pub live visit = @progress.visit(@place)
 pub live feud = replay(@street, @visit.deeds)
 pub live last_round = @feud.rounds.last() else panic("every feud has a history")
 pub live notes = @visit.notes(@street)
@@ -43,7 +43,7 @@ pub fn name(side: Side) -> Text { @street.houses.at(side).title }
 
 // Choosing the weight that's already there rubs it out.
 pub fn pencil(side: Side, concern: Concern, weight: Weight) {
-  here = @number
+  here = @place
   guess = if @visit.penciled.at(side).at(concern) == weight { none } else { some(weight) }
   @saved.change(it => it.pencil(here, side, concern, guess))
 }
@@ -56,7 +56,7 @@ pub fn pick(act: Act) {
 
 // A card is picked for one morning on one street, and it may be another tab that leaves those.
 task put_card_back {
-  restart on @number, @visit.deeds
+  restart on @place, @visit.deeds
 
   @picked = none
 }
@@ -104,11 +104,11 @@ fn keep_deeds(deeds: [Incident?]) -> Bool {
   skip_ahead()
 
   // The change is made to the newest save, which may have another tab's notes and record in it.
-  (here, place, seen) = (@number, @street, @visit.deeds)
-  @saved.change(it => it.set_deeds(here, place, seen, deeds))
+  (here, puzzle, seen) = (@place, @street, @visit.deeds)
+  @saved.change(it => it.set_deeds(here, puzzle, seen, deeds))
 }
 
-pub fn go_to(number: StreetNumber) {
+pub fn go_to(next: Place) {
   skip_ahead()
-  @saved.change(it => it.go_to(number))
+  @saved.change(it => it.go_to(next))
 }

@@ -146,8 +146,34 @@ test "whichever parts are damaged, the next move saves all the others" {
   kept = json.decode<Progress>(tab.stored(:unsent, "both-towers") else "")
   rest =
     json.decode<Progress>(save_of(part => if broken.has(part) { part.dropped } else { part.sound }))
-  expect kept.visit(2) == rest.visit(2) and kept.visit(8) == rest.visit(8)
-  expect kept.visit(1).deeds == [none] and tab.count(css(".warning")) == 0
+  expect kept.visit(:street(2)) == rest.visit(:street(2))
+    and kept.visit(:street(8)) == rest.visit(:street(8))
+  expect kept.visit(:street(1)).deeds == [none] and tab.count(css(".warning")) == 0
   expect tab.stored(:unsent, "both-towers.unread")
     == if broken.size > 0 { some(save) } else { none }
+}
+
+test "an avenue's week, notes and record are salvaged one by one, as a street's are" {
+  week = `"deeds":[null],"penciled":{"west":{"food":6},"east":{}},"best":6`
+  save = `{"avenue":"weathervane","visits":[[1,{"best":2}]],"avenue_visits":[["weathervane",{`
+    + week
+    + `}],["kite",{"best":5}]]}`
+  tab = open_save(save)
+  expect tab.texts(css(".street, .warning, .desk h2"))
+    == ["Weathervane Avenue", salvaged, "Tuesday morning"]
+  play_days(tab, [none])
+  expect json.try_decode<Progress>(tab.stored(:unsent, "both-towers") else "")
+    == json.decode<Progress>(
+      `{"avenue":"weathervane","visits":[[1,{"best":2}]],"avenue_visits":[["weathervane",{"deeds":[null,null],"best":6}]]}`
+    )
+  expect tab.stored(:unsent, "both-towers.unread") == some(save)
+}
+
+test "a saved week is followed only as far as it keeps to the almanac, and that isn't damage" {
+  week = `[null,null,null,{"act":"soup","loser":"east"}]`
+  tab = open_save(
+    `{"avenue":"weathervane","avenue_visits":[["weathervane",{"deeds":` + week + `}]]}`
+  )
+  expect tab.texts(css(".desk h2, .total")) == ["Thursday morning", "is owed 27", "is owed 21"]
+  expect tab.count(css(".warning")) == 0
 }

@@ -1,4 +1,5 @@
 // The twelve avenues, in order. On these, revenges are spent and the week has an almanac.
+import json { Json }
 import ./almanac { Day }
 import ./feud { Setup }
 import ./round { Incident }
@@ -6,6 +7,7 @@ import ./sides { Both }
 import ./streets { House, Street }
 import ./tower { Revenges, Standards, Tower }
 
+// Saves hold the names in the first column.
 pub table Avenue | title: Str           | west: House | east: House | fewest_days: Int {
   conjurer       | "Conjurer Avenue"    | :aster      | :tansy      | 3
   umbrella       | "Umbrella Avenue"    | :sorrel     | :lupin      | 3
@@ -20,6 +22,8 @@ pub table Avenue | title: Str           | west: House | east: House | fewest_day
   thunder        | "Thunder Avenue"     | :bramble    | :willow     | 7
   rainbow        | "Rainbow Avenue"     | :primrose   | :heather    | 7
 }
+
+pub Avenue is Json
 
 pub fn Avenue.street(self) -> Street {
   Street {

@@ -1,7 +1,7 @@
 // The numbered streets. Each is drawn from its number, so it's the same for every player.
 import random { Rng }
 import ./acts { Act, Kind }
-import ./feud { Feud, Setup, week }
+import ./feud { Feud, Setup }
 import ./round { Incident }
 import ./sides { Both, Side }
 import ./solver { quickest_peace }
@@ -53,10 +53,6 @@ const all_fewest_days = [
 ]
 
 pub fn fewest_days_on(number: StreetNumber) -> Int { all_fewest_days[number - 1] }
-
-pub fn is_possible_record(number: StreetNumber, days: Int) -> Bool {
-  fewest_days_on(number) <= days <= week
-}
 
 fn ordinal(number: Int) -> Text {
   match (number / 10 % 10, number % 10) {

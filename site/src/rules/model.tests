@@ -11,7 +11,13 @@ pub data Morning { day: Int, owed: Both<Int>, used: [Bool; 8], spent: Both<[Bool
 
 pub fn first_morning(setup: Setup) -> Morning {
   nothing = Both { west: [false; 5], east: [false; 5] }
-  var morning = Morning { day: 0, owed: Both { west: 0, east: 0 }, used: [false; 8], spent: nothing }
+  var morning = Morning {
+    day: 0,
+    owed: Both { west: 0, east: 0 },
+    used: [false; 8],
+    spent: nothing,
+  }
+
   for round in 0..5 {
     morning.pass(setup, Day {}, if round == 0 { setup.accident } else { none })
     morning.spent = nothing
@@ -33,7 +39,9 @@ pub fn Morning.moves(self, setup: Setup) -> List<(Incident?, Morning)> {
   for card, act in setup.hand {
     for loser in Side.all {
       if @used[card] or (act.kind == :repayment and @owed.at(loser) > 0) { continue }
-      if act.kind == :favor and today.weather != :fair and today.weather != :wind(loser) { continue }
+      if act.kind == :favor and today.weather != :fair and today.weather != :wind(loser) {
+        continue
+      }
 
       var next = Morning { ..self, day: @day + 1 }
       next.used[card] = true

@@ -1,15 +1,17 @@
 // What the player has done. Everything else is worked out from this.
 import json { Json }
 import ./acts { Act, Concern }
-import ./city { StreetNumber, is_possible_record }
+import ./avenues { Avenue }
+import ./city { StreetNumber }
 import ./notes { Notes }
+import ./places { Place }
 import ./sides { Both, Side }
 import ./streets { Street }
 import ./round { Incident }
 import ./feud { Feud, past_rounds }
 import ./tower { Standards, Weight }
 
-// The player's work on one street.
+// The player's work on one street or avenue.
 pub data Visit {
   deeds: List<Incident?> = [],
   penciled: Both<Notes> = Both { west: Notes {}, east: Notes {} },
@@ -97,97 +99,139 @@ fn inked(take notes: Notes, standards: Standards, known: [Concern]) -> Notes {
   notes
 }
 
-pub type Progress { pub readonly street: StreetNumber = 1, visits: Map<Int, Visit> = Map() }
-  // A save is checked for this as it's read.
+pub type Progress {
+  street: StreetNumber = 1,
+  visits: Map<Int, Visit> = Map(),
+  // While there's one of these, the player is there and not on `street`.
+  avenue: Avenue? = none,
+  avenue_visits: Map<Avenue, Visit> = Map(),
+}
+  // A save is checked for these as it's read.
   claim every number, visit in @visits { is_sound(number, visit) }
+  claim every avenue, visit in @avenue_visits { is_believable(:avenue(avenue), visit) }
   // Other files can't write these fields, so nothing that the player does costs them a record.
   claim every method { keeps_records(old self, self) }
-  // The player's work never goes to a street that they aren't shown.
-  claim every method { works_only_on(@street, old self, self) }
+  // The player's work never goes to a place that they aren't shown.
+  claim every method { works_only_on(@place(), old self, self) }
 
 pub Progress is Json
 
 // The street is a real one, and allows the record.
 fn is_sound(number: Int, visit: Visit) -> Bool {
   street = StreetNumber.of(number) else return false
-  is_possible_record(street, visit.best else return true)
+  is_believable(:street(street), visit)
+}
+
+fn is_believable(place: Place, visit: Visit) -> Bool {
+  place.allows_record(visit.best else return true)
 }
 
 spec fn keeps_records(earlier: Progress, later: Progress) -> Bool {
-  every number: StreetNumber {
-    if earlier.visit(number).best is some(record) {
-      later.visit(number).best is some(kept) and kept <= record
+  every place: Place {
+    if earlier.visit(place).best is some(record) {
+      later.visit(place).best is some(kept) and kept <= record
     }
   }
 }
 
-// The player ends up on this street, wherever another tab had gone, and no other street changes.
-spec fn works_only_on(number: StreetNumber, earlier: Progress, later: Progress) -> Bool {
-  later.street == number and every other: StreetNumber {
-    other == number or later.visit(other) == earlier.visit(other)
-  }
+// The player ends up at this place, wherever another tab had gone, and no other place changes.
+spec fn works_only_on(place: Place, earlier: Progress, later: Progress) -> Bool {
+  later.place() == place
+    and every other: Place { other == place or later.visit(other) == earlier.visit(other) }
 }
 
 pub fn Progress.new() -> Progress { Progress {} }
 
-pub fn Progress.restore(street: StreetNumber, take visits: Map<Int, Visit>) -> Progress {
-  proved require every number, visit in visits { is_sound(number, visit) }
+pub fn Progress.restore(current: Place, visits: Map<Place, Visit>) -> Progress {
+  proved require every place, visit in visits { is_believable(place, visit) }
 
-  Progress { street, visits }
+  var streets = Map<Int, Visit>(), avenues = Map<Avenue, Visit>()
+  for place, visit in visits {
+    match place {
+      :street(number) => streets[number] = visit
+      :avenue(avenue) => avenues[avenue] = visit
+    }
+  }
+
+  var progress = Progress { visits: streets, avenue_visits: avenues }
+  progress.go_to(current)
+  progress
 }
 
-pub fn Progress.visit(self, street: StreetNumber) -> Visit { @visits.get(street) else Visit {} }
+pub fn Progress.place(self) -> Place {
+  if @avenue is some(avenue) { :avenue(avenue) } else { :street(@street) }
+}
 
-pub fn Progress.go_to(edit self, number: StreetNumber) {
-  claim @street == number and identical(@visits, old @visits)
+pub fn Progress.visit(self, place: Place) -> Visit {
+  match place {
+    :street(number) => @visits.get(number) else Visit {}
+    :avenue(avenue) => @avenue_visits.get(avenue) else Visit {}
+  }
+}
 
-  @street = number
+pub fn Progress.go_to(edit self, place: Place) {
+  claim @place() == place
+  claim identical(@visits, old @visits) and identical(@avenue_visits, old @avenue_visits)
+
+  // A save whose avenue is damaged then opens on the first street, as one whose street is does.
+  (@street, @avenue) = match place {
+    :street(number) => (number, none)
+    :avenue(avenue) => (1, some(avenue))
+  }
 }
 
 // Replaces the week that the player has `seen`. Returns false if another tab has changed it since.
 pub fn Progress.set_deeds(
   edit self,
-  number: StreetNumber,
+  place: Place,
   street: Street,
   seen: [Incident?],
   deeds: [Incident?],
 ) -> Bool {
-  spec was = old @visit(number)
+  spec was = old @visit(place)
   claim result == (was.deeds == seen)
-  claim @visit(number) == if result { was.with_deeds(street, deeds) } else { was }
-  claim works_only_on(number, old self, self)
+  claim @visit(place) == if result { was.with_deeds(street, deeds) } else { was }
+  claim works_only_on(place, old self, self)
 
   // Nobody loses a day that they haven't seen.
   claim every day, deed in was.deeds {
-    @visit(number).deeds.get(day) == some(deed) or seen.get(day) == some(deed)
+    @visit(place).deeds.get(day) == some(deed) or seen.get(day) == some(deed)
   }
 
-  @street = number
-  if @visit(number).deeds != seen { return false }
-  visit = @visit(number).with_deeds(street, deeds)
-  if not is_sound(number, visit) { panic("no street can be settled sooner than it says") }
-  @visits[number] = visit
+  @go_to(place)
+  if @visit(place).deeds != seen { return false }
+  visit = @visit(place).with_deeds(street, deeds)
+  if not is_believable(place, visit) { panic("no street can be settled sooner than it says") }
+  @put(place, visit)
   true
 }
 
-pub fn Progress.pencil(
-  edit self,
-  number: StreetNumber,
-  side: Side,
-  concern: Concern,
-  weight: Weight?,
-) {
-  spec was = old @visit(number)
-  claim @visit(number).deeds == was.deeds and @visit(number).best == was.best
+pub fn Progress.pencil(edit self, place: Place, side: Side, concern: Concern, weight: Weight?) {
+  spec was = old @visit(place)
+  claim @visit(place).deeds == was.deeds and @visit(place).best == was.best
   claim every tower: Side {
     every note: Concern {
-      @visit(number).penciled.at(tower).at(note)
+      @visit(place).penciled.at(tower).at(note)
         == if tower == side and note == concern { weight } else { was.penciled.at(tower).at(note) }
     }
   }
 
-  claim works_only_on(number, old self, self)
+  claim works_only_on(place, old self, self)
 
-  @street = number
-  @visits.get_or_insert(number, Visit {}).penciled.at(side).set(concern, weight)
+  @go_to(place)
+  var visit = @visit(place)
+  visit.penciled.at(side).set(concern, weight)
+  @put(place, visit)
+}
+
+fn Progress.put(edit self, place: Place, visit: Visit) {
+  proved require place == @place() and is_believable(place, visit)
+  proved require if @visit(place).best is some(record) {
+    visit.best is some(kept) and kept <= record
+  }
+
+  match place {
+    :street(number) => @visits[number] = visit
+    :avenue(avenue) => @avenue_visits[avenue] = visit
+  }
 }

@@ -1,27 +1,27 @@
-// What the player has to show for each street.
-import ./city { StreetNumber, fewest_days_on, last_street }
+// What the player has to show for each street and avenue.
+import ./places { Place }
 import ./progress { Progress }
 
 pub type Record = feuding | settled(days: Int) | starred(days: Int)
 
-pub fn record_on(progress: Progress, number: StreetNumber) -> Record {
-  // It's the street's own record, the street allows it, and just the fewest days have a star.
-  spec best = progress.visit(number).best
+pub fn record_on(progress: Progress, place: Place) -> Record {
+  // It's the place's own record, the place allows it, and just the fewest days have a star.
+  spec best = progress.visit(place).best
   claim match result {
     :feuding => best is none
-    :settled(days) => best == some(days) and fewest_days_on(number) < days <= 7
-    :starred(days) => best == some(days) and days == fewest_days_on(number)
+    :settled(days) => best == some(days) and place.fewest_days() < days <= 7
+    :starred(days) => best == some(days) and days == place.fewest_days()
   }
 
-  days = progress.visit(number).best else return :feuding
-  if days == fewest_days_on(number) { :starred(days) } else { :settled(days) }
+  days = progress.visit(place).best else return :feuding
+  if days == place.fewest_days() { :starred(days) } else { :settled(days) }
 }
 
-// A starred street is at peace too.
+// A starred place is at peace too.
 pub data Tally { at_peace: Int, starred: Int }
 
-pub fn tally(progress: Progress) -> Tally {
-  records = List.filled_by(last_street, i => record_on(progress, i + 1))
+pub fn tally(progress: Progress, places: [Place]) -> Tally {
+  records = places.map(place => record_on(progress, place))
   Tally {
     at_peace: records.count(record => record != :feuding),
     starred: records.count(record => record is :starred(_)),

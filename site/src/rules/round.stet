@@ -116,7 +116,13 @@ pub fn play_round(
   round
 }
 
-fn plot(towers: Both<Tower>, conditions: Conditions, side: Side, dusk: Owed, deed: Incident?) -> Act? {
+fn plot(
+  towers: Both<Tower>,
+  conditions: Conditions,
+  side: Side,
+  dusk: Owed,
+  deed: Incident?,
+) -> Act? {
   if is_busy(side, deed) or conditions.day.out == side { return none }
   towers.at(side).revenge_for(dusk.at(side), spent: conditions.spent.at(side))
 }

@@ -1,43 +1,57 @@
 // Gets what it can out of a save that can't be read as a whole.
 import json { Json, Node }
-import ./city { StreetNumber, is_possible_record }
+import ./avenues { Avenue }
+import ./city { StreetNumber }
 import ./notes { Notes }
+import ./places { Place }
 import ./progress { Progress, Visit }
 import ./round { Incident }
 import ./sides { Both }
 
-// The parts are the current street, and each street's week, notes and record. This is none if not
+// The parts are the current place, and each place's week, notes and record. This is none if not
 // one of them can be read.
 pub fn salvage(text: Str) -> Progress? {
   // A name that's repeated or a value that's nested too deeply mustn't spoil the other parts.
   options = json.Options { allow_duplicates: true, keep_deeper_raw: true }
   save = json.parse_with(text, options) catch _ { return none }
 
-  // A street whose number is damaged may pass for another. So of two copies of a part, a blank one
-  // never wins, and nor does the slower record.
-  var visits = Map<Int, Visit>()
+  var visits = Map<Place, Visit>()
   for entry in save.at("visits").as_list() else json.no_items {
     number = sound<StreetNumber>(entry.item(0)) else continue
-    parts = entry.item(1)
-    if sound<List<Incident?>>(parts.at("deeds")) is some(deeds) {
-      edit visit = visits.get_or_insert(number, Visit {})
-      if visit.deeds.is_empty() { visit.deeds = deeds }
-    }
+    keep_sound_parts(edit visits, :street(number), entry.item(1))
+  }
 
-    if sound<Both<Notes>>(parts.at("penciled")) is some(penciled) {
-      edit visit = visits.get_or_insert(number, Visit {})
-      if visit.penciled == Visit {}.penciled { visit.penciled = penciled }
-    }
+  for entry in save.at("avenue_visits").as_list() else json.no_items {
+    avenue = sound<Avenue>(entry.item(0)) else continue
+    keep_sound_parts(edit visits, :avenue(avenue), entry.item(1))
+  }
 
-    if sound<Int>(parts.at("best")) is some(days) and is_possible_record(number, days) {
-      edit visit = visits.get_or_insert(number, Visit {})
-      visit.best = min(days, visit.best else days)
-    }
+  if sound<Avenue>(save.at("avenue")) is some(avenue) {
+    return Progress.restore(:avenue(avenue), visits)
   }
 
   street = sound<StreetNumber>(save.at("street"))
   if street is none and visits.is_empty() { return none }
-  Progress.restore(street else 1, visits)
+  Progress.restore(:street(street else 1), visits)
+}
+
+// A street whose number is damaged may pass for another. So of two copies of a part, a blank one
+// never wins, and nor does the slower record.
+fn keep_sound_parts(edit visits: Map<Place, Visit>, place: Place, parts: Node) {
+  if sound<List<Incident?>>(parts.at("deeds")) is some(deeds) {
+    edit visit = visits.get_or_insert(place, Visit {})
+    if visit.deeds.is_empty() { visit.deeds = deeds }
+  }
+
+  if sound<Both<Notes>>(parts.at("penciled")) is some(penciled) {
+    edit visit = visits.get_or_insert(place, Visit {})
+    if visit.penciled == Visit {}.penciled { visit.penciled = penciled }
+  }
+
+  if sound<Int>(parts.at("best")) is some(days) and place.allows_record(days) {
+    edit visit = visits.get_or_insert(place, Visit {})
+    visit.best = min(days, visit.best else days)
+  }
 }
 
 // This is none if the value is missing or damaged.

@@ -1,4 +1,26 @@
-import ./city { fewest_days_on, last_street }
+import ./places { all_streets }
+
+fn all_places() -> List<Place> {
+  all_streets() + Avenue.all.map(avenue => Place.avenue(avenue))
+}
+
+// Each entry is a place, and the text of its visit.
+fn save_of(current: Place, entries: [(Place, Text)]) -> Text {
+  var streets = List<Text>(), avenues = List<Text>()
+  for (place, visit) in entries {
+    match place {
+      :street(number) => streets.push("[{number},{visit}]")
+      :avenue(avenue) => avenues.push("[\"{avenue.name}\",{visit}]")
+    }
+  }
+
+  here = match current {
+    :street(number) => "\"street\":{number}"
+    :avenue(avenue) => "\"avenue\":\"{avenue.name}\""
+  }
+
+  "\{{here},\"visits\":[{streets.join(",")}],\"avenue_visits\":[{avenues.join(",")}]\}"
+}
 
 // Each of these is damage to a week, to notes, to a record, to a visit and to a street's number.
 const junk: List<Text> = [
@@ -11,12 +33,9 @@ type Field = deeds | penciled | best
 // The number beside a field chooses the junk that takes its place.
 data Entry { visit: Visit, damage: Map<Field, u8> }
 
-test "every part that's sound is kept, and no other" (
-  street: StreetNumber,
-  entries: Map<StreetNumber, Entry>,
-) {
-  var written = List<Text>(), expected = Map<Int, Visit>()
-  for number, entry in entries {
+test "every part that's sound is kept, and no other" (current: Place, entries: Map<Place, Entry>) {
+  var written = List<(Place, Text)>(), expected = Map<Place, Visit>()
+  for place, entry in entries {
     var visit = copy entry.visit
     var values = [json.encode(visit.deeds), json.encode(visit.penciled), json.encode(visit.best)]
     for field, choice in entry.damage {
@@ -29,19 +48,16 @@ test "every part that's sound is kept, and no other" (
     }
 
     fields = Field.all.map(field => "\"{field.name}\":{values[Int(field)]}").join(",")
-    written.push("[{number},\{{fields}\}]")
-    if visit.best is some(days) and (days < fewest_days_on(number) or days > 7) {
-      visit.best = none
-    }
+    written.push((place, "\{{fields}\}"))
+    if visit.best is some(days) and (days < place.fewest_days() or days > 7) { visit.best = none }
 
-    expected[number] = visit
+    expected[place] = visit
   }
 
-  kept = salvage("\{\"street\":{street},\"visits\":[{written.join(",")}]\}")
-    else panic("it has a street")
-  expect kept.street == street
-  for number in 1..=last_street {
-    expect kept.visit(number) == (expected.get(number) else Visit {})
+  kept = salvage(save_of(current, written)) else panic("it has a current place")
+  expect kept.place() == current
+  for place in all_places() {
+    expect kept.visit(place) == (expected.get(place) else Visit {})
   }
 }
 
@@ -65,14 +81,22 @@ test "a street that's saved twice keeps the work from both, and the quicker reco
     == json.try_decode<Progress>(`{"visits":[` + both + `]}`)
 }
 
-test "on every street, a record is believed just when it's from the fewest days to seven" {
-  for number in 1..=last_street {
+test "on every street and avenue, a record is believed just when it's from the fewest days to seven" {
+  for place in all_places() {
     for days in -1..=9 {
-      save = "\{\"street\":1,\"visits\":[[{number},\{\"best\":{days}\}]]\}"
-      is_possible = fewest_days_on(number) <= days <= 7
+      save = save_of(:street(1), [(place, "\{\"best\":{days}\}")])
+      is_possible = place.fewest_days() <= days <= 7
       expect (json.try_decode<Progress>(save) is not none) == is_possible
-      expect salvage(save).map(kept => kept.visit(number).best)
+      expect salvage(save).map(kept => kept.visit(place).best)
         == some(if is_possible { some(days) } else { none })
     }
   }
+}
+
+test "junk in place of the current avenue, a name, a visit or an entry costs nothing else" {
+  bad = (junk + ["5", `"Kite Avenue"`])[each(0..junk.size + 2)]
+  avenues = `"avenue_visits":[[?,{"best":7}],["puddle",?],?,["kite",{"best":6}]]`
+  save = (`{"avenue":?,"visits":[[2,{"best":3}]],` + avenues + "}").replace("?", bad)
+  expect salvage(save)
+    == json.decode<Progress>(`{"visits":[[2,{"best":3}]],"avenue_visits":[["kite",{"best":6}]]}`)
 }

@@ -4,6 +4,7 @@ import ./outcome { Outcome }
 import ../game
 import ../rules/city { StreetNumber }
 import ../rules/notes { forecast }
+import ../rules/places { Place }
 import ../rules/round { Incident }
 import ../rules/sides { Side }
 import ../stories { date_of, story }
@@ -32,19 +33,24 @@ pub view Desk() {
   </section>
 }
 
-table advice(street: StreetNumber) -> Str {
-  1    => "You're the caretaker, and you have a week to leave neither tower feeling owed. Each card shows what the two towers think it's worth. Pick one that's cheap for the sender and precious to the receiver, and mind the night: a tower that still feels owed will get even."
-  2    => "Nobody has noted what these two think of food or laundry. Work it out from their chronicles: if 2 food came to 6 points, then food is worth 3. You can stage mishaps here too, which keep a tower busy for a night."
-  3    => "Your notes are blank, so start with the simplest entry in each chronicle. Repayments are the largest deeds of all, but a tower will only make one when it doesn't feel owed."
-  4    => "Some revenges do much more harm than they settle. Look at what each tower has up its sleeve, and leave it owed an amount that steers it to a gentler one."
-  5    => "The best bargain isn't always the best first move. Think about which day you'll need each card, and who will be in a mood to repay."
-  6    => "Three caretakers have resigned from this yard. There is a way, but it has very little to spare."
-  else => "Word of your work has spread. The names over these doors may be familiar, but the people behind them have standards and grudges all their own."
+table advice(place: Place) -> Str {
+  :street(1)          => "You're the caretaker, and you have a week to leave neither tower feeling owed. Each card shows what the two towers think it's worth. Pick one that's cheap for the sender and precious to the receiver, and mind the night: a tower that still feels owed will get even."
+  :street(2)          => "Nobody has noted what these two think of food or laundry. Work it out from their chronicles: if 2 food came to 6 points, then food is worth 3. You can stage mishaps here too, which keep a tower busy for a night."
+  :street(3)          => "Your notes are blank, so start with the simplest entry in each chronicle. Repayments are the largest deeds of all, but a tower will only make one when it doesn't feel owed."
+  :street(4)          => "Some revenges do much more harm than they settle. Look at what each tower has up its sleeve, and leave it owed an amount that steers it to a gentler one."
+  :street(5)          => "The best bargain isn't always the best first move. Think about which day you'll need each card, and who will be in a mood to repay."
+  :street(6)          => "Three caretakers have resigned from this yard. There is a way, but it has very little to spare."
+  :street(_)          => "Word of your work has spread. The names over these doors may be familiar, but the people behind them have standards and grudges all their own."
+  :avenue(:conjurer)  => "On the avenues, no trick works twice. A revenge that a tower takes this week is spent, and next time it has to choose from what's left. Watch what's crossed out up their sleeves, since the gentle ones run out too."
+  :avenue(:umbrella)  => "The almanac under the picture tells the whole week's weather, and it's never wrong. No favor can be sent in the rain, so save a mishap or a repayment for a wet day."
+  :avenue(:windmill)  => "On a windy day, favors go only with the wind. Work out which way you want each one sent, and then look in the almanac for a day that will carry it."
+  :avenue(:playhouse) => "A tower that's out for the night takes no revenge, however much it's owed, though it can still suffer one. So that's the day to leave it with a grievance, and to win the other one over."
+  :avenue(_)          => "Rain, wind and outings are all in the almanac here, and no trick works twice. The move that looks best each morning won't get you to peace, so plan the week before you begin it."
 }
 
 view Arrival() {
   <h2>"{game.name(:west)} and {game.name(:east)} have been getting even for sixty years."</h2>
-  <p class="tale">{advice(game.number)}</p>
+  <p class="tale">{advice(game.place)}</p>
   <footer>
     <p class="muted">"Peace can be made here in {game.street.fewest_days} days."</p>
     <Sweep/>
@@ -120,8 +126,8 @@ view Peace() {
         "Nobody could do it sooner."
       }
     </p>
-    if StreetNumber.of(game.number + 1) is some(next) {
-      <button class="primary" on.click={game.go_to(next)}>"On to the next street"</button>
+    if game.place is :street(number) and StreetNumber.of(number + 1) is some(next) {
+      <button class="primary" on.click={game.go_to(:street(next))}>"On to the next street"</button>
     }
   </div>
 }

@@ -15,7 +15,7 @@ pub view Hint(on.close) {
 
   // Another tab may change the game while this is open.
   task forget_secret {
-    restart on game.number, game.visit
+    restart on game.place, game.visit
 
     @secret = ""
   }

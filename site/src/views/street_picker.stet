@@ -2,19 +2,20 @@ import widgets/dialog
 import ../art/yard { Yard }
 import ../game
 import ../rules/feud { Feud }
-import ../rules/city { StreetNumber, fewest_days_on, last_street, street_name }
+import ../rules/city { StreetNumber, last_street }
+import ../rules/places { Place, all_streets }
 import ../rules/records { record_on, tally }
 import ../rules/streets { named_streets }
 
 pub view StreetPicker(on.close) {
   var wanted: StreetNumber? = none
 
-  fn go_to(number: StreetNumber) {
-    game.go_to(number)
+  fn go_to(place: Place) {
+    game.go_to(place)
     on.close()
   }
 
-  total = tally(game.progress)
+  total = tally(game.progress, all_streets())
 
   <dialog.Dialog class="picker" aria-label="Streets" on.close={on.close()}>
     <header>
@@ -22,52 +23,56 @@ pub view StreetPicker(on.close) {
       <button class="ghost" on.click={on.close()}>"Close"</button>
     </header>
     <div class="streets">
-      for number in 1..=named_streets.size { <Postcard number={number} on.choose={go_to(number)}/> }
+      for number in 1..=named_streets.size {
+        <Postcard number={number} on.choose={go_to(:street(number))}/>
+      }
     </div>
     <p class="tally">
       "{total.at_peace} of {last_street} streets at peace, {total.starred} with a star."
     </p>
     // This comes before the tiles, so that it isn't 94 presses of Tab away.
-    <form on.submit={if @wanted is some(number) { go_to(number) }}>
+    <form on.submit={if @wanted is some(number) { go_to(:street(number)) }}>
       <p>"The city has {last_street} streets in all. Try number"</p>
       <input aria-label="Street number" inputmode="numeric" value={edit @wanted}/>
       <button disabled={@wanted is none}>"Go"</button>
     </form>
     <div class="tiles">
       for number in named_streets.size + 1..=last_street {
-        <Tile number={number} on.choose={go_to(number)}/>
+        <Tile number={number} on.choose={go_to(:street(number))}/>
       }
     </div>
   </dialog.Dialog>
 }
 
 view Postcard(number: StreetNumber, on.choose) {
-  street = named_streets[number - 1]
+  place = Place.street(number)
+  street = place.puzzle()
 
   <button
     class="plain postcard"
-    aria-label="{street.name}: {wording(number)}"
-    aria-current={number == game.number}
+    aria-label="{street.name}: {wording(place)}"
+    aria-current={place == game.place}
     style.--west={street.houses.west.color}
     style.--east={street.houses.east.color}
     on.click={on.choose()}
   >
     <Yard houses={street.houses} owed={Feud(street.setup).owed}/>
     <b>"{number}. {street.name}"</b>
-    <span class="record">{wording(number)}</span>
+    <span class="record">{wording(place)}</span>
   </button>
 }
 
 view Tile(number: StreetNumber, on.choose) {
-  record = record_on(game.progress, number)
+  place = Place.street(number)
+  record = record_on(game.progress, place)
 
   <button
     class="plain tile"
     class.feuding={record is :feuding}
     class.settled={record is :settled(_)}
     class.starred={record is :starred(_)}
-    aria-label="{street_name(number)}: {wording(number)}"
-    aria-current={number == game.number}
+    aria-label="{place.title()}: {wording(place)}"
+    aria-current={place == game.place}
     on.click={on.choose()}
   >
     <b>"{number}"</b>
@@ -79,10 +84,10 @@ view Tile(number: StreetNumber, on.choose) {
   </button>
 }
 
-fn wording(number: StreetNumber) -> Text {
-  match record_on(game.progress, number) {
+fn wording(place: Place) -> Text {
+  match record_on(game.progress, place) {
     :feuding => "Still feuding"
-    :settled(days) => "Peace in {days} days. Try for {fewest_days_on(number)}."
+    :settled(days) => "Peace in {days} days. Try for {place.fewest_days()}."
     :starred(days) => "★ Peace in {days} days"
   }
 }
