@@ -1,8 +1,4 @@
-import ./places { all_streets }
-
-fn all_places() -> List<Place> {
-  all_streets() + Avenue.all.map(avenue => Place.avenue(avenue))
-}
+import ./places { all_avenues, all_streets }
 
 // Each entry is a place, and the text of its visit.
 fn save_of(current: Place, entries: [(Place, Text)]) -> Text {
@@ -56,7 +52,7 @@ test "every part that's sound is kept, and no other" (current: Place, entries: M
 
   kept = salvage(save_of(current, written)) else panic("it has a current place")
   expect kept.place() == current
-  for place in all_places() {
+  for place in all_streets() + all_avenues() {
     expect kept.visit(place) == (expected.get(place) else Visit {})
   }
 }
@@ -82,7 +78,7 @@ test "a street that's saved twice keeps the work from both, and the quicker reco
 }
 
 test "on every street and avenue, a record is believed just when it's from the fewest days to seven" {
-  for place in all_places() {
+  for place in all_streets() + all_avenues() {
     for days in -1..=9 {
       save = save_of(:street(1), [(place, "\{\"best\":{days}\}")])
       is_possible = place.fewest_days() <= days <= 7

@@ -2,7 +2,6 @@
 import ./choice { Choice }
 import ./outcome { Outcome }
 import ../game
-import ../rules/city { StreetNumber }
 import ../rules/notes { forecast }
 import ../rules/places { Place }
 import ../rules/round { Incident }
@@ -126,10 +125,20 @@ view Peace() {
         "Nobody could do it sooner."
       }
     </p>
-    if game.place is :street(number) and StreetNumber.of(number + 1) is some(next) {
-      <button class="primary" on.click={game.go_to(:street(next))}>"On to the next street"</button>
-    }
+    <div class="row">
+      for i, next in game.place.onward() key i {
+        <button class.primary={i == 0} on.click={game.go_to(next)}>
+          {invitation(game.place, next)}
+        </button>
+      }
+    </div>
   </div>
+}
+
+table invitation(here: Place, next: Place) -> Str {
+  _          | :street(_) => "On to the next street"
+  :street(_) | :avenue(_) => "On to the first avenue"
+  :avenue(_) | :avenue(_) => "On to the next avenue"
 }
 
 fn verdict() -> Text {

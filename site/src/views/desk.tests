@@ -2,8 +2,9 @@ import test_tabs { BrowserTab, css, open_tab, wait }
 import ./playing {
   begin_day, deed, open_street, play_days, spend_day, sunday_peace, three_day_peace, way_to,
 }
-import ../rules/city { street_at }
+import ../rules/city { StreetNumber }
 import ../rules/feud { Feud }
+import ../rules/places { Place, all_avenues }
 import ../rules/solver { quickest_peace }
 
 with test_tabs
@@ -178,11 +179,36 @@ test "a peace that's made on Sunday is in time" {
   expect tab.texts(css(".score")) == ["Peace took 7 days. It can be made in 2."]
 }
 
-test "the last street's peace leads no further" {
+fn settle(tab: BrowserTab, place: Place) {
+  play_days(tab, quickest_peace(Feud(place.puzzle().setup)) else [])
+  expect tab.is_visible("Both accounts are closed.")
+}
+
+test "peace on Line's End or 100th Street offers the first avenue, and on no other street" {
+  (street, avenue): (Text, Text) = ("On to the next street", "On to the first avenue")
+  (number, offers): (StreetNumber, List<Text>) =
+    each((5, [street]), (6, [street, avenue]), (7, [street]), (100, [avenue]))
   tab = open_tab("/")
-  tab.store(:unsent, "both-towers", `{"street":100}`)
-  play_days(tab, quickest_peace(Feud(street_at(100).setup)) else [])
-  expect tab.is_visible("Both accounts are closed.") and tab.count(css(".ending button")) == 0
+  tab.store(:unsent, "both-towers", "\{\"street\":{number}}")
+  settle(tab, :street(number))
+  expect tab.texts(css(".ending button")) == offers
+  if offers.has(avenue) {
+    tab.click(avenue)
+    expect tab.texts(css(".street")) == ["Conjurer Avenue"]
+  }
+}
+
+test "each avenue but the last leads to the next" {
+  set_time_limit(120s)
+  i = each(0..12)
+  tab = open_street(all_avenues()[i].title())
+  settle(tab, all_avenues()[i])
+  expect tab.texts(css(".score"))[0].ends_with("Nobody could do it sooner.")
+  expect tab.count(css(".ending button")) == if i == 11 { 0 } else { 1 }
+  if i < 11 {
+    tab.click("On to the next avenue")
+    expect tab.texts(css(".street")) == [all_avenues()[i + 1].title()]
+  }
 }
 
 test "sweeping is forecast each morning, and takes one press" {

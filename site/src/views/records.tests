@@ -1,7 +1,7 @@
 // What Streets says of the player's records.
 import test_tabs { BrowserTab, css, open_tab }
 import ../rules/city { StreetNumber, street_at }
-import ./playing { deed, play_days }
+import ./playing { deed, play_days, way_to }
 
 with test_tabs
 
@@ -10,7 +10,7 @@ fn tile(number: Int) -> Text { css(".tile:nth-child({number - 6})") }
 test "in a new game every street is still feuding, and a tile goes to its street" {
   tab = open_tab("/")
   tab.click("Streets")
-  expect tab.texts(css(".postcard .record")) == List.filled(6, Text("Still feuding"))
+  expect tab.texts(css(".streets .record")) == List.filled(6, Text("Still feuding"))
   expect tab.texts(css(".tile")) == List.filled_by(94, i => "{i + 7}")
   expect tab.count(css(".tile.feuding")) == 94
   expect tab.texts(css(".tally")) == ["0 of 100 streets at peace, 0 with a star."]
@@ -71,7 +71,7 @@ fn expect_shown(current: StreetNumber, wins: [(StreetNumber, Slack)]) {
   tab.reload()
   expect tab.count(css(".warning")) == 0
   tab.click("Streets")
-  expect tab.texts(css(".postcard .record")) == wordings[..6]
+  expect tab.texts(css(".streets .record")) == wordings[..6]
   expect tab.texts(css(".tile b")) == List.filled_by(94, i => "{i + 7}")
   expect tab.texts(css(".tile small")) == faces[6..].filter(face => face != "")
   for (number, _) in wins.filter(win => win.0 > 6) {
@@ -124,4 +124,31 @@ test "on a phone, Close is beside the heading" {
   tab.click("Streets")
   (heading, close) = (tab.bounding_box(css("dialog h2")), tab.bounding_box("Close"))
   expect close.x >= heading.x + heading.width and close.y < heading.y + heading.height
+}
+
+test "in a new game every avenue is open, and still feuding" {
+  tab = open_tab("/")
+  tab.click("Streets")
+  expect tab.texts(css(".avenues .record")) == List.filled(12, Text("Still feuding"))
+  expect tab.is_visible("0 of 12 avenues at peace, 0 with a star.")
+  tab.click("Rainbow Avenue: Still feuding")
+  expect tab.texts(css(".street, .dossier h2")) == ["Rainbow Avenue", "Primrose", "Heather"]
+}
+
+test "the avenues have their own records and their own line, apart from the streets'" {
+  tab = open_tab("/")
+  avenues = `[["conjurer",{"best":3}],["weathervane",{"best":7}],["rainbow",{"best":7}]]`
+  tab.store(:unsent, "both-towers", `{"visits":[[2,{"best":4}]],"avenue_visits":` + avenues + "}")
+  tab.click("Streets")
+  tab.click(way_to("Weathervane Avenue"))
+  tab.click("Streets")
+  var records = List.filled(12, Text("Still feuding"))
+  records[0] = "★ Peace in 3 days"
+  records[4] = "Peace in 7 days. Try for 5."
+  records[11] = "★ Peace in 7 days"
+  expect tab.texts(css(".avenues .record")) == records
+  expect tab.is_visible("3 of 12 avenues at peace, 2 with a star.")
+  expect tab.is_visible("1 of 100 streets at peace, 0 with a star.")
+  expect tab.name_of(css("dialog [aria-current=true]"))
+    == "Weathervane Avenue: Peace in 7 days. Try for 5."
 }

@@ -10,7 +10,13 @@ b, .tally { font: 700 17px var(--serif) }
 form { display: flex; flex-flow: row wrap; align-items: center; justify-content: center; gap: 8px; max-width: none }
 input { width: 5em }
 
-.tiles { display: grid; grid-template-columns: repeat(auto-fill, minmax(3.5rem, 1fr)); gap: 6px }
+h3 { margin-top: 8px; padding-top: 14px; border-top: 2px solid var(--rule); font-size: 20px; font-weight: 700; text-align: center }
+.avenues { display: grid; gap: 8px }
+.avenues p { font: 700 17px var(--serif); text-align: center }
+.avenues div { display: grid; grid-template-columns: repeat(auto-fill, minmax(min(190px, 45%), 1fr)); gap: 12px }
+.avenues b { padding: 0 4px; font-size: 15px }
+
+.tiles { margin-top: 10px; display: grid; grid-template-columns: repeat(auto-fill, minmax(3.5rem, 1fr)); gap: 6px }
 .tile { display: flex; flex-direction: column; align-items: center; justify-content: center; gap: 0; min-height: 3rem; padding: 0; border: 1px solid var(--ink); border-radius: 6px; line-height: 1.2; white-space: nowrap }
 .tile small { font-size: 0.6875rem; color: inherit }
 .tile:hover { filter: brightness(0.94) }
@@ -21,9 +27,8 @@ input { width: 5em }
 
 @media (max-width: 679px) {
   .picker { padding: 16px 12px }
-  h2 { font-size: 20px }
-  .tally { font-size: 15px }
+  .tally, .avenues p { font-size: 15px }
 }
 
-/* Six moving yards would be distracting, and slow to paint. */
+/* So many moving yards would be distracting, and slow to paint. */
 .postcard :global(svg *) { animation: none !important }

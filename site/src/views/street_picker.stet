@@ -3,7 +3,7 @@ import ../art/yard { Yard }
 import ../game
 import ../rules/feud { Feud }
 import ../rules/city { StreetNumber, last_street }
-import ../rules/places { Place, all_streets }
+import ../rules/places { Place, all_avenues, all_streets }
 import ../rules/records { record_on, tally }
 import ../rules/streets { named_streets }
 
@@ -15,8 +15,6 @@ pub view StreetPicker(on.close) {
     on.close()
   }
 
-  total = tally(game.progress, all_streets())
-
   <dialog.Dialog class="picker" aria-label="Streets" on.close={on.close()}>
     <header>
       <h2>"Every street has its two towers"</h2>
@@ -24,18 +22,26 @@ pub view StreetPicker(on.close) {
     </header>
     <div class="streets">
       for number in 1..=named_streets.size {
-        <Postcard number={number} on.choose={go_to(:street(number))}/>
+        <Postcard number={number} place={:street(number)} on.choose={go_to(:street(number))}/>
       }
     </div>
-    <p class="tally">
-      "{total.at_peace} of {last_street} streets at peace, {total.starred} with a star."
-    </p>
-    // This comes before the tiles, so that it isn't 94 presses of Tab away.
+    <p class="tally">{summary(all_streets(), "streets")}</p>
+    // This and the avenues come before the tiles, so that they aren't 94 presses of Tab away.
     <form on.submit={if @wanted is some(number) { go_to(:street(number)) }}>
       <p>"The city has {last_street} streets in all. Try number"</p>
       <input aria-label="Street number" inputmode="numeric" value={edit @wanted}/>
       <button disabled={@wanted is none}>"Go"</button>
     </form>
+    <section class="avenues" aria-label="The avenues">
+      <h3>"The avenues, where no trick works twice"</h3>
+      <p>{summary(all_avenues(), "avenues")}</p>
+      <div>
+        for i, place in all_avenues() key i {
+          <Postcard number={i + 1} place={place} on.choose={go_to(place)}/>
+        }
+      </div>
+    </section>
+    <h3>"The numbered streets"</h3>
     <div class="tiles">
       for number in named_streets.size + 1..=last_street {
         <Tile number={number} on.choose={go_to(:street(number))}/>
@@ -44,8 +50,12 @@ pub view StreetPicker(on.close) {
   </dialog.Dialog>
 }
 
-view Postcard(number: StreetNumber, on.choose) {
-  place = Place.street(number)
+fn summary(places: [Place], noun: Str) -> Text {
+  total = tally(game.progress, places)
+  "{total.at_peace} of {places.size} {noun} at peace, {total.starred} with a star."
+}
+
+view Postcard(number: Int, place: Place, on.choose) {
   street = place.puzzle()
 
   <button

@@ -62,7 +62,7 @@ test "each postcard has its own street's grudges, record and target" {
   tab = open_tab("/")
   tab.store(:unsent, "both-towers", `{"visits":[[2,{"best":3}],[3,{"best":4}],[6,{"best":6}]]}`)
   tab.click("Streets")
-  expect tab.texts(css(".record")) == [
+  expect tab.texts(css(".streets .record")) == [
     "Still feuding",
     "★ Peace in 3 days",
     "Peace in 4 days. Try for 3.",
