@@ -1,6 +1,6 @@
 // The state of play, and everything that changes it.
 import ./rules/acts { Act, Concern }
-import ./rules/beats { Beat, account_at, owed_at }
+import ./rules/beats { Beat, account_at, owed_at, spent_at }
 import ./rules/feud { Entry }
 import ./rules/round { Incident, Round }
 import ./rules/progress { Progress, replay }
@@ -26,6 +26,7 @@ pub live save_condition = if @saved.condition == :missing {
 pub live progress = @saved.progress
 pub live place = @progress.place()
 pub live street = @place.puzzle()
+pub live is_avenue = @place is :avenue(_)
 pub live visit = @progress.visit(@place)
 pub live feud = replay(@street, @visit.deeds)
 pub live last_round = @feud.rounds.last() else panic("every feud has a history")
@@ -34,6 +35,7 @@ pub live chosen = @feud.hand.first_where(act => act == @picked)
 
 // These follow the beat, so that the page doesn't give away what the picture has yet to show.
 pub live owed = owed_at(@feud, @beat)
+pub live spent = spent_at(@feud, @beat)
 pub live has_ended = @beat == :still and @feud.is_over()
 pub live is_celebrating = @has_ended and @feud.is_at_peace()
 

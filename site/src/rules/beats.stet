@@ -1,6 +1,6 @@
 // A round is settled at once, and then shown a beat at a time.
-import ./feud { Entry, Feud }
-import ./round { Incident, Owed, Round, listed, points }
+import ./feud { Entry, Feud, is_spent_before }
+import ./round { Incident, Owed, Round, Spent, listed, points }
 import ./sides { Both, Side }
 import ./tower { Tower }
 
@@ -53,6 +53,18 @@ pub fn account_at(feud: Feud, side: Side, beat: Beat) -> List<Entry> {
   var entries = feud.account(side)
   if feud.rounds.last() is some(round) { entries.truncate(entries.size - yet_to_land(round, beat)) }
   entries
+}
+
+// A revenge is shown as spent once it has landed.
+pub fn spent_at(feud: Feud, beat: Beat) -> Spent {
+  spec nights_shown = feud.rounds.size - if beat is :struck | :still { 0 } else { 1 }
+  claim is_spent_before(result, feud.almanac, feud.rounds, nights_shown)
+
+  round = feud.rounds.last() else return feud.spent
+  match beat {
+    :doing | :done | :striking => round.conditions.spent
+    :struck | :still => feud.spent
+  }
 }
 
 fn yet_to_land(round: Round, beat: Beat) -> Int {

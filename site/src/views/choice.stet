@@ -16,14 +16,12 @@ pub view Choice(act: Act) {
 }
 
 view Way(deed: Incident) {
-  is_possible = is_willing(game.feud.owed, deed)
+  obstacle = obstacle_to(deed)
 
   <div class="way side-{deed.loser.name}">
-    <button disabled={not is_possible} on.click={game.spend_day(deed)}>{order(deed)}</button>
-    if not is_possible {
-      <p class="unknown">
-        "“Us, repay them?” {game.name(deed.loser)} feels owed, and won't hear of it."
-      </p>
+    <button disabled={obstacle is not none} on.click={game.spend_day(deed)}>{order(deed)}</button>
+    if obstacle is some(reason) {
+      <p class="unknown">{reason}</p>
     } else if forecast(game.feud, game.notes, deed) is some(round) {
       <Outcome round={round} is_forecast={true}/>
     } else {
@@ -32,6 +30,20 @@ view Way(deed: Incident) {
       </p>
     }
   </div>
+}
+
+fn obstacle_to(deed: Incident) -> Text? {
+  if not is_willing(game.feud.owed, deed) {
+    return "“Us, repay them?” {game.name(deed.loser)} feels owed, and won't hear of it."
+  }
+
+  weather = game.feud.today().day.weather
+  if weather.allows(deed) { return none }
+  if weather is :wind(from) {
+    "The wind blows from {game.name(from)} to {game.name(from.other())} today, and no favor can go against it."
+  } else {
+    "No favor can be sent in the rain."
+  }
 }
 
 pub fn order(deed: Incident) -> Text {

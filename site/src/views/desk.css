@@ -8,6 +8,7 @@ footer .sweep { flex: 0 1 290px }
 .skip { align-self: end }
 .ending { display: grid; justify-items: center; gap: 12px; max-width: 480px; margin: 22px auto; text-align: center }
 .ending .row { justify-content: center }
+.ending .report { justify-self: stretch }
 .ending h2 { font-size: 28px }
 
 @media (max-width: 679px) {

@@ -59,13 +59,14 @@ view Arrival() {
 view Commentary() {
   round = game.last_round
   day = date_of(game.feud.rounds.size - 1)
+  nearest: Str = if game.is_avenue { "nearest unspent" } else { "nearest" }
 
   if game.beat.is_night {
     <h2>"{day} night"</h2>
     for side in Side.all {
       act = round.revenge.at(side) else continue
       <p class="tale">
-        "{game.name(side)} feels owed {round.dusk.at(side)}. Its nearest revenge is worth {game.feud.towers.at(side).worth(act)}: {story(act).title}."
+        "{game.name(side)} feels owed {round.dusk.at(side)}. Its {nearest} revenge is worth {game.feud.towers.at(side).worth(act)}: {story(act).title}."
       </p>
     }
   } else {
@@ -158,6 +159,13 @@ view Defeat() {
     <p class="tale">
       "Both towers have sent out for more ink. But you keep your notes, and there's always next Monday."
     </p>
+    // Sunday has no morning after it, and is the night when a tower is likeliest to have run out.
+    if game.is_avenue {
+      <div class="report">
+        <p class="tale">"Sunday: {news(game.last_round.deed)}"</p>
+        <Outcome round={game.last_round}/>
+      </div>
+    }
     <button class="primary" on.click={game.restart_week()}>"Try the week again"</button>
   </div>
 }

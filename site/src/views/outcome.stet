@@ -34,5 +34,10 @@ view Balance(when: Str, owed: Int) {
 
 fn revenge_by(round: Round, side: Side) -> Text {
   if round.revenge.at(side) is some(act) { return story(act).title }
-  if round.dusk.at(side) > 0 { "too busy" } else { "none" }
+  match round.excuse(side) {
+    some(:busy) => "too busy"
+    some(:out) => "out tonight"
+    some(:nothing_left) => "nothing left"
+    none => "none"
+  }
 }

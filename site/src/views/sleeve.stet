@@ -9,13 +9,21 @@ import ../stories { rule_of, story }
 pub view Sleeve(side: Side) {
   revenges = game.feud.towers.at(side).revenges
 
-  <p class="how">{rule_of(:revenge)}" These values are from your notes."</p>
+  <p class="how">
+    {rule_of(:revenge)}
+    if game.is_avenue { " Here it picks only from those that aren't spent." }
+    " These values are from your notes."
+  </p>
   <ul>
     for act in game.notes.at(side).cheapest_first(revenges) {
-      <li>
+      is_spent = game.spent.at(side).has(act)
+
+      <li class.spent={is_spent}>
         <PropIcon act={act}/>
         <div>
-          <h3>{story(act).title}</h3>
+          <h3>
+            if is_spent { <s>{story(act).title}</s>" "<small>"spent"</small> } else { {story(act).title} }
+          </h3>
           <Amounts act={act}/>
           <p class="effect">
             "Settles "
