@@ -171,3 +171,38 @@ test "another tab follows to an avenue, and a move in one that's behind only bri
   tab.click("Streets")
   expect tab.is_visible("1 of 12 avenues at peace, 0 with a star.")
 }
+
+test "all seven days of the almanac can be read, from Monday until the week is over" {
+  tab = open_avenue()
+  for _ in 0..7 {
+    expect_almanac(tab)
+    begin_day(tab, none)
+    expect_almanac(tab)
+    wait(6s)
+  }
+
+  expect_almanac(tab)
+}
+
+fn expect_almanac(tab: BrowserTab) {
+  expect tab.texts(css("[aria-label='The almanac'] li span:not(.outlook)")).join(", ")
+    == "Mon, Fair, Tue, Fair, Larkspur out, Wed, Fair, Hollyhock out, Thu, Rain, Fri, Wind from Larkspur, Sat, Rain, Sun, Fair"
+}
+
+test "the first avenue's almanac is blank, and a street has none" {
+  tab = open_tab("/")
+  expect tab.count(css("[aria-label='The almanac'], .outlook")) == 0
+  tab.click("Streets")
+  tab.click(way_to("Conjurer Avenue"))
+  expect tab.texts(css("[aria-label='The almanac'] .outlook")) == List.filled(7, Text("Fair"))
+}
+
+test "the fullest almanac fits a phone, and a wide window" {
+  tab = open_street("Rainbow Avenue")
+  tab.resize(each(320, 680, 1180), 640)
+  expect not tab.overflows_horizontally(css("html"))
+  expect not tab.overflows_horizontally(css("#picture"))
+  for day in 1..=7 {
+    expect not tab.overflows_horizontally(css(".almanac li:nth-child({day})"))
+  }
+}

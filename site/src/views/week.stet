@@ -1,5 +1,6 @@
 import icons { Icon }
 import ../game
+import ../rules/almanac { Day }
 import ../stories { weekdays }
 
 pub view Week() {
@@ -7,10 +8,14 @@ pub view Week() {
   today = if game.beat == :still { days_used } else { days_used - 1 }
 
   <div class="week">
-    <ol aria-label="Your week">
+    <ol
+      class.almanac={game.is_avenue}
+      aria-label={if game.is_avenue { "The almanac" } else { "Your week" }}
+    >
       for i, day in weekdays key i {
         <li class.spent={i < today} aria-current={i == today and not game.has_ended}>
-          {day.first_bytes(3)}
+          <span class="day">{day.first_bytes(3)}</span>
+          if game.feud.almanac is some(almanac) { <Outlook day={almanac[i]}/> }
         </li>
       }
     </ol>
@@ -23,4 +28,20 @@ pub view Week() {
       </button>
     </div>
   </div>
+}
+
+view Outlook(day: Day) {
+  <span class="outlook">
+    match day.weather {
+      :fair => <span><Icon name={icons.sun}/>"Fair"</span>
+      :rain => <span class="notable"><Icon name={icons.cloud_rain}/>"Rain"</span>
+      :wind(from) => <span class="notable">
+        <Icon name={if from == :west { icons.move_right } else { icons.move_left }}/>
+        "Wind from {game.name(from)}"
+      </span>
+    }
+    if day.out is some(side) {
+      <span class="notable"><Icon name={icons.door_open}/>"{game.name(side)} out"</span>
+    }
+  </span>
 }
