@@ -1,5 +1,6 @@
 // The state of play, and everything that changes it.
 import ./rules/acts { Act, Concern }
+import ./rules/almanac { Day }
 import ./rules/beats { Beat, account_at, owed_at, spent_at }
 import ./rules/feud { Entry }
 import ./rules/round { Incident, Round }
@@ -38,6 +39,15 @@ pub live owed = owed_at(@feud, @beat)
 pub live spent = spent_at(@feud, @beat)
 pub live has_ended = @beat == :still and @feud.is_over()
 pub live is_celebrating = @has_ended and @feud.is_at_peace()
+
+// The almanac's entry for the day in the picture.
+pub live day = if @beat != :still {
+  @last_round.conditions.day
+} else if @has_ended {
+  Day {}
+} else {
+  @feud.today().day
+}
 
 pub fn account(side: Side) -> List<Entry> { account_at(@feud, side, @beat) }
 

@@ -1,5 +1,7 @@
 .bricks { stroke: var(--house-dark); opacity: 0.5 }
 .pane { fill: var(--pane); transition: fill 0.7s }
+.deserted { --pane: #2c2f4d }
+.door-sign { font-size: 21px }
 .name { font-size: 16px; letter-spacing: 1.5px; text-transform: uppercase }
 .plea { font-size: 17px; font-style: italic }
 .bedsheet .sum { font-size: 64px; fill: var(--bad); transform-origin: 0 70px }

@@ -2,6 +2,8 @@
 import ./building { Building }
 import ./people { Caretaker, Cat, mood_when_owed }
 import ./supper { Supper }
+import ./weather { Rain, Wind }
+import ../rules/almanac { Day }
 import ../rules/round { Owed }
 import ../rules/sides { Both, Side }
 import ../rules/streets { House }
@@ -23,17 +25,26 @@ pub view Yard(
   owed: Owed,
   light: Light = :day,
   errand: Side? = none,
+  day: Day = Day {},
   children: view() = view() {},
 ) {
   is_party = light == :sunset
 
   <svg
     class="inked yard {light.name}"
+    class.wet={day.weather == :rain}
+    class.blown-east={day.weather == :wind(:west)}
+    class.blown-west={day.weather == :wind(:east)}
     viewBox="0 0 800 400"
     role="img"
-    aria-label="{houses.west.title} says it {standing(owed.west)}. {houses.east.title} says it {standing(owed.east)}."
+    aria-label="{houses.west.title} says it {standing(owed.west)}. {houses.east.title} says it {standing(owed.east)}.{describe(day, houses)}"
   >
     <Backdrop/>
+    match day.weather {
+      :fair => {}
+      :rain => <Rain/>
+      :wind(from) => <Wind from={from}/>
+    }
     <Clothesline/>
     <Pulleys/>
     <g
@@ -50,10 +61,23 @@ pub view Yard(
         house={houses.at(side)}
         owed={owed.at(side)}
         mood={if is_party { :joyful } else { mood_when_owed(owed.at(side)) }}
+        is_out={day.out == side}
+        is_night={light == :night}
       />
     }
     children()
   </svg>
+}
+
+fn describe(day: Day, houses: Both<House>) -> Text {
+  weather: Text = match day.weather {
+    :fair => ""
+    :rain => " It's raining."
+    :wind(from) =>
+      " The wind blows from {houses.at(from).title} to {houses.at(from.other()).title}."
+  }
+
+  if day.out is some(side) { "{weather} {houses.at(side).title} is out tonight." } else { weather }
 }
 
 view Backdrop() {

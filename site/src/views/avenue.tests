@@ -206,3 +206,45 @@ test "the fullest almanac fits a phone, and a wide window" {
     expect not tab.overflows_horizontally(css(".almanac li:nth-child({day})"))
   }
 }
+
+fn in_picture(tab: BrowserTab) -> List<Text> {
+  parts: List<Text> = [
+    ".rainfall",
+    ".gusts.from-west",
+    ".gusts.from-east",
+    ".side-west > .door-sign",
+    ".side-east > .door-sign",
+  ]
+
+  parts.filter(part => tab.count(css("#picture {part}")) > 0)
+}
+
+test "the picture has each day's weather and outing, until that day's night has been shown" {
+  tab = open_avenue()
+  days: List<(List<Text>, Text)> = [
+    ([], "is owed 18."),
+    ([".side-east > .door-sign"], "Larkspur is out tonight."),
+    ([".side-west > .door-sign"], "Hollyhock is out tonight."),
+    ([".rainfall"], "It's raining."),
+    ([".gusts.from-east"], "The wind blows from Larkspur to Hollyhock."),
+    ([".rainfall"], "It's raining."),
+  ]
+
+  for i, (parts, words) in days {
+    expect in_picture(tab) == parts
+    expect (tab.attribute(css(".yard"), "aria-label") else "").ends_with(words)
+    begin_day(tab, none)
+    expect tab.count(css(".night")) == 1 and in_picture(tab) == parts
+    expect tab.count(css("#picture .figure")) == if i is 1 | 2 { 7 } else { 14 }
+    wait(6s)
+  }
+}
+
+test "it doesn't rain on the supper, though the almanac has rain for the next day" {
+  tab = open_avenue()
+  play_days(tab, [
+    deed(:pipe, :east), deed(:soup, :west), deed(:breakfast, :west), deed(:alarm, :west),
+    deed(:ironing, :east),
+  ])
+  expect tab.count(css(".supper")) == 1 and in_picture(tab).is_empty()
+}

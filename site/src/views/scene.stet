@@ -18,6 +18,7 @@ pub view Scene() {
     houses={game.street.houses}
     owed={game.owed}
     light={light}
+    day={game.day}
     errand={if is_sneaking { round.deed?.loser } else { none }}
   >
     <Action round={round} beat={game.beat}/>
