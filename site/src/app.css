@@ -15,7 +15,7 @@ main {
 
 @media (max-width: 679px) {
   h1 { flex: 1 0 60%; font-size: 22px }
-  .street { margin: 0; min-width: 30%; font-size: 15px; text-align: right }
+  .street { margin: 0; flex: 0 0 30%; font-size: 15px; line-height: 1.1; text-align: right }
   header button { flex: 1 0 auto }
 }
 
@@ -26,7 +26,10 @@ main {
 /* The picture's width follows the window's height, so that the controls under it stay in sight. */
 @media (min-width: 1180px) {
   main {
-    grid-template: "west middle east" / minmax(300px, 1fr) minmax(0, max(600px, min(49vw, 200dvh - 940px))) minmax(300px, 1fr);
+    grid-template: "west middle east" / minmax(300px, 1fr) minmax(0, max(600px, min(49vw, 200dvh - 2 * var(--controls)))) minmax(300px, 1fr);
     max-width: none;
+    --controls: 495px;
   }
+
+  main.avenue { --controls: 570px }
 }

@@ -39,7 +39,7 @@ view Page() {
       <button on.click={@popup = :help}><Icon name={icons.book_open}/>"Rules"</button>
       <button on.click={open_after_round(:streets)}><Icon name={icons.signpost}/>"Streets"</button>
     </header>
-    <main>
+    <main class.avenue={game.is_avenue}>
       <div class="middle">
         if warning_of(game.save_condition) is some(warning) {
           <p class="alert warning" role="alert">{warning}</p>
