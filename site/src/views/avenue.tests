@@ -248,3 +248,26 @@ test "it doesn't rain on the supper, though the almanac has rain for the next da
   ])
   expect tab.count(css(".supper")) == 1 and in_picture(tab).is_empty()
 }
+
+test "the handbook explains the avenues' rules" {
+  tab = open_tab("/")
+  tab.click("Rules")
+  for rule in [
+    "It picks the nearest of those it has left",
+    "In rain, no favor can be sent.",
+    "In wind, favors go only with the wind",
+    "A tower that's out takes no revenge that night",
+  ] {
+    expect tab.has_text(css("dialog"), rule)
+  }
+}
+
+test "each of the first four avenues opens with a word on what's new there" {
+  (name, advice) = each(
+    ("Conjurer Avenue", "no trick works twice"),
+    ("Umbrella Avenue", "No favor can be sent in the rain"),
+    ("Windmill Avenue", "favors go only with the wind"),
+    ("Playhouse Avenue", "A tower that's out for the night takes no revenge"),
+  )
+  expect open_street(name).has_text(css(".tale"), advice)
+}

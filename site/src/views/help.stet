@@ -23,6 +23,16 @@ pub view Help(on.close) {
     <Tip act={:feast} title="Make peace.">
       "You have seven days to reach a morning on which neither tower feels owed."
     </Tip>
+    <h3>"On the avenues"</h3>
+    <Tip act={:mice} title="No trick works twice.">
+      "A revenge that a tower takes during your week is spent, and is crossed out up its sleeve. It picks the nearest of those it has left, and with none left it does nothing, and stays owed. Undo and Start over give them back. The sixty years spent none."
+    </Tip>
+    <Tip act={:ironing} title="Read the almanac.">
+      "It tells all seven days in advance. In rain, no favor can be sent. In wind, favors go only with the wind, from the tower that it names to the other. Weather never stops a repayment, a mishap, sweeping or a revenge."
+    </Tip>
+    <Tip act={:doorbell} title="Use their nights out.">
+      "A tower that's out takes no revenge that night, spends none, and stays owed. It can still suffer one."
+    </Tip>
   </dialog.Dialog>
 }
 
