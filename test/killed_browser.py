@@ -3,101 +3,32 @@
 
 A page test can't do this, since only a real browser puts off writing its storage to disk.
 """
-import contextlib
-import functools
-import http.server
-import json
-import os
-import signal
-import subprocess
-import sys
 import tempfile
-import threading
 import time
 
-CHROMIUM = os.environ.get("CHROME_PATH") or os.environ.get("CHROME") or "chromium"
+from chromium import button, open_until_killed, serve_site
+
 STREET = "Mangle Row: Still feuding"
 NOTE = "Quince: food is worth 5"
 
 
-class QuietHandler(http.server.SimpleHTTPRequestHandler):
-    def log_message(self, *_):
-        pass
-
-
-class Tab:
-    """Speaks the DevTools protocol over a browser's two pipes."""
-
-    def __init__(self, browser, address):
-        self.browser, self.unread, self.last_id, self.session = browser, b"", 0, {}
-        target = self.call("Target.createTarget", url=address)["targetId"]
-        self.session = self.call("Target.attachToTarget", targetId=target, flatten=True)
-
-    def call(self, method, **params):
-        self.last_id += 1
-        request = {"id": self.last_id, "method": method, "params": params, **self.session}
-        self.browser.stdin.write(json.dumps(request).encode() + b"\0")
-        while True:
-            while b"\0" not in self.unread:
-                self.unread += self.browser.stdout.read(65536) or sys.exit("Chromium has gone.")
-            line, self.unread = self.unread.split(b"\0", 1)
-            reply = json.loads(line)
-            if reply.get("id") == self.last_id:
-                return reply.get("result", {})
-
-    def wait_for(self, script, complaint):
-        deadline = time.monotonic() + 20
-        while not self.call("Runtime.evaluate", expression=script).get("result", {}).get("value"):
-            if time.monotonic() > deadline:
-                sys.exit(complaint)
-            time.sleep(0.1)
-
-    def click(self, label):
-        self.wait_for(f"(it => it && (it.click(), true))({button(label)})", f"No {label} button.")
-
-    def expect_game(self, complaint):
-        self.wait_for(
-            f"{button(NOTE)}?.ariaPressed == 'true' && !{button('Undo')}.disabled", complaint
-        )
-
-
-def button(label):
-    name = "(it.ariaLabel ?? it.textContent).trim()"
-    return f"[...document.querySelectorAll('button')].find(it => {name} == {json.dumps(label)})"
-
-
-@contextlib.contextmanager
-def open_until_killed(profile, address):
-    # Chromium takes its commands on descriptor 3, and answers on 4.
-    browser = subprocess.Popen(
-        ["sh", "-c", 'exec "$@" 3<&0 4>&1 >/dev/null 2>&1', "sh", CHROMIUM, "--headless",
-         "--no-sandbox", "--remote-debugging-pipe", f"--user-data-dir={profile}", "about:blank"],
-        stdin=subprocess.PIPE, stdout=subprocess.PIPE, bufsize=0, start_new_session=True,
-    )
-    try:
-        yield Tab(browser, address)
-    finally:
-        os.killpg(browser.pid, signal.SIGKILL)
-        browser.wait()
+def expect_game(tab, complaint):
+    tab.wait_for(f"{button(NOTE)}?.ariaPressed == 'true' && !{button('Undo')}.disabled", complaint)
 
 
 def main():
-    handler = functools.partial(QuietHandler, directory=os.environ["SITE"])
-    server = http.server.ThreadingHTTPServer(("127.0.0.1", 0), handler)
-    threading.Thread(target=server.serve_forever, daemon=True).start()
-    address = f"http://127.0.0.1:{server.server_port}/"
-
+    address = serve_site()
     with tempfile.TemporaryDirectory(ignore_cleanup_errors=True) as profile:
         with open_until_killed(profile, address) as tab:
             for label in ["Streets", STREET, NOTE, "Just sweep the yard today"]:
                 tab.click(label)
-            tab.expect_game("The note and the day weren't taken.")
+            expect_game(tab, "The note and the day weren't taken.")
 
             # Chromium keeps localStorage in memory for at least five seconds.
             time.sleep(3)
 
         with open_until_killed(profile, address) as tab:
-            tab.expect_game("The street, the note or the day was lost when the browser was killed.")
+            expect_game(tab, "The street, the note or the day was lost when the browser was killed.")
 
 
 main()
