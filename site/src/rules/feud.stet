@@ -50,6 +50,8 @@ pub type Feud {
     is_spent_before(round.conditions.spent, @almanac, @rounds, i)
   }
   claim is_spent_before(@spent, @almanac, @rounds, @rounds.size)
+  claim @spent.west.all(act => @towers.west.revenges.has(act))
+    and @spent.east.all(act => @towers.east.revenges.has(act))
 
 // What's spent is just what each tower has taken earlier in an avenue's week.
 pub spec fn is_spent_before(spent: Spent, almanac: Almanac?, rounds: [Round], index: Int) -> Bool {
@@ -121,8 +123,9 @@ fn Feud.add_round(edit self, deed: Incident?) {
   claim @rounds == old @rounds + [play_round(@towers, old @today(), old @owed, deed)]
 
   round = play_round(@towers, @today(), @owed, deed)
-  @owed = round.dawn
+  proof one_more_night(self, round)
   @spent = spent_after(@towers, @almanac, @days_used(), round)
+  @owed = round.dawn
   @rounds.push(round)
 }
 
@@ -134,6 +137,24 @@ pub fn spent_after(towers: Both<Tower>, almanac: Almanac?, day: Int, round: Roun
     west: towers.west.revenges.filter(act => before.west.has(act) or round.revenge.west == act),
     east: towers.east.revenges.filter(act => before.east.has(act) or round.revenge.east == act),
   }
+}
+
+proof fn one_more_night(feud: Feud, round: Round) {
+  require round.conditions.spent == feud.spent
+  require round.is_lawful_for(feud.towers, :west) and round.is_lawful_for(feud.towers, :east)
+  spec spent = spent_after(feud.towers, feud.almanac, feud.days_used(), round)
+  claim is_spent_before(spent, feud.almanac, feud.rounds + [round], feud.rounds.size + 1)
+
+  is_spending = feud.almanac is not none and feud.days_used() >= 0
+  prove every side: Side {
+    every act: Act {
+      spent.at(side).has(act)
+        == (feud.spent.at(side).has(act) or (is_spending and round.revenge.at(side) == some(act)))
+    }
+  }
+
+  prove (feud.rounds + [round])[feud.rounds.size] == round
+  prove every i in 0..feud.rounds.size { (feud.rounds + [round])[i] == feud.rounds[i] }
 }
 
 pub fn Feud.today(self) -> Conditions {
