@@ -147,6 +147,9 @@ pub fn Progress.restore(current: Place, visits: Map<Place, Visit>) -> Progress {
 
   var streets = Map<Int, Visit>(), avenues = Map<Avenue, Visit>()
   for place, visit in visits {
+    invariant every number, kept in streets { is_sound(number, kept) }
+    invariant every avenue, kept in avenues { is_believable(:avenue(avenue), kept) }
+
     match place {
       :street(number) => streets[number] = visit
       :avenue(avenue) => avenues[avenue] = visit

@@ -121,11 +121,7 @@ fn Position.choices(self, weather: Weather) -> List<Incident?> {
   claim every deed: Incident? { result.has(deed) == is_allowed(@owed, @hand, weather, deed) }
 
   var choices = List<Incident?>()
-  for at, act in @hand {
-    invariant every deed: Incident? {
-      choices.has(deed) == (deed is not none and is_allowed(@owed, @hand[..at], weather, deed))
-    }
-
+  for act in @hand {
     for loser in Side.all {
       deed = Incident { act, loser }
       if is_willing(@owed, deed) and weather.allows(deed) { choices.push(deed) }

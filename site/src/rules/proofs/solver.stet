@@ -59,9 +59,7 @@ proof fn still_misses_nothing(
       days < rival.size and end_of(feud, rival[..days]) is some(position) and tomorrow.has(position)
     }
   } by {
-    prove days <= rival.size
     stays_hopeful(feud, rival, days, days_left)
-    prove rival[..days][..days - 1] == rival[..days - 1]
     if end_of(feud, rival[..days - 1]) is some(from) {
       prove is_explored(feud, from, rival[days - 1], tomorrow, days_left)
     }
