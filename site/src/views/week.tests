@@ -3,7 +3,8 @@
 import random
 import test_tabs { BrowserTab, css, open_tab, wait }
 import ./playing { begin_day }
-import ../rules/city { StreetNumber, street_at }
+import ../rules/avenues { Avenue }
+import ../rules/city { street_at }
 import ../rules/feud { Feud }
 import ../rules/round { Incident, Owed, Round }
 import ../rules/sides { Side }
@@ -18,29 +19,35 @@ const days: List<Text> = [
 
 const dates: List<Text> = ["1967", "1979", "1994", "2011", "2026"] + days
 
-// A week takes two seconds, which is too slow for generated inputs.
+// A week takes two seconds, which is too slow for generated inputs. Seeds over 100 are avenues.
 test "the page keeps step with the rules through a week of random moves" {
   set_time_limit(120s)
-  number: StreetNumber = each(1, 2, 3, 4, 5, 6, 7, 42, 100)
-  var rng = random.new(number)
-  street = street_at(number)
+  seed = each(1, 2, 3, 4, 5, 6, 7, 42, 100, 101, 105, 108, 112)
+  var rng = random.new(seed)
+  avenue = Avenue.all.get(seed - 101)
+  (street, save) = if avenue is some(chosen) {
+    (chosen.street(), "\{\"avenue\":\"{chosen.name}\"}")
+  } else {
+    (street_at(seed), "\{\"street\":{seed}}")
+  }
+
   var feud = Feud(street.setup)
   tab = open_tab("/")
-  tab.store(:unsent, "both-towers", "\{\"street\":{number}}")
+  tab.store(:unsent, "both-towers", save)
   expect tab.texts(css(".desk footer p"))
     == ["Peace can be made here in {street.fewest_days} days."]
 
   for day in days {
     if feud.is_over() { break }
     expect day == "Monday" or tab.texts(css(".desk h2")) == ["{day} morning"]
-    expect tab.texts(css(".week [aria-current=true]")) == ["{day.first_bytes(3)}"]
+    expect tab.texts(css(".week [aria-current=true] .day")) == ["{day.first_bytes(3)}"]
     expect tab.texts(css(".deed > b")) == feud.hand.map(act => "{story(act).title}")
 
     deeds = allowed_deeds(feud)
     deed = deeds[rng.below(deeds.size)]
     begin_day(tab, deed)
     feud.play(deed)
-    expect tab.texts(css(".week [aria-current=true]")) == ["{day.first_bytes(3)}"]
+    expect tab.texts(css(".week [aria-current=true] .day")) == ["{day.first_bytes(3)}"]
     watch_round(tab, street, feud, day)
   }
 
@@ -72,10 +79,11 @@ fn watch_round(tab: BrowserTab, street: Street, feud: Feud, day: Str) {
 
   if not strikers.is_empty() {
     expect tab.texts(css(".desk h2")) == ["{day} night"]
+    nearest: Str = if feud.almanac is none { "nearest" } else { "nearest unspent" }
     expect tab.texts(css(".tale")) == strikers.filter_map(side => {
       act = try round.revenge.at(side)
       worth = feud.towers.at(side).standards.worth(act)
-      "{street.houses.at(side).title} feels owed {round.dusk.at(side)}. Its nearest revenge is worth {worth}: {story(act).title}."
+      "{street.houses.at(side).title} feels owed {round.dusk.at(side)}. Its {nearest} revenge is worth {worth}: {story(act).title}."
     })
 
     for side in strikers {
@@ -89,7 +97,7 @@ fn watch_round(tab: BrowserTab, street: Street, feud: Feud, day: Str) {
   }
 
   expect_accounts(tab, feud, round.dawn)
-  if not feud.is_over() {
+  if not feud.is_over() or (feud.almanac is not none and not feud.is_at_peace()) {
     expect tab.texts(css(".report dd")) == report(round, :west) + report(round, :east)
     expect tab.texts(css(".report dt")) == Side.all.map(side => "{street.houses.at(side).title}")
     expect tab.count(css(".report .settled"))
@@ -119,6 +127,8 @@ fn report(round: Round, side: Side) -> List<Text> {
   revenge: Text = match round.revenge.at(side) {
     some(act) => story(act).title
     none if had_mishap and round.dusk.at(side) > 0 => "too busy"
+    none if round.conditions.day.out == side and round.dusk.at(side) > 0 => "out tonight"
+    none if round.dusk.at(side) > 0 => "nothing left"
     none => "none"
   }
 
