@@ -14,7 +14,6 @@ h3 { margin-top: 8px; padding-top: 14px; border-top: 2px solid var(--rule); font
 .avenues { display: grid; gap: 8px }
 .avenues p { font: 700 17px var(--serif); text-align: center }
 .avenues div { display: grid; grid-template-columns: repeat(auto-fill, minmax(min(190px, 45%), 1fr)); gap: 12px }
-.avenues .postcard { content-visibility: auto; contain-intrinsic-height: auto 140px }
 .avenues b { padding: 0 4px; font-size: 15px }
 
 .tiles { margin-top: 10px; display: grid; grid-template-columns: repeat(auto-fill, minmax(3.5rem, 1fr)); gap: 6px }

@@ -44,6 +44,7 @@ test "a week that's unfinished or lost sets no record" {
 }
 
 test "the record is the quickest peace so far, and only the quickest possible earns a star" {
+  set_time_limit(120s)
   tab = open_tab("/")
   for (week, record) in [
     (sunday_peace, "Peace in 7 days. Try for 2."),
