@@ -122,7 +122,7 @@ fn is_sound(number: Int, visit: Visit) -> Bool {
   is_believable(:street(street), visit)
 }
 
-fn is_believable(place: Place, visit: Visit) -> Bool {
+pub fn is_believable(place: Place, visit: Visit) -> Bool {
   place.allows_record(visit.best else return true)
 }
 
@@ -147,9 +147,6 @@ pub fn Progress.restore(current: Place, visits: Map<Place, Visit>) -> Progress {
 
   var streets = Map<Int, Visit>(), avenues = Map<Avenue, Visit>()
   for place, visit in visits {
-    invariant every number, kept in streets { is_sound(number, kept) }
-    invariant every avenue, kept in avenues { is_believable(:avenue(avenue), kept) }
-
     match place {
       :street(number) => streets[number] = visit
       :avenue(avenue) => avenues[avenue] = visit

@@ -4,7 +4,7 @@ import ./avenues { Avenue }
 import ./city { StreetNumber }
 import ./notes { Notes }
 import ./places { Place }
-import ./progress { Progress, Visit }
+import ./progress { Progress, Visit, is_believable }
 import ./round { Incident }
 import ./sides { Both }
 
@@ -17,11 +17,15 @@ pub fn salvage(text: Str) -> Progress? {
 
   var visits = Map<Place, Visit>()
   for entry in save.at("visits").as_list() else json.no_items {
+    invariant are_believable(visits)
+
     number = sound<StreetNumber>(entry.item(0)) else continue
     keep_sound_parts(edit visits, :street(number), entry.item(1))
   }
 
   for entry in save.at("avenue_visits").as_list() else json.no_items {
+    invariant are_believable(visits)
+
     avenue = sound<Avenue>(entry.item(0)) else continue
     keep_sound_parts(edit visits, :avenue(avenue), entry.item(1))
   }
@@ -38,6 +42,9 @@ pub fn salvage(text: Str) -> Progress? {
 // A street whose number is damaged may pass for another. So of two copies of a part, a blank one
 // never wins, and nor does the slower record.
 fn keep_sound_parts(edit visits: Map<Place, Visit>, place: Place, parts: Node) {
+  proved require are_believable(visits)
+  claim are_believable(visits)
+
   if sound<List<Incident?>>(parts.at("deeds")) is some(deeds) {
     edit visit = visits.get_or_insert(place, Visit {})
     if visit.deeds.is_empty() { visit.deeds = deeds }
@@ -52,6 +59,10 @@ fn keep_sound_parts(edit visits: Map<Place, Visit>, place: Place, parts: Node) {
     edit visit = visits.get_or_insert(place, Visit {})
     visit.best = min(days, visit.best else days)
   }
+}
+
+spec fn are_believable(visits: Map<Place, Visit>) -> Bool {
+  every place, visit in visits { is_believable(place, visit) }
 }
 
 // This is none if the value is missing or damaged.
