@@ -8,7 +8,11 @@ pub view Building(side: Side, house: House, owed: Int, mood: Mood, is_out: Bool,
   inward = if side == :west { 1 } else { -1 }
   is_empty = is_out and is_night
 
-  <g class="side-{side.name}" class.deserted={is_empty} transform="translate({400 - 275 * inward} 0)">
+  <g
+    class="side-{side.name}"
+    class.deserted={is_empty}
+    transform="translate({400 - 275 * inward} 0)"
+  >
     if side == :west { <WaterTank/> } else { <Cupola/> }
     <path class="house" d="M-100 62h200v312h-200z"/>
     <path

@@ -19,7 +19,10 @@ pub view Rain() {
 
 // This is drawn blowing from the west, and mirrored if it's from the east.
 pub view Wind(from: Side) {
-  <g class="gusts from-{from.name}" transform={if from == :east { "matrix(-1 0 0 1 800 0)" } else { "scale(1)" }}>
+  <g
+    class="gusts from-{from.name}"
+    transform={if from == :east { "matrix(-1 0 0 1 800 0)" } else { "scale(1)" }}
+  >
     for i, (x, y) in [(250, 84), (380, 226), (262, 262), (400, 300)] key i {
       <g transform="translate({x} {y})">
         <path

@@ -142,6 +142,7 @@ pub fn spent_after(towers: Both<Tower>, almanac: Almanac?, day: Int, round: Roun
 proof fn one_more_night(feud: Feud, round: Round) {
   require round.conditions.spent == feud.spent
   require round.is_lawful_for(feud.towers, :west) and round.is_lawful_for(feud.towers, :east)
+
   spec spent = spent_after(feud.towers, feud.almanac, feud.days_used(), round)
   claim is_spent_before(spent, feud.almanac, feud.rounds + [round], feud.rounds.size + 1)
 

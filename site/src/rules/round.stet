@@ -102,17 +102,18 @@ pub fn Round.excuse(self, side: Side) -> Excuse? {
 // The reason that's given is true, and is the first that applies.
 pub proof fn excuses_are_true(round: Round, towers: Both<Tower>, side: Side) {
   require round.is_lawful_for(towers, side)
-  claim round.excuse(side) == if round.dusk.at(side) <= 0 {
-    none
-  } else if round.deed?.act.kind == some(:mishap) and round.deed?.loser == some(side) {
-    some(Excuse.busy)
-  } else if round.conditions.day.out == some(side) {
-    some(Excuse.out)
-  } else if towers.at(side).has_nothing_left(round.conditions.spent.at(side)) {
-    some(Excuse.nothing_left)
-  } else {
-    none
-  }
+  claim round.excuse(side)
+    == if round.dusk.at(side) <= 0 {
+      none
+    } else if round.deed?.act.kind == some(:mishap) and round.deed?.loser == some(side) {
+      some(Excuse.busy)
+    } else if round.conditions.day.out == some(side) {
+      some(Excuse.out)
+    } else if towers.at(side).has_nothing_left(round.conditions.spent.at(side)) {
+      some(Excuse.nothing_left)
+    } else {
+      none
+    }
 }
 
 pub fn play_round(

@@ -22,7 +22,11 @@ pub view Sleeve(side: Side) {
         <PropIcon act={act}/>
         <div>
           <h3>
-            if is_spent { <s>{story(act).title}</s>" "<small>"spent"</small> } else { {story(act).title} }
+            if is_spent {
+              <s>{story(act).title}</s>" "<small>"spent"</small>
+            } else {
+              {story(act).title}
+            }
           </h3>
           <Amounts act={act}/>
           <p class="effect">
