@@ -32,7 +32,7 @@ The first avenue introduces spent revenges, the next three rain, wind and outing
 
 ### Proved
 
-These are claims in site/src/rules.
+These are claims in site/src/rules. What they say of a street holds of an avenue too, unless they tell the two apart.
 
 **The accounts**
 
@@ -42,22 +42,28 @@ These are claims in site/src/rules.
 
 **The night**
 
-- A tower retaliates only if it feels owed at dusk. It then always does, unless that day's mishap was its own. The sixty years of history follow this rule too.
-- Of the revenges that it knows, it takes the one nearest that amount by its own standards, and the one that it values less if two are equally near. If it values them the same, it always takes the same one, even if its victim would mind the other less. That's the first in its street's own list, which the page doesn't show. The revenge falls on the other tower.
+- A tower retaliates only if it feels owed at dusk. It then always does, unless that day's mishap was its own, or on an avenue, it's out or has nothing left. The reason that's given is the first of those that's true. The sixty years of history follow this rule too.
+- Of the revenges that it knows and hasn't spent, it takes the one nearest that amount by its own standards, and the one that it values less if two are equally near. If it values them the same, it always takes the same one while that's left, even if its victim would mind the other less. That's the first in its street's own list, which the page doesn't show. The revenge falls on the other tower.
+
+**The avenues**
+
+- What a tower has spent is just what it has taken earlier in that week on an avenue. Nothing is spent on a street or in the sixty years, and those have no weather or outings.
+- No tower takes the same revenge twice in a week, or any on its night out, and no favor is sent in the rain or against the wind. That holds of every week, whether it's played, replayed from a save or planned by the cat.
+- While a round is acted out, a revenge counts as spent once it lands.
 
 **The week**
 
 - There's peace exactly when neither account adds up to more than zero. The week ends then, or else after seven days, and no day can be played after that.
-- Until then you may sweep, or play any card in your hand either way round, except that a tower that feels owed won't repay. Nothing else is allowed, and a move that's refused changes nothing.
+- Until then you may sweep, or play any card in your hand either way round, except that a tower that feels owed won't repay, and that day's rain or wind may stop a favor. Nothing else is allowed, and a move that's refused changes nothing.
 - A card that's played leaves your hand, and every different card stays.
-- A saved week is replayed in order, from that street's own accident and cards, up to the first move that the rules refuse.
+- A saved week is replayed in order, from that street's own accident, cards and almanac, up to the first move that the rules refuse.
 
 **Your notes**
 
 - They hold what you penciled, and no true standard but those that the street gives as known. Penciling one note changes no other, and no week or record.
 - Your price for an act is its amounts times your notes. There's none just when a note that it needs is blank.
 - A tower's revenges are listed by those prices, unpriced first, and in a fixed order where they tie, so the list gives nothing away.
-- There's a forecast just when all eight notes are filled in. It doesn't depend on the towers' true standards, and if your notes are right, it's the round that will be played.
+- There's a forecast just when all eight notes are filled in and the weather allows the move. It doesn't depend on the towers' true standards, and if your notes are right, it's the round that will be played. However wrong they are, it has no revenge that's spent, and none by a tower that's out.
 
 **Your records**
 
@@ -76,32 +82,35 @@ These are claims in site/src/rules.
 
 - They cover the rules' functions. What game.stet and the views pass to those, and what they draw and save, is only tested.
 - They say nothing of a call that panics or never ends. Indexes and sums that the compiler hasn't proved safe are checked at run time, and that the generator finds each street is only tested.
-- A save is checked as it's read, for streets from 1 to 100, notes from 1 to 5 and records that their streets allow. Any such record is believed.
-- A street's fewest days come from a table, which is only tested against the streets. A move that would set a quicker record would be stopped by a check at run time.
+- A save is checked as it's read, for streets from 1 to 100, avenues that exist, notes from 1 to 5 and records that their streets allow. Any such record is believed.
+- The fewest days of streets and avenues come from tables, which are only tested against the puzzles. A move that would set a quicker record would be stopped by a check at run time.
 
 ### Only tested
 
-- On all 100 streets, both towers start out owed, every revenge is worth more to its victim than to its taker, no card is dealt twice, and the chronicles allow just one set of standards.
-- Each street can be settled in the number of days that it says, and no sooner.
-- Every act and street is the one that players have saved games for. They're compared with site/src/rules/published.txt.
-- The cat looks as far as Sunday from Tuesday on, and at least six days ahead on Monday, which is all that any street needs.
-- Streets shows every street's record and star, on a postcard or a tile, marks the current street, and totals all 100.
+- On all 100 streets and 12 avenues, both towers start out owed, every revenge is worth more to its victim than to its taker, no card is dealt twice, and the chronicles allow just one set of standards.
+- Each street and avenue can be settled in the number of days that it says, and no sooner.
+- The avenues' weeks and the cat's plans there agree with a plain model, rules/model.tests. By that model, from the fifth avenue on, a player who takes peace when it's offered, and otherwise any move whose dawn figures add up to least, always loses. A debt counts there as less than nothing.
+- Every act, street and avenue is the one that players have saved games for. They're compared with site/src/rules/published.txt.
+- The cat looks as far as Sunday. In Chromium it answers within a second on every avenue, on Monday and after each of Monday's moves, which is when it has furthest to look.
+- Streets shows every street's record and star, on a postcard or a tile, marks the current street, and totals all 100. It does the same for the avenues, apart from the streets.
 - Progress survives a reload, and a browser that's killed a few seconds later. A game that an earlier version saved is carried on. A tab that's behind doesn't erase another tab's records or other notes. If that street's week has changed, a move or an Undo in it only brings it up to date. A browser can still lose one of two saves that are made within milliseconds.
-- A damaged save loses only its damaged parts, then and after the next move. The parts are the current street, which falls back to Peg Lane, and each street's week, notes and record. A record that its street doesn't allow is dropped, and so is whatever is under a number that's no street. The page warns until it next saves, and the damaged text is kept in the browser. A sound save opens as it was, with no warning, and a move that the rules refuse isn't damage.
+- A damaged save loses only its damaged parts, then and after the next move. The parts are the current street or avenue, which falls back to Peg Lane, and each one's week, notes and record. A record that its street or avenue doesn't allow is dropped, and so is whatever is under a number that's no street or a name that's no avenue. The page warns until it next saves, and the damaged text is kept in the browser. A sound save opens as it was, with no warning, and a move that the rules refuse isn't damage.
 - When another tab changes the street or the week, this one follows, puts back its card and drops the cat's advice.
 - Nothing on the page tells of a peace before the picture has shown it.
-- What the page shows and does. Page tests read back the bedsheets, chronicles, cards, commentary and reports through whole weeks on nine streets, and also each ending, and the forecasts and prices with right, wrong and blank notes. The drawings themselves were only looked at.
+- What the page shows and does. Page tests read back the bedsheets, chronicles, cards, commentary and reports through whole weeks on nine streets and four avenues, and also each ending, the almanac, what's crossed out, which weather is drawn, and the forecasts and prices with right, wrong and blank notes. The drawings themselves were only looked at.
 
 ## What the brief left open
 
 - The towers make up their minds together at dusk, so both may strike in one night.
 - A mishap is blamed on the other tower, which counts it as if it had done it.
 - A favor or a repayment adds to what its giver feels owed, and takes from what its receiver does.
+- On an avenue, a week that's lost ends with Sunday's report, since there's no morning to give it.
+- No avenue gives any standards as known, or has both towers out on one night.
 - A save is set aside whole if it isn't JSON, or if it's damaged and has no part that can be read.
 - A street that's saved twice counts as damage. It keeps the quicker record, and the first week and notes that aren't blank.
 
 ## The code
 
-In site/src, rules/ has the game with no vars or views, rules/proofs/ has the solver's lemmas, game.stet has the state, saving.stet keeps it in the browser, stories.stet has the chronicles' words, art/ has the drawings and views/ has the controls. test/ has a script that kills a real browser.
+In site/src, rules/ has the game with no vars or views, rules/proofs/ has the solver's lemmas, game.stet has the state, saving.stet keeps it in the browser, stories.stet has the chronicles' words, art/ has the drawings and views/ has the controls. test/ has a script that kills a real browser, and one that times the cat in one.
 
-The page uses Stet's look, icons and widgets. It leaves out extra/data_table, since a forecast is six values with nothing to sort or filter, and extra/undo, since a feud is replayed from its list of deeds and Undo just drops the last. It leaves out widgets/list_keys, which moves along one row or column, since the tiles wrap and a street's number can be typed. It has no toasts or tooltips, so that whatever it has to say stays in view, on a phone too.
+The page uses Stet's look, icons and widgets. It leaves out extra/data_table, since a forecast is six values and the almanac is the strip of weekdays, with nothing to sort or filter, and extra/undo, since a feud is replayed from its list of deeds and Undo just drops the last. It leaves out widgets/list_keys, which moves along one row or column, since the tiles wrap and a street's number can be typed. It has no toasts or tooltips, so that whatever it has to say stays in view, on a phone too.
