@@ -17,12 +17,14 @@ Six named streets teach the game, and 94 more are generated from their numbers, 
 
 Once all eight notes are filled in, sweeping has a forecast too. It still takes one press.
 
+"Up their sleeve" has a line under each revenge that gives the amounts owed at dusk for which its tower picks it: "Picked when owed 4 to 6", "Picked when owed 4" or "Picked when owed 13 or more". The ranges cover every amount from 1 up, with no gap and no overlap. Of revenges that the tower values the same, those that it doesn't take say "Passed over for" the one that it does. A spent revenge has no line, and the others close over its amounts. The lines come from your notes on that tower, and don't depend on what it's owed now, the card that you've picked or its night out.
+
 ### The avenues
 
 Twelve avenues, all open from the start, have the streets' rules and two more.
 
 - **No trick works twice.** A revenge that a tower takes during your week is spent, and is crossed out in "Up their sleeve". The tower chooses the nearest of those it has left, with ties as before. With none left it does nothing, and stays owed. Undo and Start over give them back.
-- **The almanac** is fixed for each avenue, and all seven days of it are always shown. In rain, no favor can be sent. In wind, favors go only with the wind. A tower that's out takes no revenge that night, spends none and stays owed, but can still suffer one. Weather never stops a repayment, a mishap, sweeping or a revenge.
+- **The almanac** is fixed for each avenue, and all seven days of it are always shown. In rain, no favor can be sent. In wind, favors go only with the wind. A tower that's out takes no revenge that night, spends none and stays owed, but can still suffer one. Weather never stops a repayment, a mishap, sweeping or a revenge. In rain or wind, a favor's heading says which tower will send one, if any.
 
 When an owed tower doesn't strike, forecasts and reports give the first reason that applies: "too busy", "out tonight" or "nothing left". The sixty years of history have no almanac, may repeat a revenge, and spend none.
 
@@ -106,6 +108,7 @@ These are claims in site/src/rules. What they say of a street holds of an avenue
 - A favor or a repayment adds to what its giver feels owed, and takes from what its receiver does.
 - On an avenue, a week that's lost ends with Sunday's report, since there's no morning to give it.
 - No avenue gives any standards as known, or has both towers out on one night.
+- The "Picked when owed" lines follow your notes, right or wrong, since true ranges would give the standards away. A tower has none until all its unspent revenges have a price, since one without could fall anywhere among the rest. A blank note that none of those needs doesn't matter.
 - A save is set aside whole if it isn't JSON, or if it's damaged and has no part that can be read.
 - A street that's saved twice counts as damage. It keeps the quicker record, and the first week and notes that aren't blank.
 
