@@ -4,7 +4,7 @@ import ./acts { Act, Concern }
 import ./feud { Feud }
 import ./round { Incident, Round, play_round }
 import ./sides { Both, Side }
-import ./tower { Standards, Tower, Weight }
+import ./tower { Standards, Tower, Weight, max_weight }
 
 pub data Notes {
   sleep: Weight? = none,
@@ -37,6 +37,9 @@ pub fn Notes.set(edit self, concern: Concern, weight: Weight?) {
   }
 }
 
+// An act has at most 6 units of each of the four concerns.
+pub spec fn is_price(figure: Int) -> Bool { 1 <= figure <= 4 * 6 * max_weight }
+
 // This is none if the act touches a concern that's still blank.
 pub fn Notes.worth(self, act: Act) -> Int? {
   claim (result is none)
@@ -48,6 +51,8 @@ pub fn Notes.worth(self, act: Act) -> Int? {
         + act.laundry * (@laundry else 0)
         + act.pride * (@pride else 0)
   }
+
+  claim if result is some(figure) { is_price(figure) }
 
   var worth = 0
   for concern in act.concerns() { worth += act.amount(concern) * (try @at(concern)) }
