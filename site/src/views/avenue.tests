@@ -1,6 +1,6 @@
 // What the page says of an avenue's rules, on Weathervane Avenue.
 import test_tabs { BrowserTab, css, open_tab, wait }
-import ./playing { begin_day, deed, open_street, play_days, way_to }
+import ./playing { begin_day, deed, open_sleeves, open_street, pencil, play_days, way_to }
 
 with test_tabs
 
@@ -10,18 +10,9 @@ fn open_avenue() -> BrowserTab { open_street("Weathervane Avenue") }
 fn report(tab: BrowserTab) -> Text { tab.texts(css(".report dd")).join(", ") }
 
 fn crossed_out(tab: BrowserTab) -> List<Text> {
-  for side in ["west", "east"] {
-    tab.click(css("#tower-{side} [role=tab]", text: "Up their sleeve"))
-  }
-
+  open_sleeves(tab)
   expect tab.count(css(".effect")) == 10
   tab.texts(css(".dossier s"))
-}
-
-fn pencil(tab: BrowserTab, tower: Str, weights: [Int]) {
-  for i, concern in ["sleep", "food", "laundry", "pride"] {
-    tab.click("{tower}: {concern} is worth {weights[i]}")
-  }
 }
 
 test "the fifth avenue opens with nothing known or spent, and the cat knows the way" {

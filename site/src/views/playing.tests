@@ -15,6 +15,18 @@ pub fn open_street(name: Str) -> BrowserTab {
   tab
 }
 
+pub fn open_sleeves(tab: BrowserTab) {
+  for side in ["west", "east"] {
+    tab.click(css("#tower-{side} [role=tab]", text: "Up their sleeve"))
+  }
+}
+
+pub fn pencil(tab: BrowserTab, tower: Str, weights: [Int]) {
+  for i, concern in ["sleep", "food", "laundry", "pride"] {
+    tab.click("{tower}: {concern} is worth {weights[i]}")
+  }
+}
+
 // Presses a button that spends the day, and waits for the next morning.
 pub fn spend_day(tab: BrowserTab, button: Str) {
   tab.click(button)

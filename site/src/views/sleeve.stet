@@ -4,10 +4,12 @@ import ../art/props { PropIcon }
 import ../game
 import ../rules/acts { Act }
 import ../rules/sides { Side }
+import ../rules/steering { Picked, when_picked }
 import ../stories { rule_of, story }
 
 pub view Sleeve(side: Side) {
   revenges = game.feud.towers.at(side).revenges
+  (notes, spent) = (game.notes.at(side), game.spent.at(side))
 
   <p class="how">
     {rule_of(:revenge)}
@@ -15,8 +17,8 @@ pub view Sleeve(side: Side) {
     " These values are from your notes."
   </p>
   <ul>
-    for act in game.notes.at(side).cheapest_first(revenges) {
-      is_spent = game.spent.at(side).has(act)
+    for act in notes.cheapest_first(revenges) {
+      is_spent = spent.has(act)
 
       <li class.spent={is_spent}>
         <PropIcon act={act}/>
@@ -35,6 +37,9 @@ pub view Sleeve(side: Side) {
             ", but {game.name(side.other())} counts "
             <b>{guess(side.other(), act)}</b>
           </p>
+          if when_picked(notes, revenges, spent, act) is some(picked) {
+            <p class="picked">{wording(picked)}</p>
+          }
         </div>
       </li>
     }
@@ -43,4 +48,13 @@ pub view Sleeve(side: Side) {
 
 fn guess(side: Side, act: Act) -> Text {
   if game.notes.at(side).worth(act) is some(worth) { "{worth}" } else { "?" }
+}
+
+fn wording(picked: Picked) -> Text {
+  match picked {
+    :when_owed(least, none) => "Picked when owed {least} or more"
+    :when_owed(least, some(most)) if least == most => "Picked when owed {least}"
+    :when_owed(least, some(most)) => "Picked when owed {least} to {most}"
+    :passed_over(taken) => "Passed over for {story(taken).title}"
+  }
 }
