@@ -20,6 +20,9 @@ pub view Help(on.close) {
     <Tip act={:tuba} title="Mind the night.">
       {rule_of(:revenge)}" A revenge's victim always thinks that it went too far."
     </Tip>
+    <Tip act={:rooster} title="Steer their revenges.">
+      "“Up their sleeve” gives the amounts owed at dusk that lead to each one, as in “Picked when owed 4 to 6”. Where a tower values two the same, one is “Passed over for” the other. These lines come from your notes, and appear once those give a value to every revenge that the tower has left."
+    </Tip>
     <Tip act={:feast} title="Make peace.">
       "You have seven days to reach a morning on which neither tower feels owed."
     </Tip>

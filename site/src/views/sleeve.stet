@@ -15,6 +15,9 @@ pub view Sleeve(side: Side) {
     {rule_of(:revenge)}
     if game.is_avenue { " Here it picks only from those that aren't spent." }
     " These values are from your notes."
+    if revenges.any(act => not spent.has(act) and notes.worth(act) is none) {
+      " Fill in {game.name(side)}'s blanks to see when each revenge is picked."
+    }
   </p>
   <ul>
     for act in notes.cheapest_first(revenges) {

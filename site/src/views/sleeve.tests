@@ -166,6 +166,32 @@ test "the lines follow a tower's own notes however wrong, and wait until each re
   expect tab.count(css(".picked")) == 0
 }
 
+test "a sleeve asks for more notes just while a revenge that's left has no price" {
+  tab = open_street("Weathervane Avenue")
+  plea = "Fill in Hollyhock's blanks to see when each revenge is picked."
+  play_days(tab, [none])
+  for guess in ["food is worth 1", "laundry is worth 4", "pride is worth 3"] {
+    tab.click("Hollyhock: {guess}")
+  }
+
+  open_sleeves(tab)
+  expect tab.has_text(css("#tower-west .how"), plea) and tab.count(css(".picked")) == 0
+
+  // Only the mice and the rooster need the note on sleep, and now both are spent.
+  play_days(tab, [none])
+  expect not tab.has_text(css("#tower-west .how"), plea)
+  expect tab.texts(css(".picked"))
+    == ["Picked when owed 1 to 3", "Picked when owed 4 to 6", "Picked when owed 7 or more"]
+}
+
+test "the handbook explains the lines" {
+  tab = open_tab("/")
+  tab.click("Rules")
+  for words in ["Picked when owed 4 to 6", "Passed over for", "These lines come from your notes"] {
+    expect tab.has_text(css("dialog"), words)
+  }
+}
+
 test "the longest lines fit a phone, and the narrowest column of a wide window" {
   tab = open_street("9th Street")
   pencil(tab, "Laurel", [4, 3, 1, 5])
