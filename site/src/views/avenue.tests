@@ -106,6 +106,36 @@ test "a way that the weather forbids is disabled, with the reason in place of it
   expect tab.count(css(".outcome")) == if has_notes { 1 } else { 0 }
 }
 
+fn heading_of(tab: BrowserTab, card: Str) -> Text {
+  tab.click(card)
+  heading = tab.texts(css(".rule")).join("")
+  tab.click(card)
+  heading
+}
+
+test "a favor's heading says who will send it in today's weather, and a mishap's never changes" {
+  tab = open_avenue()
+  play_days(tab, [none, none])
+  for favor_rule in [
+    "Either tower will send a favor if you ask.",
+    "No tower will send a favor today.",
+    "Only Larkspur will send a favor today.",
+  ] {
+    expect heading_of(tab, "Dumpling soup") == "Dumpling soup. {favor_rule}"
+    expect heading_of(tab, "The burst pipe")
+      == "The burst pipe. The victim blames the other tower, but is too busy to strike tonight."
+    play_days(tab, [none])
+  }
+}
+
+test "a favor's heading names the west tower in a west wind, and both on a street" {
+  (place, heading) = each(
+    ("Windmill Avenue", "A prize rosette. Only Teasel will send a favor today."),
+    ("Peg Lane", "A prize rosette. Either tower will send a favor if you ask."),
+  )
+  expect heading_of(open_street(place), "A prize rosette") == heading
+}
+
 test "revenges are crossed out once they land, through a reload, until they're undone" {
   tab = open_avenue()
   begin_day(tab, none)

@@ -1,7 +1,7 @@
 // The two ways round that the chosen deed could be done, and what the notes predict for each.
 import ./outcome { Outcome }
 import ../game
-import ../rules/acts { Act }
+import ../rules/acts { Act, Kind }
 import ../rules/feud { is_willing }
 import ../rules/notes { forecast }
 import ../rules/round { Incident }
@@ -9,10 +9,18 @@ import ../rules/sides { Side }
 import ../stories { rule_of, story }
 
 pub view Choice(act: Act) {
-  <p class="rule"><b>"{story(act).title}. "</b>{rule_of(act.kind)}</p>
+  <p class="rule"><b>"{story(act).title}. "</b>{rule_today(act.kind)}</p>
   <div class="ways">
     for loser in Side.all { <Way deed={Incident { act, loser }}/> }
   </div>
+}
+
+fn rule_today(kind: Kind) -> Text {
+  match (kind, game.feud.today().day.weather) {
+    (:favor, :rain) => "No tower will send a favor today."
+    (:favor, :wind(from)) => "Only {game.name(from)} will send a favor today."
+    else => rule_of(kind)
+  }
 }
 
 view Way(deed: Incident) {
