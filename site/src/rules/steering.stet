@@ -12,6 +12,8 @@ pub fn when_picked(notes: Notes, revenges: Revenges, spent: [Act], act: Act) -> 
   claim (result is not none)
     == (revenges.has(act) and not spent.has(act) and are_priced(notes, revenges, spent))
   claim if result is some(:when_owed(least, most)) { 1 <= least <= (most else least) }
+
+  // Of those that have one price, the first in the tower's own list gets the range.
   claim if result is some(:when_owed(_, _)) { is_first_at_its_price(notes, revenges, spent, act) }
   claim if result is some(:passed_over(taken)) {
     taken != act
@@ -52,6 +54,7 @@ fn range_of(price: Int, prices: [Int]) -> Picked {
   :when_owed(least, above.map(higher => (price + higher) / 2))
 }
 
+// Whether a revenge at this price is at least as good a pick as one at the other.
 spec fn holds_off(price: Int, other: Int, owed: Int) -> Bool {
   (miss, other_miss) = ((price - owed).abs(), (other - owed).abs())
   miss < other_miss or (miss == other_miss and price <= other)
@@ -106,8 +109,6 @@ pub proof fn no_gap_or_overlap(notes: Notes, revenges: Revenges, spent: [Act], o
     notes.worth(act) is none or notes.worth(act) == some(tower.worth(act))
   }
 
-  prove are_priced(notes, revenges, spent)
-  prove are_priced_as(notes, tower, spent)
   taken = tower.revenge_for(owed, spent: spent)
   prove taken is some(nearest) and revenges.has(nearest)
   prove every act: Act {
