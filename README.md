@@ -45,7 +45,7 @@ These are claims in site/src/rules. What they say of a street holds of an avenue
 **The night**
 
 - A tower retaliates only if it feels owed at dusk. It then always does, unless that day's mishap was its own, or on an avenue, it's out or has nothing left. The reason that's given is the first of those that's true. The sixty years of history follow this rule too.
-- Of the revenges that it knows and hasn't spent, it takes the one nearest that amount by its own standards, and the one that it values less if two are equally near. If it values them the same, it always takes the same one while that's left, even if its victim would mind the other less. That's the first in its street's own list, which the page doesn't show. The revenge falls on the other tower.
+- Of the revenges that it knows and hasn't spent, it takes the one nearest that amount by its own standards, and the one that it values less if two are equally near. If it values them the same, it always takes the same one while that's left, even if its victim would mind the other less. That's the first in its street's own list, whose order the page shows only by which way such ties go. The revenge falls on the other tower.
 
 **The avenues**
 
@@ -64,7 +64,10 @@ These are claims in site/src/rules. What they say of a street holds of an avenue
 
 - They hold what you penciled, and no true standard but those that the street gives as known. Penciling one note changes no other, and no week or record.
 - Your price for an act is its amounts times your notes. There's none just when a note that it needs is blank.
-- A tower's revenges are listed by those prices, unpriced first, and in a fixed order where they tie, so the list gives nothing away.
+- A tower's revenges are listed by those prices, unpriced first, and in a fixed order where they tie, so the list's order gives nothing away.
+- A revenge has a "Picked when owed" or "Passed over" line just when it's unspent and all its tower's unspent revenges have a price. The line is worked out from your notes, the tower's list and what's spent, and never from its true standards.
+- However wrong your notes are, if a tower has any line, every amount from 1 up is in exactly one of its ranges, and no range is empty or starts below 1.
+- If those prices are right, an amount is in a revenge's range just when the tower would choose that revenge for it. One that's passed over names another that the tower values the same, and does choose.
 - There's a forecast just when all eight notes are filled in and the weather allows the move. It doesn't depend on the towers' true standards, and if your notes are right, it's the round that will be played. However wrong they are, it has no revenge that's spent, and none by a tower that's out.
 
 **Your records**
@@ -91,6 +94,7 @@ These are claims in site/src/rules. What they say of a street holds of an avenue
 
 - On all 100 streets and 12 avenues, both towers start out owed, every revenge is worth more to its victim than to its taker, no card is dealt twice, and the chronicles allow just one set of standards.
 - Each street and avenue can be settled in the number of days that it says, and no sooner.
+- On every street and avenue, with right notes and nothing spent, the ranges are the amounts found by asking each tower what it would choose at 1 to 40.
 - The avenues' weeks and the cat's plans there agree with a plain model, rules/model.tests. By that model, from the fifth avenue on, a player who takes peace when it's offered, and otherwise any move whose dawn figures add up to least, always loses. A debt counts there as less than nothing.
 - Every act, street and avenue is the one that players have saved games for. They're compared with site/src/rules/published.txt.
 - The cat looks as far as Sunday. In Chromium it answers within a second on every avenue, on Monday and after each of Monday's moves, which is when it has furthest to look.
@@ -99,7 +103,7 @@ These are claims in site/src/rules. What they say of a street holds of an avenue
 - A damaged save loses only its damaged parts, then and after the next move. The parts are the current street or avenue, which falls back to Peg Lane, and each one's week, notes and record. A record that its street or avenue doesn't allow is dropped, and so is whatever is under a number that's no street or a name that's no avenue. The page warns until it next saves, and the damaged text is kept in the browser. A sound save opens as it was, with no warning, and a move that the rules refuse isn't damage.
 - When another tab changes the street or the week, this one follows, puts back its card and drops the cat's advice.
 - Nothing on the page tells of a peace before the picture has shown it.
-- What the page shows and does. Page tests read back the bedsheets, chronicles, cards, commentary and reports through whole weeks on nine streets and four avenues, and also each ending, the almanac, what's crossed out, which weather is drawn, and the forecasts and prices with right, wrong and blank notes. The drawings themselves were only looked at.
+- What the page shows and does. Page tests read back the bedsheets, chronicles, cards, commentary and reports through whole weeks on nine streets and four avenues, and also each ending, the almanac, what's crossed out, which weather is drawn, a favor's heading in each weather, and the forecasts, prices and "Picked when owed" lines with right, wrong and blank notes. The drawings themselves were only looked at.
 
 ## What the brief left open
 
@@ -109,6 +113,7 @@ These are claims in site/src/rules. What they say of a street holds of an avenue
 - On an avenue, a week that's lost ends with Sunday's report, since there's no morning to give it.
 - No avenue gives any standards as known, or has both towers out on one night.
 - The "Picked when owed" lines follow your notes, right or wrong, since true ranges would give the standards away. A tower has none until all its unspent revenges have a price, since one without could fall anywhere among the rest. A blank note that none of those needs doesn't matter.
+- Where wrong notes make two revenges tie, "Passed over" goes by the street's own list, as a forecast does. The six named streets' lists run from the truly cheapest, so there it can hint at which of the two that is.
 - A save is set aside whole if it isn't JSON, or if it's damaged and has no part that can be read.
 - A street that's saved twice counts as damage. It keeps the quicker record, and the first week and notes that aren't blank.
 
