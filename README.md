@@ -39,13 +39,15 @@ These are claims in site/src/rules. What they say of a street holds of an avenue
 **The accounts**
 
 - Both accounts list the same incidents, in the same order.
-- An entry is worth a whole number of points, at least 1, which depends only on the act and on that tower's standards. Playing a day never changes the standards. What a tower feels owed is the sum of its entries.
-- While a round is acted out, the deed is entered when it lands, and then the revenges when they do. At every beat, both chronicles have the same incidents, and each adds up to its tower's figure.
+- An entry is worth a whole number of points, at least 1, which depends only on the act and on that tower's standards. Playing a day never changes the standards.
+- What a tower feels owed is the sum of its entries: plus for what it gave or suffered, and minus for the rest.
+- While a round is acted out, the deed is entered when it lands, and then the revenges when they do. At every moment, both chronicles have the same incidents, and each adds up to its tower's figure.
 
 **The night**
 
-- A tower retaliates only if it feels owed at dusk. It then always does, unless that day's mishap was its own, or on an avenue, it's out or has nothing left. The reason that's given is the first of those that's true. The sixty years of history follow this rule too.
-- Of the revenges that it knows and hasn't spent, it takes the one nearest that amount by its own standards, and the one that it values less if two are equally near. If it values them the same, it always takes the same one while that's left, even if its victim would mind the other less. That's the first in its street's own list, whose order the page shows only by which way such ties go. The revenge falls on the other tower.
+- A tower retaliates only if it feels owed at dusk. It then always does, unless it suffered that day's mishap, or on an avenue, it's out or has nothing left. The reason that's given is the first of those that's true. The sixty years of history follow this rule too.
+- Of the revenges that it knows and hasn't spent, it takes the one nearest that amount by its own standards. The revenge falls on the other tower.
+- Of two that are equally near, it takes the one that it values less. Of two that it values the same, it takes the first in its own hidden list, even if its victim would mind the other less.
 
 **The avenues**
 
@@ -64,31 +66,34 @@ These are claims in site/src/rules. What they say of a street holds of an avenue
 
 - They hold what you penciled, and no true standard but those that the street gives as known. Penciling one note changes no other, and no week or record.
 - Your price for an act is its amounts times your notes. There's none just when a note that it needs is blank.
-- A tower's revenges are listed by those prices, unpriced first, and in a fixed order where they tie, so the list's order gives nothing away.
-- A revenge has a "Picked when owed" or "Passed over" line just when it's unspent and all its tower's unspent revenges have a price. The line is worked out from your notes, the tower's list and what's spent, and never from its true standards.
+- "Up their sleeve" lists revenges by those prices, unpriced first. Ties are in the same order on every street, so the order gives nothing away.
+- A revenge has a "Picked when owed" or "Passed over" line just when it's unspent and all its tower's unspent revenges have a price. The line comes only from your notes, the tower's hidden list and what's spent.
 - However wrong your notes are, if a tower has any line, every amount from 1 up is in exactly one of its ranges, and no range is empty or starts below 1.
-- If those prices are right, an amount is in a revenge's range just when the tower would choose that revenge for it. One that's passed over names another that the tower values the same, and does choose.
-- There's a forecast just when all eight notes are filled in and the weather allows the move. It doesn't depend on the towers' true standards, and if your notes are right, it's the round that will be played. However wrong they are, it has no revenge that's spent, and none by a tower that's out.
+- If your prices are right, an amount is in a revenge's range just when the tower would choose that revenge for it. One that's passed over names another that the tower values the same, and does choose.
+- A move that you may play has a forecast just when all eight notes are filled in. It uses your notes in place of the towers' true standards.
+- If your notes are right, the forecast is the round that will be played. However wrong they are, it has no revenge that's spent, and none by a tower that's out.
 
 **Your records**
 
-- Changing a week's moves changes that street's record just when they make peace sooner than it, or for the first time. The record is then the number of days that they took. Your notes and the other streets are left alone.
-- Every record is from its street's fewest days to seven, and has a star just when it's the fewest.
+- A street's record changes just when you make peace there for the first time, or sooner than before. It's then the number of days that you took. Playing and undoing leave your notes and the other streets alone.
+- A record has a star just when it's the fewest days that its street states. No record is below that, or above seven, which is checked whenever a week changes or a save is read.
 - Penciling, playing, undoing and changing streets never worsen or erase a record.
-- A change to a week is taken just when the saved week is the one that it was made from, so it never drops a day that you haven't seen.
+- A move, an Undo or Start over is taken just when the saved week is still the one that your tab has, so it never drops a day that you haven't seen.
 - Penciling or changing a week leaves you on that street, wherever another tab had gone.
 
 **The cat**
 
 - Its plan can be played, and makes peace within the week.
-- Within the days that it's asked to search, no plan is quicker, and it only gives up if there's none. That holds on any street where no revenge is worth less to its victim than to its taker.
+- No plan is quicker, and it gives up only if there's none. That rests on two things that are only tested: the cat looks as far as Sunday, and no revenge is worth less to its victim than to its taker.
 
 ### Where the proofs stop
 
-- They cover the rules' functions. What game.stet and the views pass to those, and what they draw and save, is only tested.
+- They cover the rules, and not the page. That the page asks about the right street, notes and move, and shows the answer rightly, is only tested.
+- Saving and loading are only tested, and so is what salvage keeps. A record, a note or a day can still be lost if a save is damaged, or if two tabs save within milliseconds.
+- Forecasts and "Passed over" lines break ties by the tower's hidden list. On the six named streets that runs from the truly cheapest, so a tie there can hint at the true standards.
 - They say nothing of a call that panics or never ends. Indexes and sums that the compiler hasn't proved safe are checked at run time, and that the generator finds each street is only tested.
 - A save is checked as it's read, for streets from 1 to 100, avenues that exist, notes from 1 to 5 and records that their streets allow. Any such record is believed.
-- The fewest days of streets and avenues come from tables, which are only tested against the puzzles. A move that would set a quicker record would be stopped by a check at run time.
+- The fewest days that a street or an avenue states come from a table, which is only tested against the puzzles.
 
 ### Only tested
 
