@@ -177,3 +177,66 @@ test "a saved week is followed only as far as it keeps to the almanac, and that 
   expect tab.texts(css(".desk h2, .total")) == ["Thursday morning", "is owed 27", "is owed 21"]
   expect tab.count(css(".warning")) == 0
 }
+
+test "a misspelled list of visits warns, and its text outlasts the next move" {
+  (area, kept_as): (TabStorageArea, Str) =
+    each((:unsent, "both-towers.unread"), (:local, "both-towers"))
+  save = `{"street":2,"visit":[[1,{"best":2}],[2,{"deeds":[null],"best":4}]]}`
+  tab = open_save(save, area)
+  expect tab.texts(css(".street, .warning, .total"))
+    == ["Mangle Row", salvaged, "is owed 14", "is owed 14"]
+  play_days(tab, [none])
+  tab.reload()
+  expect tab.count(css(".warning")) == 0 and tab.stored(area, kept_as) == some(Text(save))
+
+  tab.store(:unsent, "both-towers", save.replace("visit", "visits"))
+  tab.reload()
+  expect tab.texts(css(".warning, .total")) == ["is owed 16", "is owed 22"]
+  expect in_streets(tab, ".tally") == ["2 of 100 streets at peace, 1 with a star."]
+}
+
+type Loss = nothing | record | week | note
+
+table Slip    | from: Str | to: Str             | warns: Bool | loss: Loss {
+  unchanged   | `"best"`  | `"best"`            | false       | :nothing
+  bust        | `"best"`  | `"bust"`            | true        | :record
+  deed        | `"deeds"` | `"deed"`            | true        | :week
+  null_week   | `[null]`  | `null`              | true        | :week
+  fod         | `"food"`  | `"fod"`             | true        | :note
+  null_record | `:4`      | `:null`             | false       | :record
+  null_note   | `:1`      | `:null`             | false       | :note
+  null_avenue | `:2,`     | `:2,"avenue":null,` | false       | :nothing
+  decimal     | `:4`      | `:4.0`              | false       | :nothing
+}
+
+test "a damaged name or a null list in a visit warns, and costs only that part" {
+  slip = Slip.all[each(0..Slip.all.size)]
+  save = `{"street":2,"visits":[[2,{"best":4,"deeds":[null],"penciled":{"west":{"food":1},"east":{"laundry":3}}}]]}`
+  tab = open_save(save.replace(slip.from, slip.to))
+  expect tab.texts(css(".warning")) == if slip.warns { [salvaged] } else { [] }
+  expect tab.is_visible("Tuesday morning") == (slip.loss != :week)
+  expect tab.attribute("Damson: food is worth 1", "aria-pressed") == "{slip.loss != :note}"
+  expect tab.attribute("Quince: laundry is worth 3", "aria-pressed") == "true"
+  expect in_streets(tab, ".record")[1]
+    == if slip.loss == :record { "Still feuding" } else { "Peace in 4 days. Try for 3." }
+}
+
+test "a damaged name or a null list at the top of a save warns, and one that's left out doesn't" {
+  (save, shown, stars): (Str, List<Text>, Int) = each(
+    (
+      `{"street":1,"avenue":"weathervane","avenue_visit":[["weathervane",{"best":5}]],"visits":[[1,{"best":2}]]}`,
+      ["Weathervane Avenue", salvaged],
+      1,
+    ),
+    (`{"streat":2,"visits":[[1,{"best":2}]]}`, ["Peg Lane", salvaged], 1),
+    (`{"streat":2}`, ["Peg Lane", salvaged], 0),
+    (`{"street":2,"visits":null}`, ["Mangle Row", salvaged], 0),
+    (`{"street":2}`, ["Mangle Row"], 0),
+  )
+  tab = open_save(save)
+  expect tab.texts(css(".street, .warning")) == shown
+  expect in_streets(tab, ".tally, .avenues > p") == [
+    "{stars} of 100 streets at peace, {stars} with a star.",
+    "0 of 12 avenues at peace, 0 with a star.",
+  ]
+}
