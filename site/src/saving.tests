@@ -240,3 +240,45 @@ test "a damaged name or a null list at the top of a save warns, and one that's l
     "0 of 12 avenues at peace, 0 with a star.",
   ]
 }
+
+// Each name in turn misspelled, a name added to each object, and null for each named list.
+fn with_one_slip(save: Str) -> List<Text> {
+  var saves = List<Text>()
+  for at in 0..save.size {
+    (before, rest) = (save[..at], save[at..])
+    if rest.starts_with(`":`) { saves.push("{before}x{rest}") }
+    if rest.starts_with("}") {
+      saves.push(before + (if before.ends_with(`{`) { "" } else { "," }) + `"act":null` + rest)
+      saves.push(before + (if before.ends_with(`{`) { "" } else { "," }) + `"extra":1` + rest)
+    }
+
+    if rest.starts_with(":[") {
+      var end = 2
+      while json.find_error(rest[1..end], false) is not none { end += 1 }
+      saves.push("{before}:null{rest[end..]}")
+    }
+  }
+
+  saves
+}
+
+test "wherever a name or a list is damaged, the page says so and keeps the text" {
+  set_time_limit(120s)
+  notes = `{"west":{"sleep":1,"food":2,"laundry":3,"pride":4},"east":{}}`
+  visit = visit_of(`[null,{"act":"sign","loser":"east"}]`, notes, "7")
+  parts = `{"visits":[[2,?]],"avenue":"kite","avenue_visits":[["puddle",?]]}`.replace("?", visit)
+
+  // It's written as the page would write it, so that a field that's added later is tried too.
+  sound = json.encode(json.decode<Progress>(parts))
+  tab = open_save(sound)
+  expect tab.count(css(".warning")) == 0
+
+  for damaged in with_one_slip(sound) {
+    tab.store(:unsent, "both-towers.unread", none)
+    tab.store(:unsent, "both-towers", damaged)
+    expect tab.texts(css(".warning")) == [salvaged]
+    tab.click(css("#tower-west [aria-label$='food is worth 5']"))
+    expect tab.count(css(".warning")) == 0
+    expect tab.stored(:unsent, "both-towers.unread") == some(damaged)
+  }
+}
