@@ -106,6 +106,7 @@ These are claims in site/src/rules. What they say of a street holds of an avenue
 - Streets shows every street's record and star, on a postcard or a tile, marks the current street, and totals all 100. It does the same for the avenues, apart from the streets.
 - Progress survives a reload, and a browser that's killed a few seconds later. A game that an earlier version saved is carried on. A tab that's behind doesn't erase another tab's records or other notes. If that street's week has changed, a move or an Undo in it only brings it up to date. A browser can still lose one of two saves that are made within milliseconds.
 - A damaged save loses only its damaged parts, then and after the next move. The parts are the current street or avenue, which falls back to Peg Lane, and each one's week, notes and record. A record that its street or avenue doesn't allow is dropped, and so is whatever is under a number that's no street or a name that's no avenue. The page warns until it next saves, and the damaged text is kept in the browser. A sound save opens as it was, with no warning, and a move that the rules refuse isn't damage.
+- A name that the game never writes in that place is damage too, at any depth, and so is `null` where it keeps a list. The page opens with what it can still read, and doesn't guess what a name meant. A part or a note that's simply left out isn't damage, and nor is `null` for a sweep, a record, a note or the current avenue.
 - When another tab changes the street or the week, this one follows, puts back its card and drops the cat's advice.
 - Nothing on the page tells of a peace before the picture has shown it.
 - What the page shows and does. Page tests read back the bedsheets, chronicles, cards, commentary and reports through whole weeks on nine streets and four avenues, and also each ending, the almanac, what's crossed out, which weather is drawn, a favor's heading in each weather, and the forecasts, prices and "Picked when owed" lines with right, wrong and blank notes. The drawings themselves were only looked at.
@@ -119,7 +120,7 @@ These are claims in site/src/rules. What they say of a street holds of an avenue
 - No avenue gives any standards as known, or has both towers out on one night.
 - The "Picked when owed" lines follow your notes, right or wrong, since true ranges would give the standards away. A tower has none until all its unspent revenges have a price, since one without could fall anywhere among the rest. A blank note that none of those needs doesn't matter.
 - Where wrong notes make two revenges tie, "Passed over" goes by the street's own list, as a forecast does. The six named streets' lists run from the truly cheapest, so there it can hint at which of the two that is.
-- A save is set aside whole if it isn't JSON, or if it's damaged and has no part that can be read.
+- A save is set aside whole if it isn't JSON, or if it has a damaged value and no part that can be read. Damaged names and null lists alone always bring "Part of your saved game couldn't be read".
 - A street that's saved twice counts as damage. It keeps the quicker record, and the first week and notes that aren't blank.
 
 ## The code

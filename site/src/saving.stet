@@ -3,7 +3,7 @@ import json
 import page { StorageArea }
 import storage
 import ./rules/progress { Progress }
-import ./rules/salvage { salvage }
+import ./rules/salvage { read_sound, salvage }
 
 const save_key = "both-towers"
 
@@ -20,7 +20,7 @@ pub helper saved_game(area: StorageArea, default: Progress, on.outside_change) {
   )
 
   // This never saves. It only tells whether the same text can be read with nothing dropped.
-  live strict = storage.slot(save_key, Progress(), area: area)
+  live strict = storage.slot(save_key, Progress(), from_text: read_sound, area: area)
 
   pub live progress = @slot.value
 
@@ -40,13 +40,14 @@ pub helper saved_game(area: StorageArea, default: Progress, on.outside_change) {
   }
 }
 
+// This skips a damaged name, and takes null for an empty list.
 fn read_save(text: Str) -> Progress? { json.try_decode<Progress>(text) else try salvage(text) }
 
 // A slot only copies aside a text that it can't read at all. This does the same for any that's
 // damaged, under the same keys: ".unread", and then ".unread.2" and so on.
 fn keep_damaged_text(area: StorageArea) {
   text = Storage.get(area, save_key) else return
-  if json.try_decode<Progress>(text) is not none { return }
+  if read_sound(text) is not none { return }
 
   var key = "{save_key}.unread", copies = 1
   while Storage.get(area, key) is some(earlier) and earlier != text {

@@ -266,7 +266,10 @@ test "wherever a name or a list is damaged, the page says so and keeps the text"
   set_time_limit(120s)
   notes = `{"west":{"sleep":1,"food":2,"laundry":3,"pride":4},"east":{}}`
   visit = visit_of(`[null,{"act":"sign","loser":"east"}]`, notes, "7")
-  parts = `{"visits":[[2,?]],"avenue":"kite","avenue_visits":[["puddle",?]]}`.replace("?", visit)
+  parts = `{"street":2,"visits":[[2,?]],"avenue":"kite","avenue_visits":[["puddle",?]]}`.replace(
+    "?",
+    visit,
+  )
 
   // It's written as the page would write it, so that a field that's added later is tried too.
   sound = json.encode(json.decode<Progress>(parts))

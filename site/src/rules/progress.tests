@@ -2,13 +2,13 @@ import ./avenues { Avenue }
 import ./beats { Beat, account_at }
 import ./city { StreetNumber }
 import ./notes { forecast }
-import ./salvage { salvage }
+import ./salvage { read_sound, salvage }
 
 // This is in the form that the page saves, and has every part of it that a street uses.
 const sample: Str = `{"street":2,"visits":[[1,{"deeds":[{"act":"rosette","loser":"east"},{"act":"quilt","loser":"west"}],"penciled":{"west":{},"east":{}},"best":2}],[2,{"deeds":[{"act":"sign","loser":"east"},null],"penciled":{"west":{"food":1,"laundry":4},"east":{"food":3,"laundry":3}}}]]}`
 
 test "a save from before the avenues is read, and written back with only an empty list added" {
-  progress = json.decode<Progress>(sample)
+  progress = read_sound(sample) else panic("an earlier version wrote it")
   expect progress.place() == :street(2) and progress.visit(:street(1)).best == some(2)
   expect progress.visit(:street(2)).deeds == [some(Incident { act: :sign, loser: :east }), none]
   expect progress.visit(:street(2)).penciled.west == Notes { food: 1, laundry: 4 }

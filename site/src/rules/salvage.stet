@@ -1,4 +1,4 @@
-// Gets what it can out of a save that can't be read as a whole.
+// Tells a sound save from a damaged one, and gets what it can out of one that can't be read whole.
 import json { Json, Node }
 import ./avenues { Avenue }
 import ./city { StreetNumber }
@@ -7,6 +7,16 @@ import ./places { Place }
 import ./progress { Progress, Visit, is_believable }
 import ./round { Incident }
 import ./sides { Both }
+
+// This is none if a value can't be read, if a name isn't one that the game writes in that place, or
+// if there's null for a list.
+pub fn read_sound(text: Str) -> Progress? {
+  progress = try json.try_decode<Progress>(text)
+
+  // Without `normalize`, this would also refuse 3.0 for 3, which loses nothing.
+  _ = json.decode_strict<Progress>(json.normalize(text)) catch _ { return none }
+  progress
+}
 
 // The parts are the current place, and each place's week, notes and record. This is none if not
 // one of them can be read.

@@ -96,3 +96,13 @@ test "junk in place of the current avenue, a name, a visit or an entry costs not
   expect salvage(save)
     == json.decode<Progress>(`{"visits":[[2,{"best":3}]],"avenue_visits":[["kite",{"best":6}]]}`)
 }
+
+test "whatever the game writes is sound" (current: Place, visits: Map<Place, Visit>) {
+  var entries = List<(Place, Text)>()
+  for place, visit in visits {
+    if is_believable(place, visit) { entries.push((place, json.encode(visit))) }
+  }
+
+  progress = json.decode<Progress>(save_of(current, entries))
+  expect read_sound(json.encode(progress)) == progress
+}
