@@ -1,0 +1,60 @@
+// What's in the window while a round is acted out. These run in Chromium.
+import test_tabs { BoundingBox, BrowserTab, css, open_tab, wait }
+import ./playing { begin_day, deed }
+import ../rules/round { Incident }
+
+with test_tabs
+
+const windows = [(360, 640), (390, 664), (844, 390), (1024, 768), (1366, 650)]
+
+fn is_inside(box: BoundingBox, frame: BoundingBox) -> Bool {
+  frame.x <= box.x
+    and box.x + box.width <= frame.x + frame.width
+    and frame.y <= box.y
+    and box.y + box.height <= frame.y + frame.height
+}
+
+// Looks at every beat of the round that has just begun, and returns how many times it looked.
+fn watch_round(tab: BrowserTab, width: Int, height: Int) -> Int {
+  window = BoundingBox { x: 0.0, y: 0.0, width: F64(width), height: F64(height) }
+  var looks = 0
+  while tab.count(css(".skip")) > 0 {
+    desk = tab.bounding_box(css(".desk"))
+    figures = tab.bounding_boxes(css("#picture .sum"))
+    expect figures.size == 2
+    expect figures.all(figure => is_inside(figure, window) and not figure.overlaps(desk))
+
+    parts = tab.bounding_boxes(css(".desk > *"))
+    for i, part in parts {
+      expect is_inside(part, window) and is_inside(part, desk)
+      expect not parts[..i].any(earlier => earlier.overlaps(part))
+    }
+
+    // This fails if anything lies over the button.
+    tab.point_at("Skip ahead", 8.0, 8.0)
+    looks += 1
+    wait(1050ms)
+  }
+
+  looks
+}
+
+const weathervane: Str = `{"avenue":"weathervane"}`
+
+test "both figures, the commentary and Skip ahead are in the window until the round is over" {
+  set_time_limit(120s)
+  (width, height) = windows[each(0..windows.size)]
+  (save, move, looks): (Str, Incident?, Int) =
+    each((weathervane, none, 3), (weathervane, deed(:pipe, :east), 5), (`{}`, none, 3))
+  tab = open_tab("/")
+  tab.resize(width, height)
+  tab.store(:unsent, "both-towers", save)
+  begin_day(tab, move)
+  expect watch_round(tab, width, height) == looks
+
+  tab.click("Undo")
+  begin_day(tab, move)
+  tab.double_click("Skip ahead")
+  expect tab.texts(css(".desk h2")) == ["Tuesday morning"]
+  expect tab.count(css(".deed[aria-pressed=true]")) == 0
+}
