@@ -11,6 +11,7 @@ import threading
 import time
 
 CHROMIUM = os.environ.get("CHROME_PATH") or os.environ.get("CHROME") or "chromium"
+SAVE_KEY = "stet-account/:unsent/both-towers"
 
 
 class QuietHandler(http.server.SimpleHTTPRequestHandler):
@@ -38,12 +39,26 @@ class Tab:
             if reply.get("id") == self.last_id:
                 return reply.get("result", {})
 
+    def evaluate(self, script):
+        reply = self.call("Runtime.evaluate", expression=script, returnByValue=True)
+        if "exceptionDetails" in reply:
+            sys.exit(f"{script} failed: {reply}")
+        return reply["result"].get("value")
+
     def wait_for(self, script, complaint):
         deadline = time.monotonic() + 20
         while not self.call("Runtime.evaluate", expression=script).get("result", {}).get("value"):
             if time.monotonic() > deadline:
                 sys.exit(complaint)
             time.sleep(0.1)
+
+    def open_save(self, text):
+        """Loads the page afresh, with this as its save."""
+        is_open = "!window.is_stale && !!document.querySelector('.desk')"
+        self.wait_for(is_open, "The page didn't open.")
+        self.evaluate(f"localStorage[{json.dumps(SAVE_KEY)}] = {json.dumps(text)}; is_stale = true")
+        self.call("Page.reload")
+        self.wait_for(is_open, "The page didn't open again.")
 
     def click(self, label):
         self.wait_for(f"(it => it && (it.click(), true))({button(label)})", f"No {label} button.")

@@ -1,7 +1,11 @@
 // What's in the window while a round is acted out. These run in Chromium.
+import random
 import test_tabs { BoundingBox, BrowserTab, css, open_tab, wait }
 import ./playing { begin_day, deed }
+import ../rules/feud { Feud }
+import ../rules/places { Place, all_avenues, all_streets }
 import ../rules/round { Incident }
+import ../rules/sides { Side }
 
 with test_tabs
 
@@ -57,4 +61,36 @@ test "both figures, the commentary and Skip ahead are in the window until the ro
   tab.double_click("Skip ahead")
   expect tab.texts(css(".desk h2")) == ["Tuesday morning"]
   expect tab.count(css(".deed[aria-pressed=true]")) == 0
+}
+
+// These are the least that the page promises, and the two sides of each change in its layout.
+const widths = [360, 679, 680, 843, 844, 1179, 1180, 1920]
+const heights = [390, 460, 540, 640, 768, 1080]
+
+fn save_on(place: Place) -> Text {
+  match place {
+    :street(number) => "\{\"street\":{number}\}"
+    :avenue(avenue) => "\{\"avenue\":\"{avenue.name}\"\}"
+  }
+}
+
+test "on every street and avenue, a drawn move's round is in view in a drawn window" {
+  set_time_limit(4m)
+  tab = open_tab("/")
+  tab.set_frame_rate(4)
+  batch = each(0..8)
+  var rng = random.new(batch)
+  for i, place in all_avenues() + all_streets() {
+    if i % 8 != batch { continue }
+    width = widths[rng.below(widths.size)]
+    height = max(heights[rng.below(heights.size)], if width < 844 { 640 } else { 390 })
+    feud = Feud(place.puzzle().setup)
+    card = deed(feud.hand[rng.below(feud.hand.size)], Side.all[rng.below(2)])
+    move = if feud.refusal(card) is none { card } else { none }
+
+    tab.resize(width, height)
+    tab.store(:unsent, "both-towers", save_on(place))
+    begin_day(tab, move)
+    expect watch_round(tab, width, height) >= 3
+  }
 }
