@@ -108,6 +108,7 @@ These are claims in site/src/rules. What they say of a street holds of an avenue
 - A damaged save loses only its damaged parts, then and after the next move. The parts are the current street or avenue, which falls back to Peg Lane, and each one's week, notes and record. A record that its street or avenue doesn't allow is dropped, and so is whatever is under a number that's no street or a name that's no avenue. The page warns until it next saves, and the damaged text is kept in the browser. A sound save opens as it was, with no warning, and a move that the rules refuse isn't damage.
 - A name that the game never writes in that place is damage too, at any depth, and so is `null` where it keeps a list. The page opens with what it can still read, and doesn't guess what a name meant. A part or a note that's simply left out isn't damage, and nor is `null` for a sweep, a record, a note or the current avenue.
 - When another tab changes the street or the week, this one follows, puts back its card and drops the cat's advice.
+- After a move, and until its round is over, both bedsheets' figures, the whole commentary and Skip ahead are in the window, with none covering another. That's tried on every street and avenue, in windows from 360 by 640 and from 844 by 390. The commentary may lie over the cards and the almanac meanwhile, and in a short window the picture shrinks. A double click or double tap on a move or on Skip ahead acts once, and presses nothing else.
 - Nothing on the page tells of a peace before the picture has shown it.
 - What the page shows and does. Page tests read back the bedsheets, chronicles, cards, commentary and reports through whole weeks on nine streets and four avenues, and also each ending, the almanac, what's crossed out, which weather is drawn, a favor's heading in each weather, and the forecasts, prices and "Picked when owed" lines with right, wrong and blank notes. The drawings themselves were only looked at.
 

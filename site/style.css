@@ -48,5 +48,8 @@ h1, h2, h3 { font-family: var(--serif); letter-spacing: 0 }
 .inked .house-dark { fill: var(--house-dark) }
 .inked .fine { stroke-width: 1.3 }
 
+/* During a round, the foot of the window is the commentary's. */
+.acting ~ #notices { inset-block: 4px auto }
+
 dialog { border: 2px solid var(--ink); background: var(--paper); color: var(--ink) }
 dialog h2 { font-size: 24px; font-weight: 700 }

@@ -13,6 +13,14 @@ main {
 .middle { grid-area: middle; display: flex; flex-direction: column; gap: 8px; min-width: 0 }
 .picture { overflow: hidden; border: 2px solid var(--ink); border-radius: 10px; background: var(--paper) }
 
+/* While a round is acted out, the desk stays in the window, over the cards if need be. The scene,
+   which is twice as wide as it's high, is sized and scrolled to leave room for it. */
+@media (min-height: 300px) {
+  .acting { --commentary: 190px }
+  .acting .scene { max-width: calc(2 * (100dvh - var(--commentary))); margin: auto; scroll-margin: 2px 0 calc(var(--commentary) - 2px) }
+  .acting :global(.desk) { position: sticky; bottom: 0 }
+}
+
 @media (max-width: 679px) {
   h1 { flex: 1 0 60%; font-size: 22px }
   .street { margin: 0; flex: 0 0 30%; font-size: 15px; line-height: 1.1; text-align: right }

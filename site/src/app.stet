@@ -29,7 +29,12 @@ view Page() {
 
   houses = game.street.houses
 
-  <div class="page light" style.--west={houses.west.color} style.--east={houses.east.color}>
+  <div
+    class="page light"
+    class.acting={game.beat != :still}
+    style.--west={houses.west.color}
+    style.--east={houses.east.color}
+  >
     <header>
       <h1>"Both Towers Are Owed"</h1>
       <p class="street">{game.street.name}</p>
@@ -44,7 +49,10 @@ view Page() {
         if warning_of(game.save_condition) is some(warning) {
           <p class="alert warning" role="alert">{warning}</p>
         }
-        <div class="picture" id="picture"><Scene/><Week/></div>
+        <div class="picture" id="picture">
+          <div class="scene" id="scene"><Scene/></div>
+          <Week/>
+        </div>
         <Hand/>
         <Desk/>
       </div>

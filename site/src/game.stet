@@ -81,7 +81,7 @@ pub fn spend_day(deed: Incident?) {
 action show(round: Round) {
   restart if running
 
-  Window.scroll_into_view("picture")
+  Window.scroll_into_view("scene")
   if round.deed is not none {
     await hold(:doing, 1200ms)
     await hold(:done, 1100ms)

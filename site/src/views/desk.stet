@@ -85,7 +85,9 @@ view Morning() {
       <p class="tale">"Yesterday: {news(round.deed)}"</p>
       <Outcome round={round}/>
     </div>
-    <Sweep/>
+    // If nobody strikes, the next morning comes at once. With a new button, a double click can't
+    // sweep on that one too.
+    <Sweep key={game.feud.days_used()}/>
   </div>
 }
 

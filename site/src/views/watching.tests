@@ -1,6 +1,6 @@
 // What's in the window while a round is acted out. These run in Chromium.
 import random
-import test_tabs { BoundingBox, BrowserTab, css, open_tab, wait }
+import test_tabs { BoundingBox, BrowserTab, css, open_tab, role, wait }
 import ./playing { begin_day, deed }
 import ../rules/feud { Feud }
 import ../rules/places { Place, all_avenues, all_streets }
@@ -21,6 +21,7 @@ fn is_inside(box: BoundingBox, frame: BoundingBox) -> Bool {
 // Looks at every beat of the round that has just begun, and returns how many times it looked.
 fn watch_round(tab: BrowserTab, width: Int, height: Int) -> Int {
   window = BoundingBox { x: 0.0, y: 0.0, width: F64(width), height: F64(height) }
+  skip = tab.bounding_box("Skip ahead")
   var looks = 0
   while tab.count(css(".skip")) > 0 {
     desk = tab.bounding_box(css(".desk"))
@@ -40,6 +41,8 @@ fn watch_round(tab: BrowserTab, width: Int, height: Int) -> Int {
     wait(1050ms)
   }
 
+  // A press that's a moment too late mustn't throw the week away.
+  expect not skip.overlaps(tab.bounding_box("Start over"))
   looks
 }
 
@@ -48,19 +51,43 @@ const weathervane: Str = `{"avenue":"weathervane"}`
 test "both figures, the commentary and Skip ahead are in the window until the round is over" {
   set_time_limit(120s)
   (width, height) = windows[each(0..windows.size)]
-  (save, move, looks): (Str, Incident?, Int) =
-    each((weathervane, none, 3), (weathervane, deed(:pipe, :east), 5), (`{}`, none, 3))
+  (save, move): (Str, Incident?) =
+    each((weathervane, none), (weathervane, deed(:pipe, :east)), (`{}`, none))
   tab = open_tab("/")
   tab.resize(width, height)
   tab.store(:unsent, "both-towers", save)
   begin_day(tab, move)
-  expect watch_round(tab, width, height) == looks
+  expect watch_round(tab, width, height) == 3
 
   tab.click("Undo")
   begin_day(tab, move)
   tab.double_click("Skip ahead")
   expect tab.texts(css(".desk h2")) == ["Tuesday morning"]
   expect tab.count(css(".deed[aria-pressed=true]")) == 0
+}
+
+test "a move that's made by a key is in view, wherever the page has been scrolled to" {
+  set_time_limit(120s)
+  (width, height) = each((360, 640), (844, 390), (1180, 390))
+  tab = open_tab("/")
+  tab.resize(width, height)
+  tab.store(:unsent, "both-towers", weathervane)
+  tab.focus("Just sweep the yard today")
+  tab.scroll_by("Just sweep the yard today", 0.0, each(-5000.0, 5000.0))
+  tab.press("enter")
+  expect watch_round(tab, width, height) == 3
+}
+
+test "the notice of a save that failed covers no part of a round" {
+  set_time_limit(120s)
+  (width, height) = each((360, 640), (844, 390))
+  tab = open_tab("/")
+  tab.resize(width, height)
+  tab.set_storage_full(true)
+  begin_day(tab, none)
+  notice = tab.bounding_box(role(:alert))
+  expect not tab.bounding_boxes(css("#picture .sum, .desk")).any(part => part.overlaps(notice))
+  expect watch_round(tab, width, height) == 3
 }
 
 // These are the least that the page promises, and the two sides of each change in its layout.
