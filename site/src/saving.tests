@@ -2,7 +2,8 @@
 import json
 import test_tabs { BrowserTab, TabStorageArea, css, open_tab }
 import ./rules/progress { Progress }
-import ./views/playing { play_days, two_day_peace, way_to }
+import ./rules/round { Incident }
+import ./views/playing { deed, play_days, two_day_peace, way_to }
 
 with test_tabs
 
@@ -284,4 +285,43 @@ test "wherever a name or a list is damaged, the page says so and keeps the text"
     expect tab.count(css(".warning")) == 0
     expect tab.stored(:unsent, "both-towers.unread") == some(damaged)
   }
+}
+
+fn peg_lane_with(week: [Incident?], record: Str) -> Text {
+  `{"street":1,"visits":[[1,{"deeds":` + json.encode<List<Incident?>>(week) + record + `}]]}`
+}
+
+test "a saved peace is counted beside a record that's damaged, slower or missing" {
+  (record, warnings): (Str, List<Text>) =
+    each((`,"best":"x"`, [salvaged]), (`,"best":5`, []), ("", []))
+  tab = open_save(peg_lane_with([deed(:ironing, :west), deed(:rosette, :east)], record))
+  expect tab.is_visible("Both accounts are closed.") and tab.texts(css(".warning")) == warnings
+  expect in_streets(tab, ".tally") == ["1 of 100 streets at peace, 1 with a star."]
+  tab.click("Start over")
+  tab.reload()
+  expect in_streets(tab, ".tally") == ["1 of 100 streets at peace, 1 with a star."]
+}
+
+test "a saved peace doesn't replace a quicker record, and an unfinished week is none" {
+  week = [deed(:rosette, :east), deed(:cocoa, :west), deed(:quilt, :west)]
+  (days, record, shown): (Int, Str, Text) = each(
+    (3, `,"best":2`, "★ Peace in 2 days"),
+    (3, `,"best":"x"`, "Peace in 3 days. Try for 2."),
+    (1, `,"best":"x"`, "Still feuding"),
+  )
+  expect in_streets(open_save(peg_lane_with(week[..days], record)), ".record")[0] == shown
+}
+
+test "a saved peace elsewhere is counted once its avenue has been opened" {
+  week: List<Incident?> = [deed(:alarm, :east), deed(:washer, :west), deed(:ironing, :west)]
+  visit = `{"deeds":` + json.encode(week) + `,"best":0}`
+  tab = open_save(`{"street":2,"avenue_visits":[["conjurer",` + visit + `]]}`)
+  expect tab.texts(css(".street, .warning")) == ["Mangle Row", salvaged]
+  for place in ["Conjurer Avenue", "Peg Lane"] {
+    tab.click("Streets")
+    tab.click(way_to(place))
+  }
+
+  tab.reload()
+  expect in_streets(tab, ".avenues > p") == ["1 of 12 avenues at peace, 1 with a star."]
 }
