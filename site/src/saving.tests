@@ -1,9 +1,12 @@
 // What the page makes of a save that's damaged.
 import json
 import test_tabs { BrowserTab, TabStorageArea, css, open_tab }
+import ./rules/feud { Feud }
+import ./rules/places { Place }
 import ./rules/progress { Progress }
 import ./rules/round { Incident }
-import ./views/playing { deed, play_days, two_day_peace, way_to }
+import ./rules/solver { quickest_peace }
+import ./views/playing { deed, play_days, save_on, two_day_peace, way_to }
 
 with test_tabs
 
@@ -324,4 +327,41 @@ test "a saved peace elsewhere is counted once its avenue has been opened" {
 
   tab.reload()
   expect in_streets(tab, ".avenues > p") == ["1 of 12 avenues at peace, 1 with a star."]
+}
+
+// A tab that's behind is still on Peg Lane.
+type Sequel = undo | start_over | reload | leave | move_in_a_tab_behind | leave_in_a_tab_behind
+
+test "a peace that's shown is on record, and stays there whatever the player does next" {
+  set_time_limit(120s)
+  place: Place = each(:street(2), :street(8), :avenue(:conjurer))
+  record: Str = each("null", "7", "0")
+  week = quickest_peace(Feud(place.puzzle().setup)) else panic("every place can be settled")
+  save = save_on(place, `{"deeds":` + json.encode(week) + `,"best":` + record + `}`)
+  starred = "{place.title()}: ★ Peace in {week.size} days"
+
+  tab = open_tab("/")
+  sequel = Sequel.all[each(0..Sequel.all.size)]
+  is_behind = sequel is :move_in_a_tab_behind | :leave_in_a_tab_behind
+  tab.store(:unsent, "both-towers", save, is_heard: not is_behind)
+  if not is_behind {
+    expect tab.is_visible("Both accounts are closed.")
+    expect tab.count(css(".warning")) == if record == "0" { 1 } else { 0 }
+  }
+
+  match sequel {
+    :undo => tab.click("Undo")
+    :start_over => tab.click("Start over")
+    :reload => {}
+    :leave => tab.click(css(".ending .primary"))
+    :move_in_a_tab_behind => tab.click("Just sweep the yard today")
+    :leave_in_a_tab_behind => {
+      tab.click("Streets")
+      tab.click(way_to("Starch Street"))
+    }
+  }
+
+  tab.reload()
+  tab.click("Streets")
+  expect tab.name_of(way_to(place.title())) == starred
 }

@@ -134,6 +134,11 @@ spec fn keeps_records(earlier: Progress, later: Progress) -> Bool {
   }
 }
 
+// If this week has ended in peace, there's a record that's at least as quick.
+spec fn is_on_record(week: Feud, best: Int?) -> Bool {
+  if week.is_at_peace() { best is some(record) and record <= week.days_used() }
+}
+
 // The player ends up at this place, wherever another tab had gone, and no other place changes.
 spec fn works_only_on(place: Place, earlier: Progress, later: Progress) -> Bool {
   later.place() == place
@@ -197,6 +202,9 @@ pub fn Progress.set_deeds(
   claim every day, deed in was.deeds {
     @visit(place).deeds.get(day) == some(deed) or seen.get(day) == some(deed)
   }
+
+  // Nobody loses a peace, whatever record was saved beside it.
+  claim is_on_record(replay(street, was.deeds), @visit(place).best)
 
   @go_to(place)
   if @visit(place).deeds != seen { return false }

@@ -1,6 +1,7 @@
 // Steps that the page tests share.
 import test_tabs { BrowserTab, css, open_tab, wait }
 import ../rules/acts { Act }
+import ../rules/places { Place }
 import ../rules/round { Incident }
 import ../rules/sides { Side }
 import ../stories { story }
@@ -13,6 +14,15 @@ pub fn open_street(name: Str) -> BrowserTab {
   tab.click("Streets")
   tab.click(way_to(name))
   tab
+}
+
+// A save in which the player is at this place, and has done nothing anywhere else.
+pub fn save_on(place: Place, visit: Str = `{}`) -> Text {
+  match place {
+    :street(number) => "\{\"street\":{number},\"visits\":[[{number},{visit}]]\}"
+    :avenue(avenue) =>
+      "\{\"avenue\":\"{avenue.name}\",\"avenue_visits\":[[\"{avenue.name}\",{visit}]]\}"
+  }
 }
 
 pub fn open_sleeves(tab: BrowserTab) {

@@ -1,9 +1,9 @@
 // What's in the window while a round is acted out. These run in Chromium.
 import random
 import test_tabs { BoundingBox, BrowserTab, css, open_tab, role, wait }
-import ./playing { begin_day, deed }
+import ./playing { begin_day, deed, save_on }
 import ../rules/feud { Feud }
-import ../rules/places { Place, all_avenues, all_streets }
+import ../rules/places { all_avenues, all_streets }
 import ../rules/round { Incident }
 import ../rules/sides { Side }
 
@@ -93,13 +93,6 @@ test "the notice of a save that failed covers no part of a round" {
 // These are the least that the page promises, and the two sides of each change in its layout.
 const widths = [360, 679, 680, 843, 844, 1179, 1180, 1920]
 const heights = [390, 460, 540, 640, 768, 1080]
-
-fn save_on(place: Place) -> Text {
-  match place {
-    :street(number) => "\{\"street\":{number}\}"
-    :avenue(avenue) => "\{\"avenue\":\"{avenue.name}\"\}"
-  }
-}
 
 test "on every street and avenue, a drawn move's round is in view in a drawn window" {
   set_time_limit(4m)
