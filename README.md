@@ -75,7 +75,8 @@ These are claims in site/src/rules. What they say of a street holds of an avenue
 
 **Your records**
 
-- A street's record changes just when you make peace there for the first time, or sooner than before. It's then the number of days that you took. Playing and undoing leave your notes and the other streets alone.
+- A street's record changes just when its week, played or saved, ends in peace for the first time, or sooner than before. It's then the number of days that the week took. Playing and undoing leave your notes and the other streets alone.
+- A move, an Undo or Start over never replaces a week that has ended in peace without leaving a record that's at least as quick.
 - A record has a star just when it's the fewest days that its street states. No record is below that, or above seven, which is checked whenever a week changes or a save is read.
 - Penciling, playing, undoing and changing streets never worsen or erase a record.
 - A move, an Undo or Start over is taken just when the saved week is still the one that your tab has, so it never drops a day that you haven't seen.
@@ -90,6 +91,7 @@ These are claims in site/src/rules. What they say of a street holds of an avenue
 
 - They cover the rules, and not the page. That the page asks about the right street, notes and move, and shows the answer rightly, is only tested.
 - Saving and loading are only tested, and so is what salvage keeps. A record, a note or a day can still be lost if a save is damaged, or if two tabs save within milliseconds.
+- Play in a tab that was left open from a much older version is lost, with no warning, once today's page has saved. Those versions saved somewhere else, which is only read until then, so reload such a tab before you play in it.
 - Forecasts and "Passed over" lines break ties by the tower's hidden list. On the six named streets that runs from the truly cheapest, so a tie there can hint at the true standards.
 - They say nothing of a call that panics or never ends. Indexes and sums that the compiler hasn't proved safe are checked at run time, and that the generator finds each street is only tested.
 - A save is checked as it's read, for streets from 1 to 100, avenues that exist, notes from 1 to 5 and records that their streets allow. Any such record is believed.
@@ -107,6 +109,7 @@ These are claims in site/src/rules. What they say of a street holds of an avenue
 - Progress survives a reload, and a browser that's killed a few seconds later. A game that an earlier version saved is carried on. A tab that's behind doesn't erase another tab's records or other notes. If that street's week has changed, a move or an Undo in it only brings it up to date. A browser can still lose one of two saves that are made within milliseconds.
 - A damaged save loses only its damaged parts, then and after the next move. The parts are the current street or avenue, which falls back to Peg Lane, and each one's week, notes and record. A record that its street or avenue doesn't allow is dropped, and so is whatever is under a number that's no street or a name that's no avenue. The page warns until it next saves, and the damaged text is kept in the browser. A sound save opens as it was, with no warning, and a move that the rules refuse isn't damage.
 - A name that the game never writes in that place is damage too, at any depth, and so is `null` where it keeps a list. The page opens with what it can still read, and doesn't guess what a name meant. A part or a note that's simply left out isn't damage, and nor is `null` for a sweep, a record, a note or the current avenue.
+- Where a saved week ends in peace, the record is the quicker of that week and any sound record that's saved. It comes back as soon as that street or avenue is open, whether the page starts there or you go there, and until then Streets shows only the saved record. From then on it outlasts Undo, Start over, leaving and reloading. A damaged record still brings the warning, and one that's only missing or slower doesn't.
 - When another tab changes the street or the week, this one follows, puts back its card and drops the cat's advice.
 - After a move, and until its round is over, both bedsheets' figures, the whole commentary and Skip ahead are in the window, with none covering another. That's tried on every street and avenue, in windows from 360 by 640 and from 844 by 390. The commentary may lie over the cards and the almanac meanwhile, and in a short window the picture shrinks. A double click or double tap on a move or on Skip ahead acts once, and presses nothing else.
 - Nothing on the page tells of a peace before the picture has shown it.

@@ -24,9 +24,17 @@ pub live save_condition = if @saved.condition == :missing {
   @saved.condition
 }
 
-pub live progress = @saved.progress
-pub live place = @progress.place()
+pub live place = @saved.progress.place()
 pub live street = @place.puzzle()
+
+// A saved peace is only counted where the player is, since drawing every street would take too
+// long. It's saved with the next change, so that a warning stays until then.
+pub live progress = {
+  var counted = @saved.progress
+  counted.count_peace(@street)
+  counted
+}
+
 pub live is_avenue = @place is :avenue(_)
 pub live visit = @progress.visit(@place)
 pub live feud = replay(@street, @visit.deeds)
@@ -53,11 +61,20 @@ pub fn account(side: Side) -> List<Entry> { account_at(@feud, side, @beat) }
 
 pub fn name(side: Side) -> Text { @street.houses.at(side).title }
 
+// The change is made to the newest save, once it has the record that a tab would show for it.
+fn change<R: Owned>(make_change: pure fn(edit Progress) -> R) -> R {
+  (here, puzzle) = (@place, @street)
+  @saved.change(it => {
+    it.count_peace(if it.place() == here { puzzle } else { it.place().puzzle() })
+    make_change(edit it)
+  })
+}
+
 // Choosing the weight that's already there rubs it out.
 pub fn pencil(side: Side, concern: Concern, weight: Weight) {
   here = @place
   guess = if @visit.penciled.at(side).at(concern) == weight { none } else { some(weight) }
-  @saved.change(it => it.pencil(here, side, concern, guess))
+  change(it => it.pencil(here, side, concern, guess))
 }
 
 pub fn pick(act: Act) {
@@ -117,10 +134,10 @@ fn keep_deeds(deeds: [Incident?]) -> Bool {
 
   // The change is made to the newest save, which may have another tab's notes and record in it.
   (here, puzzle, seen) = (@place, @street, @visit.deeds)
-  @saved.change(it => it.set_deeds(here, puzzle, seen, deeds))
+  change(it => it.set_deeds(here, puzzle, seen, deeds))
 }
 
 pub fn go_to(next: Place) {
   skip_ahead()
-  @saved.change(it => it.go_to(next))
+  change(it => it.go_to(next))
 }

@@ -185,6 +185,22 @@ pub fn Progress.go_to(edit self, place: Place) {
   }
 }
 
+// A save may have a week that ends in peace, beside a record that's missing or slower. This puts
+// that right where the player is, on `street`.
+pub fn Progress.count_peace(edit self, street: Street) {
+  spec here = old @place()
+  spec was = old @visit(here)
+  claim @visit(here) == was.with_deeds(street, was.deeds)
+  claim is_on_record(replay(street, was.deeds), @visit(here).best)
+  claim works_only_on(here, old self, self)
+
+  visit = @visit(@place())
+  counted = visit.with_deeds(street, visit.deeds)
+  if counted.best == visit.best { return }
+  if not is_believable(@place(), counted) { panic("no street can be settled sooner than it says") }
+  @put(@place(), counted)
+}
+
 // Replaces the week that the player has `seen`. Returns false if another tab has changed it since.
 pub fn Progress.set_deeds(
   edit self,
@@ -195,7 +211,8 @@ pub fn Progress.set_deeds(
 ) -> Bool {
   spec was = old @visit(place)
   claim result == (was.deeds == seen)
-  claim @visit(place) == if result { was.with_deeds(street, deeds) } else { was }
+  spec counted = was.with_deeds(street, was.deeds)
+  claim @visit(place) == if result { counted.with_deeds(street, deeds) } else { counted }
   claim works_only_on(place, old self, self)
 
   // Nobody loses a day that they haven't seen.
@@ -207,6 +224,7 @@ pub fn Progress.set_deeds(
   claim is_on_record(replay(street, was.deeds), @visit(place).best)
 
   @go_to(place)
+  @count_peace(street)
   if @visit(place).deeds != seen { return false }
   visit = @visit(place).with_deeds(street, deeds)
   if not is_believable(place, visit) { panic("no street can be settled sooner than it says") }
