@@ -48,6 +48,9 @@ h1, h2, h3 { font-family: var(--serif); letter-spacing: 0 }
 .inked .house-dark { fill: var(--house-dark) }
 .inked .fine { stroke-width: 1.3 }
 
+/* A notice's text is pale, and its buttons are on paper like any other. */
+#notices button { color: var(--ink) }
+
 /* During a round, the foot of the window is the commentary's. */
 .acting ~ #notices { inset-block: 4px auto }
 
