@@ -107,7 +107,7 @@ These are claims in site/src/rules. What they say of a street holds of an avenue
 - The cat looks as far as Sunday. In Chromium it answers within a second on every avenue, on Monday and after each of Monday's moves, which is when it has furthest to look.
 - Streets shows every street's record and star, on a postcard or a tile, marks the current street, and totals all 100. It does the same for the avenues, apart from the streets.
 - Progress survives a reload, and a browser that's killed a few seconds later. A game that an earlier version saved is carried on. A tab that's behind doesn't erase another tab's records or other notes. If that street's week has changed, a move or an Undo in it only brings it up to date. A browser can still lose one of two saves that are made within milliseconds.
-- A damaged save loses only its damaged parts, then and after the next move. The parts are the current street or avenue, which falls back to Peg Lane, and each one's week, notes and record. A record that its street or avenue doesn't allow is dropped, and so is whatever is under a number that's no street or a name that's no avenue. The page warns until it next saves, and the damaged text is kept in the browser. A sound save opens as it was, with no warning, and a move that the rules refuse isn't damage.
+- A damaged save loses only its damaged parts, then and after the next move. The parts are the current street or avenue, which falls back to Peg Lane, and each one's week, notes and record. A record that its street or avenue doesn't allow is dropped, and so is whatever is under a number that's no street or a name that's no avenue. The page warns until it next saves, and the damaged text is kept in the browser, if there's room for a copy. A sound save opens as it was, with no warning, and within a second with a week on every street and avenue, and a move that the rules refuse isn't damage.
 - A name that the game never writes in that place is damage too, at any depth, and so is `null` where it keeps a list. The page opens with what it can still read, and doesn't guess what a name meant. A part or a note that's simply left out isn't damage, and nor is `null` for a sweep, a record, a note or the current avenue.
 - Where a saved week ends in peace, the record is the quicker of that week and any sound record that's saved. It comes back as soon as that street or avenue is open, whether the page starts there or you go there, and until then Streets shows only the saved record. From then on it outlasts Undo, Start over, leaving and reloading. A damaged record still brings the warning, and one that's only missing or slower doesn't.
 - When another tab changes the street or the week, this one follows, puts back its card and drops the cat's advice.
@@ -124,11 +124,11 @@ These are claims in site/src/rules. What they say of a street holds of an avenue
 - No avenue gives any standards as known, or has both towers out on one night.
 - The "Picked when owed" lines follow your notes, right or wrong, since true ranges would give the standards away. A tower has none until all its unspent revenges have a price, since one without could fall anywhere among the rest. A blank note that none of those needs doesn't matter.
 - Where wrong notes make two revenges tie, "Passed over" goes by the street's own list, as a forecast does. The six named streets' lists run from the truly cheapest, so there it can hint at which of the two that is.
-- A save is set aside whole if it isn't JSON, or if it has a damaged value and no part that can be read. Damaged names and null lists alone always bring "Part of your saved game couldn't be read".
+- A save is set aside whole if it isn't JSON, or if it has a damaged value and no part that can be read. If only its names or null lists are damaged, the page always says that the rest has been kept, even if nothing is left.
 - A street that's saved twice counts as damage. It keeps the quicker record, and the first week and notes that aren't blank.
 
 ## The code
 
-In site/src, rules/ has the game with no vars or views, rules/proofs/ has the solver's lemmas, game.stet has the state, saving.stet keeps it in the browser, stories.stet has the chronicles' words, art/ has the drawings and views/ has the controls. test/ has a script that kills a real browser, and one that times the cat in one.
+In site/src, rules/ has the game with no vars or views, rules/proofs/ has the solver's lemmas, game.stet has the state, saving.stet keeps it in the browser, stories.stet has the chronicles' words, art/ has the drawings and views/ has the controls. test/ has scripts that drive a real browser, to kill it, to double-click and double-tap, and to time the cat and a full save.
 
 The page uses Stet's look, icons and widgets. It leaves out extra/data_table, since a forecast is six values and the almanac is the strip of weekdays, with nothing to sort or filter, and extra/undo, since a feud is replayed from its list of deeds and Undo just drops the last. It leaves out widgets/list_keys, which moves along one row or column, since the tiles wrap and a street's number can be typed. It has no toasts or tooltips, so that whatever it has to say stays in view, on a phone too.
