@@ -45,16 +45,26 @@ def tap(tab, x, y, _count):
     tab.call("Input.dispatchTouchEvent", type="touchEnd", touchPoints=[])
 
 
-def press_twice(tab, press, label, gap):
+def press_twice(tab, save, lead_up, label, press, gap):
     """Returns the labels of all that was pressed."""
-    tab.evaluate(f"{button(label)}.scrollIntoView({{block: 'nearest'}}); {LISTEN}")
-    box = tab.evaluate(f"{button(label)}.getBoundingClientRect().toJSON()")
-    x, y = box["x"] + box["width"] / 2, box["y"] + box["height"] / 2
-    press(tab, x, y, 1)
-    time.sleep(gap)
-    press(tab, x, y, 2)
-    time.sleep(0.05)
-    return tab.evaluate("pressed")
+    for _ in range(5):
+        tab.open_save(json.dumps(save))
+        for step in lead_up:
+            tab.click(step)
+        tab.evaluate(f"{button(label)}.scrollIntoView({{block: 'nearest'}}); {LISTEN}")
+        box = tab.evaluate(f"{button(label)}.getBoundingClientRect().toJSON()")
+        x, y = box["x"] + box["width"] / 2, box["y"] + box["height"] / 2
+        start = time.monotonic()
+        press(tab, x, y, 1)
+        time.sleep(gap)
+        press(tab, x, y, 2)
+
+        # On a busy machine the presses may be too far apart to be a double one.
+        if time.monotonic() - start < 0.5:
+            time.sleep(0.05)
+            return tab.evaluate("pressed")
+
+    sys.exit("This machine is too busy to press twice in half a second.")
 
 
 def main():
@@ -69,10 +79,8 @@ def main():
                         width=width, height=height, deviceScaleFactor=1, mobile=press is tap,
                     )
                     for j, (save, lead_up, label) in enumerate(PRESSES):
-                        tab.open_save(json.dumps(save))
-                        for step in lead_up:
-                            tab.click(step)
-                        pressed = press_twice(tab, press, label, gap=[0.02, 0.12][(i + j) % 2])
+                        gap = [0.02, 0.12][(i + j) % 2]
+                        pressed = press_twice(tab, save, lead_up, label, press, gap)
                         if pressed != [label]:
                             failures.append(
                                 f"At {width} by {height}, after {lead_up} in {save}, "
