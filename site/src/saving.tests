@@ -114,6 +114,18 @@ test "a second damaged text is kept beside the first, even if there was no room 
   expect tab.stored(:unsent, "both-towers.unread.2") == some(Text(bad_note))
 }
 
+test "each different damaged text is kept once, in the order that they came" {
+  saves = [2, 3, 4].map(street => `{"street":?,"visits":0}`.replace("?", "{street}"))
+  for i in [0, 1, 0, 2] { play_days(open_save(saves[i]), [none]) }
+
+  tab = open_tab("/")
+  kept = ["", ".2", ".3", ".4"].map(copy_number => {
+    tab.stored(:unsent, "both-towers.unread{copy_number}")
+  })
+
+  expect kept == [some(saves[0]), some(saves[1]), some(saves[2]), none]
+}
+
 // The week, the notes and the record of two streets.
 table Part     | sound: Str                        | damaged: Str                    | dropped: Str {
   early_week   | `[{"act":"sign","loser":"east"}]` | `[null,{"act":"sign"}]`         | `[]`
@@ -327,6 +339,20 @@ test "a saved peace elsewhere is counted once its avenue has been opened" {
 
   tab.reload()
   expect in_streets(tab, ".avenues > p") == ["1 of 12 avenues at peace, 1 with a star."]
+}
+
+test "a saved peace elsewhere isn't listed until it's opened, and then its refused days don't count" {
+  week = json.encode<List<Incident?>>([deed(:ironing, :west), deed(:rosette, :east), none, none])
+  tab = open_save(`{"street":2,"visits":[[1,{"deeds":` + week + `}]]}`)
+  expect tab.texts(css(".street, .warning")) == ["Mangle Row"]
+  expect in_streets(tab, ".record")[0] == "Still feuding"
+
+  tab.click("Streets")
+  tab.click(way_to("Peg Lane"))
+  expect tab.texts(css(".score")) == ["Peace took 2 days. Nobody could do it sooner."]
+  tab.click("Undo")
+  expect tab.texts(css(".desk h2, .total")) == ["Tuesday morning", "is even", "is owed 12"]
+  expect in_streets(tab, ".record")[0] == "★ Peace in 2 days"
 }
 
 // A tab that's behind is still on Peg Lane.

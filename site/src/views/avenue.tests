@@ -292,3 +292,27 @@ test "each of the first four avenues opens with a word on what's new there" {
   )
   expect open_street(name).has_text(css(".tale"), advice)
 }
+
+// An arrow is drawn as its head and then its shaft, in a square that's 24 wide.
+table Arrow | outline: Str {
+  left      | "M6 8L2 12L6 16M2 12H22"
+  right     | "M18 8L22 12L18 16M2 12H22"
+}
+
+test "the arrow beside a wind points to the tower that it blows toward" {
+  (name, day, outlook, arrow): (Str, Int, Text, Arrow) = each(
+    ("Weathervane Avenue", 5, "Wind from Larkspur", :left),
+    ("Windmill Avenue", 1, "Wind from Teasel", :right),
+  )
+  tab = open_street(name)
+  entry = ".almanac li:nth-child({day}) .outlook"
+  expect tab.texts(css(entry)) == [outlook]
+  expect tab.attribute(css("{entry} path"), "d") == some(Text(arrow.outline))
+}
+
+test "the days that have been played are crossed out, and no other" {
+  tab = open_avenue()
+  expect tab.count(css(".week .spent")) == 0
+  play_days(tab, [deed(:pipe, :east), deed(:soup, :west)])
+  expect tab.texts(css(".week .spent .day")) == ["Mon", "Tue"]
+}

@@ -228,3 +228,23 @@ test "sweeping is forecast each morning, and takes one press" {
 
   expect tab.texts(css(".total")) == ["is owed 16", "is owed 36"]
 }
+
+test "a lost week ends with Sunday's report on an avenue, and with none on a street" {
+  (name, reports): (Str, List<Text>) = each(
+    ("Weathervane Avenue", ["Sunday: You swept the yard, and said nothing."]),
+    ("Peg Lane", []),
+  )
+  tab = open_street(name)
+  play_days(tab, [none; 7])
+  expect tab.texts(css(".desk h2")) == ["The week is over, and the feud isn't."]
+  expect tab.texts(css(".report .tale")) == reports and tab.count(css(".outcome")) == reports.size
+}
+
+test "the last named street, the numbered streets and the later avenues each have their advice" {
+  (name, advice) = each(
+    ("Line's End", "Three caretakers have resigned from this yard."),
+    ("7th Street", "Word of your work has spread."),
+    ("Weathervane Avenue", "Rain, wind and outings are all in the almanac here"),
+  )
+  expect open_street(name).texts(css(".tale"))[0].starts_with(advice)
+}

@@ -37,11 +37,13 @@ test "the cat says to sweep when the last card has to wait" {
     == ["Peace is 2 days away.", "Just sweep the yard today."]
 }
 
-test "the cat says when a week can't be saved" {
-  tab = open_tab("/")
+test "the cat says when a week can't be saved, and then offers no move" {
+  tab = open_street(each("Peg Lane", "Weathervane Avenue"))
   for _ in 0..7 { spend_day(tab, "Just sweep the yard today") }
   tab.click("Ask the cat")
-  expect tab.is_visible("There's no way to peace from here.")
+  expect tab.texts(css(".hint h2, .hint p"))
+    == ["There's no way to peace from here.", "Undo a day, or start over. You'll keep your notes."]
+  expect tab.texts(css(".hint button")) == ["Check my notes", "Thanks, cat"]
 }
 
 test "the cat corrects the first note that's wrong" {

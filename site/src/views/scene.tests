@@ -1,5 +1,5 @@
 import test_tabs { BrowserTab, css, open_tab, wait }
-import ./playing { begin_day, open_street, play_days, spend_day, two_day_peace }
+import ./playing { begin_day, deed, open_street, play_days, spend_day, two_day_peace }
 import ../rules/feud { Feud }
 import ../rules/solver { quickest_peace }
 import ../rules/streets { named_streets }
@@ -31,6 +31,26 @@ test "the picture, the bedsheets and the chronicles keep in step through a round
   expect tab.count(css(".night, .impact")) == 0 and tab.is_visible("Tuesday morning")
 }
 
+// A tower has seven residents.
+fn expect_moods(tab: BrowserTab, west: Str, east: Str) {
+  expect tab.count(css(".yard > .side-west .resident.mood-{west}")) == 7
+  expect tab.count(css(".yard > .side-east .resident.mood-{east}")) == 7
+}
+
+test "a tower's residents look cross while it's owed 14, and furious when it's owed more" {
+  tab = open_tab("/")
+  play_days(tab, [none])
+  expect tab.texts(css(".total")) == ["is owed 14", "is owed 30"]
+  expect_moods(tab, "cross", "furious")
+}
+
+test "a tower's residents look content while it owes 1, and furious when it's owed 15" {
+  tab = open_street("Weathervane Avenue")
+  play_days(tab, [deed(:pipe, :east), deed(:soup, :west)])
+  expect tab.texts(css(".total")) == ["owes 1", "is owed 15"]
+  expect_moods(tab, "content", "furious")
+}
+
 test "a mishap lands on its victim" {
   tab = open_street("Mangle Row")
   tab.click("The fallen sign")
@@ -48,6 +68,17 @@ test "skipping ahead, or picking the next card, loses nothing" {
   expect tab.texts(css(".sum")) == ["6", "0"]
   wait(1300ms)
   expect tab.texts(css(".sum")) == ["6", "0"] and tab.count(css(".impact")) == 0
+}
+
+test "a round goes on behind the handbook, but Streets skips to the next morning" {
+  (button, shown): (Str, List<Text>) = each(
+    ("Rules", ["Monday night", "is owed 12", "is owed 9"]),
+    ("Streets", ["Tuesday morning", "is owed 14", "is owed 30"]),
+  )
+  tab = open_tab("/")
+  begin_day(tab, none)
+  tab.click(button)
+  expect tab.count(css("dialog")) == 1 and tab.texts(css(".desk h2, .total")) == shown
 }
 
 test "a round that's undone partway through goes no further" {

@@ -1,6 +1,6 @@
 // The line that says at what amounts a tower picks each revenge.
 import test_tabs { BrowserTab, css, open_tab, wait }
-import ./playing { begin_day, open_sleeves, open_street, pencil, play_days }
+import ./playing { begin_day, open_sleeves, open_street, pencil, play_days, way_to }
 
 with test_tabs
 
@@ -182,6 +182,24 @@ test "a sleeve asks for more notes just while a revenge that's left has no price
   expect not tab.has_text(css("#tower-west .how"), plea)
   expect tab.texts(css(".picked"))
     == ["Picked when owed 1 to 3", "Picked when owed 4 to 6", "Picked when owed 7 or more"]
+}
+
+test "a sleeve stays open on the way to an avenue, where it tells of spending, until a reload" {
+  spending = "Here it picks only from those that aren't spent."
+  open_leaves = css("[role=tab][aria-selected=true]")
+  tab = open_tab("/")
+  tab.click(css("#tower-west [role=tab]", text: "Up their sleeve"))
+  expect not tab.has_text(css(".how"), spending)
+
+  tab.click("Streets")
+  tab.click(way_to("Conjurer Avenue"))
+  expect tab.texts(css(".dossier h2")) == ["Aster", "Tansy"]
+  expect tab.texts(open_leaves) == ["Up their sleeve", "Their chronicle"]
+  expect tab.has_text(css("#tower-west .how"), spending) and tab.count(css(".chronicle")) == 1
+
+  tab.reload()
+  expect tab.texts(open_leaves) == ["Their chronicle", "Their chronicle"]
+  expect tab.count(css(".chronicle")) == 2
 }
 
 test "the handbook explains the lines" {
