@@ -27,7 +27,7 @@ view Page() {
     @popup = next
   }
 
-  houses = game.street.houses
+  houses = game.puzzle.houses
 
   <div
     class="page light"
@@ -37,7 +37,7 @@ view Page() {
   >
     <header>
       <h1>"Both Towers Are Owed"</h1>
-      <p class="street">{game.street.name}</p>
+      <p class="street">{game.puzzle.name}</p>
       <button disabled={game.is_celebrating} on.click={open_after_round(:hint)}>
         <Icon name={icons.cat}/>"Ask the cat"
       </button>

@@ -25,21 +25,21 @@ pub live save_condition = if @saved.condition == :missing {
 }
 
 pub live place = @saved.progress.place()
-pub live street = @place.puzzle()
+pub live puzzle = @place.puzzle()
 
 // A saved peace is only counted where the player is, since drawing every street would take too
 // long. It's saved with the next change, so that a warning stays until then.
 pub live progress = {
   var counted = @saved.progress
-  counted.count_peace(@street)
+  counted.count_peace(@puzzle)
   counted
 }
 
 pub live is_avenue = @place is :avenue(_)
 pub live visit = @progress.visit(@place)
-pub live feud = replay(@street, @visit.deeds)
+pub live feud = replay(@puzzle, @visit.deeds)
 pub live last_round = @feud.rounds.last() else panic("every feud has a history")
-pub live notes = @visit.notes(@street)
+pub live notes = @visit.notes(@puzzle)
 pub live chosen = @feud.hand.first_where(act => act == @picked)
 
 // These follow the beat, so that the page doesn't give away what the picture has yet to show.
@@ -59,13 +59,13 @@ pub live day = if @beat != :still {
 
 pub fn account(side: Side) -> List<Entry> { account_at(@feud, side, @beat) }
 
-pub fn name(side: Side) -> Text { @street.houses.at(side).title }
+pub fn name(side: Side) -> Text { @puzzle.houses.at(side).title }
 
 // The change is made to the newest save, once it has the record that a tab would show for it.
 fn change<R: Owned>(make_change: pure fn(edit Progress) -> R) -> R {
-  (here, puzzle) = (@place, @street)
+  (here, shown) = (@place, @puzzle)
   @saved.change(it => {
-    it.count_peace(if it.place() == here { puzzle } else { it.place().puzzle() })
+    it.count_peace(if it.place() == here { shown } else { it.place().puzzle() })
     make_change(edit it)
   })
 }
@@ -83,7 +83,7 @@ pub fn pick(act: Act) {
   Window.scroll_into_view("desk")
 }
 
-// A card is picked for one morning on one street, and it may be another tab that leaves those.
+// A card is picked for one morning in one place, and it may be another tab that leaves those.
 task put_card_back {
   restart on @place, @visit.deeds
 
@@ -133,8 +133,8 @@ fn keep_deeds(deeds: [Incident?]) -> Bool {
   skip_ahead()
 
   // The change is made to the newest save, which may have another tab's notes and record in it.
-  (here, puzzle, seen) = (@place, @street, @visit.deeds)
-  change(it => it.set_deeds(here, puzzle, seen, deeds))
+  (here, shown, seen) = (@place, @puzzle, @visit.deeds)
+  change(it => it.set_deeds(here, shown, seen, deeds))
 }
 
 pub fn go_to(next: Place) {

@@ -1,7 +1,7 @@
 // One tower, with its residents at the windows and its claim painted on a bedsheet.
 import ./people { Look, Mood, Resident }
 import ../rules/sides { Side }
-import ../rules/streets { House }
+import ../rules/puzzle { House }
 
 // The east tower is the west one's mirror image, so `inward` is the way to the yard.
 pub view Building(side: Side, house: House, owed: Int, mood: Mood, is_out: Bool, is_night: Bool) {

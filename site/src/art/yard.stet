@@ -6,7 +6,7 @@ import ./weather { Rain, Wind }
 import ../rules/almanac { Day }
 import ../rules/round { Owed }
 import ../rules/sides { Both, Side }
-import ../rules/streets { House }
+import ../rules/puzzle { House }
 import ../stories { standing }
 
 table Garment | outline: Literal {

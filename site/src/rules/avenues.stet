@@ -2,10 +2,10 @@
 import json { Json }
 import ./almanac { Day }
 import ./feud { Setup }
+import ./puzzle { House, Puzzle }
 import ./round { Incident }
 import ./sides { Both }
-import ./streets { House, Street }
-import ./tower { Revenges, Standards, Tower }
+import ./tower { Standards, Tower }
 
 // Saves hold the names in the first column.
 pub table Avenue | title: Str           | west: House | east: House | fewest_days: Int {
@@ -25,8 +25,8 @@ pub table Avenue | title: Str           | west: House | east: House | fewest_day
 
 pub Avenue is Json
 
-pub fn Avenue.street(self) -> Street {
-  Street {
+pub fn Avenue.puzzle(self) -> Puzzle {
+  Puzzle {
     name: @title,
     houses: Both { west: @west, east: @east },
     setup: @setup(),
@@ -34,14 +34,12 @@ pub fn Avenue.street(self) -> Street {
   }
 }
 
-fn tower(standards: Standards, revenges: Revenges) -> Tower { Tower { standards, revenges } }
-
 fn Avenue.setup(self) -> Setup {
   match self {
     :conjurer => Setup {
       towers: Both {
-        west: tower(Standards(3, 1, 1, 3), [:goat, :pigeons, :bloomers, :pie, :socks]),
-        east: tower(Standards(1, 2, 4, 3), [:limerick, :doorbell, :rooster, :tuba, :fireworks]),
+        west: Tower(Standards(3, 1, 1, 3), [:goat, :pigeons, :bloomers, :pie, :socks]),
+        east: Tower(Standards(1, 2, 4, 3), [:limerick, :doorbell, :rooster, :tuba, :fireworks]),
       },
       accident: Incident { act: :pink, loser: :west },
       hand: [:ironing, :scarves, :cocoa, :washer, :alarm, :sign],
@@ -49,8 +47,8 @@ fn Avenue.setup(self) -> Setup {
     }
     :umbrella => Setup {
       towers: Both {
-        west: tower(Standards(1, 3, 3, 4), [:tuba, :rooster, :fireworks, :limerick, :beets]),
-        east: tower(Standards(5, 1, 4, 4), [:pie, :review, :mice, :salt, :goat]),
+        west: Tower(Standards(1, 3, 3, 4), [:tuba, :rooster, :fireworks, :limerick, :beets]),
+        east: Tower(Standards(5, 1, 4, 4), [:pie, :review, :mice, :salt, :goat]),
       },
       accident: Incident { act: :sign, loser: :east },
       hand: [:slippers, :cocoa, :quilt, :hush, :pipe, :alarm],
@@ -66,8 +64,8 @@ fn Avenue.setup(self) -> Setup {
     }
     :windmill => Setup {
       towers: Both {
-        west: tower(Standards(4, 1, 5, 5), [:mice, :goat, :rooster, :kippers, :salt]),
-        east: tower(Standards(4, 3, 5, 1), [:bloomers, :beets, :limerick, :review, :tuba]),
+        west: Tower(Standards(4, 1, 5, 5), [:mice, :goat, :rooster, :kippers, :salt]),
+        east: Tower(Standards(4, 3, 5, 1), [:bloomers, :beets, :limerick, :review, :tuba]),
       },
       accident: Incident { act: :souffle, loser: :east },
       hand: [:cocoa, :rosette, :slippers, :soup, :hush, :apology, :pink, :sign],
@@ -83,8 +81,8 @@ fn Avenue.setup(self) -> Setup {
     }
     :playhouse => Setup {
       towers: Both {
-        west: tower(Standards(1, 1, 3, 5), [:fireworks, :doorbell, :tuba, :rooster, :mice]),
-        east: tower(Standards(3, 1, 2, 5), [:goat, :beets, :pigeons, :socks, :bloomers]),
+        west: Tower(Standards(1, 1, 3, 5), [:fireworks, :doorbell, :tuba, :rooster, :mice]),
+        east: Tower(Standards(3, 1, 2, 5), [:goat, :beets, :pigeons, :socks, :bloomers]),
       },
       accident: Incident { act: :sign, loser: :east },
       hand: [:ironing, :soup, :rosette, :scarves, :hush, :feast, :souffle, :pipe],
@@ -100,8 +98,8 @@ fn Avenue.setup(self) -> Setup {
     }
     :weathervane => Setup {
       towers: Both {
-        west: tower(Standards(3, 1, 4, 3), [:goat, :salt, :mice, :rooster, :pie]),
-        east: tower(Standards(3, 3, 1, 2), [:fireworks, :kippers, :limerick, :review, :bloomers]),
+        west: Tower(Standards(3, 1, 4, 3), [:goat, :salt, :mice, :rooster, :pie]),
+        east: Tower(Standards(3, 3, 1, 2), [:fireworks, :kippers, :limerick, :review, :bloomers]),
       },
       accident: Incident { act: :sign, loser: :east },
       hand: [:ironing, :rosette, :soup, :cake, :breakfast, :hush, :pipe, :alarm],
@@ -117,8 +115,8 @@ fn Avenue.setup(self) -> Setup {
     }
     :barometer => Setup {
       towers: Both {
-        west: tower(Standards(4, 2, 3, 4), [:socks, :pigeons, :goat, :beets, :kippers]),
-        east: tower(Standards(2, 2, 4, 1), [:pie, :mustache, :rooster, :mice, :review]),
+        west: Tower(Standards(4, 2, 3, 4), [:socks, :pigeons, :goat, :beets, :kippers]),
+        east: Tower(Standards(2, 2, 4, 1), [:pie, :mustache, :rooster, :mice, :review]),
       },
       accident: Incident { act: :fridge, loser: :east },
       hand: [:cocoa, :scarves, :cake, :slippers, :washer, :feast, :sign, :alarm],
@@ -134,8 +132,8 @@ fn Avenue.setup(self) -> Setup {
     }
     :puddle => Setup {
       towers: Both {
-        west: tower(Standards(2, 3, 4, 5), [:rooster, :doorbell, :goat, :tuba, :fireworks]),
-        east: tower(Standards(4, 4, 3, 1), [:socks, :beets, :bloomers, :pigeons, :pie]),
+        west: Tower(Standards(2, 3, 4, 5), [:rooster, :doorbell, :goat, :tuba, :fireworks]),
+        east: Tower(Standards(4, 4, 3, 1), [:socks, :beets, :bloomers, :pigeons, :pie]),
       },
       accident: Incident { act: :alarm, loser: :east },
       hand: [:ironing, :quilt, :rosette, :cocoa, :apology, :breakfast, :pink, :sign],
@@ -151,8 +149,8 @@ fn Avenue.setup(self) -> Setup {
     }
     :kite => Setup {
       towers: Both {
-        west: tower(Standards(1, 4, 4, 2), [:doorbell, :bloomers, :rooster, :pigeons, :mustache]),
-        east: tower(Standards(4, 1, 3, 5), [:beets, :pie, :mice, :goat, :salt]),
+        west: Tower(Standards(1, 4, 4, 2), [:doorbell, :bloomers, :rooster, :pigeons, :mustache]),
+        east: Tower(Standards(4, 1, 3, 5), [:beets, :pie, :mice, :goat, :salt]),
       },
       accident: Incident { act: :pink, loser: :east },
       hand: [:rosette, :quilt, :ironing, :scarves, :apology, :washer, :sign, :alarm],
@@ -168,8 +166,8 @@ fn Avenue.setup(self) -> Setup {
     }
     :bandstand => Setup {
       towers: Both {
-        west: tower(Standards(5, 4, 3, 4), [:fireworks, :pigeons, :socks, :kippers, :beets]),
-        east: tower(Standards(5, 2, 4, 1), [:goat, :limerick, :pie, :mice, :bloomers]),
+        west: Tower(Standards(5, 4, 3, 4), [:fireworks, :pigeons, :socks, :kippers, :beets]),
+        east: Tower(Standards(5, 2, 4, 1), [:goat, :limerick, :pie, :mice, :bloomers]),
       },
       accident: Incident { act: :souffle, loser: :west },
       hand: [:quilt, :ironing, :rosette, :slippers, :breakfast, :apology, :pipe, :fridge],
@@ -185,8 +183,8 @@ fn Avenue.setup(self) -> Setup {
     }
     :chimney => Setup {
       towers: Both {
-        west: tower(Standards(3, 3, 2, 1), [:limerick, :bloomers, :tuba, :pie, :review]),
-        east: tower(Standards(2, 3, 1, 5), [:rooster, :goat, :doorbell, :kippers, :mice]),
+        west: Tower(Standards(3, 3, 2, 1), [:limerick, :bloomers, :tuba, :pie, :review]),
+        east: Tower(Standards(2, 3, 1, 5), [:rooster, :goat, :doorbell, :kippers, :mice]),
       },
       accident: Incident { act: :alarm, loser: :west },
       hand: [:ironing, :rosette, :cocoa, :quilt, :breakfast, :apology, :souffle, :sign],
@@ -202,8 +200,8 @@ fn Avenue.setup(self) -> Setup {
     }
     :thunder => Setup {
       towers: Both {
-        west: tower(Standards(4, 1, 2, 4), [:beets, :mice, :salt, :review, :kippers]),
-        east: tower(Standards(1, 4, 3, 3), [:fireworks, :bloomers, :tuba, :doorbell, :pigeons]),
+        west: Tower(Standards(4, 1, 2, 4), [:beets, :mice, :salt, :review, :kippers]),
+        east: Tower(Standards(1, 4, 3, 3), [:fireworks, :bloomers, :tuba, :doorbell, :pigeons]),
       },
       accident: Incident { act: :souffle, loser: :east },
       hand: [:scarves, :slippers, :cocoa, :rosette, :feast, :breakfast, :fridge, :sign],
@@ -219,8 +217,8 @@ fn Avenue.setup(self) -> Setup {
     }
     :rainbow => Setup {
       towers: Both {
-        west: tower(Standards(2, 3, 5, 2), [:kippers, :salt, :fireworks, :goat, :pie]),
-        east: tower(Standards(3, 5, 5, 1), [:limerick, :mustache, :beets, :bloomers, :review]),
+        west: Tower(Standards(2, 3, 5, 2), [:kippers, :salt, :fireworks, :goat, :pie]),
+        east: Tower(Standards(3, 5, 5, 1), [:limerick, :mustache, :beets, :bloomers, :review]),
       },
       accident: Incident { act: :pipe, loser: :west },
       hand: [:cake, :cocoa, :quilt, :ironing, :feast, :apology, :sign, :souffle],

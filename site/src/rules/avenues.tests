@@ -6,23 +6,23 @@ import ./solver { quickest_peace }
 import ./streets { named_streets }
 
 test "every avenue is fair, as the streets are" {
-  street = Avenue.all[each(0..12)].street()
-  expect_fair(street)
+  puzzle = Avenue.all[each(0..12)].puzzle()
+  expect_fair(puzzle)
 
   // The numbered streets are also held to these.
-  feud = Feud(street.setup)
+  feud = Feud(puzzle.setup)
   history = feud.account(:west).map(entry => entry.incident.act)
   expect min(feud.owed.west, feud.owed.east) >= 5 and Set.of(history).size >= history.size - 1
 }
 
 test "every avenue can be settled in the days that it says, and no sooner" {
   set_time_limit(120s)
-  street = Avenue.all[each(0..12)].street()
-  expect first_morning(street.setup).days_to_peace(street.setup) == some(street.fewest_days)
+  puzzle = Avenue.all[each(0..12)].puzzle()
+  expect first_morning(puzzle.setup).days_to_peace(puzzle.setup) == some(puzzle.fewest_days)
 
-  var feud = Feud(street.setup)
+  var feud = Feud(puzzle.setup)
   for deed in quickest_peace(feud) else [] { feud.play(deed) }
-  expect feud.is_at_peace() and feud.days_used() == street.fewest_days
+  expect feud.is_at_peace() and feud.days_used() == puzzle.fewest_days
 }
 
 test "the fewest days never fall, from three to seven" {
@@ -40,9 +40,9 @@ test "from the fifth avenue on, taking the best forecast each morning always los
 
 test "no avenue shares its name or a tower's with any other place" {
   // The numbered streets borrow the named streets' towers.
-  streets = named_streets + Avenue.all.map(avenue => avenue.street())
-  names = streets.flat_map(street => {
-    [street.name, Text(street.houses.west.title), Text(street.houses.east.title)]
+  puzzles = named_streets + Avenue.all.map(avenue => avenue.puzzle())
+  names = puzzles.flat_map(puzzle => {
+    [puzzle.name, Text(puzzle.houses.west.title), Text(puzzle.houses.east.title)]
   })
 
   expect Set.of(names).size == 3 * 18

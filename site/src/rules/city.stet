@@ -2,10 +2,11 @@
 import random { Rng }
 import ./acts { Act, Kind }
 import ./feud { Feud, Setup }
+import ./puzzle { Puzzle }
 import ./round { Incident }
 import ./sides { Both, Side }
 import ./solver { quickest_peace }
-import ./streets { Street, named_streets }
+import ./streets { named_streets }
 import ./tower { Standards, Tower, Weight, max_weight }
 
 // The city stops here so that the tests can try every street.
@@ -16,7 +17,7 @@ const least_grudge = 5
 const shortest_puzzle = 3
 const longest_puzzle = 5
 
-pub fn street_at(number: StreetNumber) -> Street {
+pub fn street_at(number: StreetNumber) -> Puzzle {
   if named_streets.get(number - 1) is some(named) { return named }
 
   var rng = random.new(number)
@@ -24,7 +25,7 @@ pub fn street_at(number: StreetNumber) -> Street {
     setup = draw_setup(edit rng) else continue
     fewest_days = days_to_settle(Feud(setup)) else continue
     houses = named_streets[number % named_streets.size].houses
-    return Street {
+    return Puzzle {
       name: street_name(number),
       houses: Both { west: houses.east, east: houses.west },
       setup,

@@ -34,7 +34,7 @@ const published: Str = embed "published.txt"
 test "every act, street and avenue is still the one that players have saved games for" {
   set_time_limit(120s)
   lines = Act.all.map(describe_act)
-    + List.filled_by(last_street, i => describe_street(street_at(i + 1)))
+    + List.filled_by(last_street, i => describe_puzzle(street_at(i + 1)))
     + Avenue.all.map(describe_avenue)
   expect lines.size == published.lines().size
   for i, line in published.lines() { expect lines[i] == line }
@@ -45,7 +45,7 @@ fn describe_act(act: Act) -> Text {
 }
 
 fn describe_avenue(avenue: Avenue) -> Text {
-  days = (avenue.street().setup.almanac else panic("every avenue has one")).map(day => {
+  days = (avenue.puzzle().setup.almanac else panic("every avenue has one")).map(day => {
     weather: Text = match day.weather {
       :fair => "fair"
       :rain => "rain"
@@ -55,20 +55,20 @@ fn describe_avenue(avenue: Avenue) -> Text {
     if day.out is some(side) { "{weather} and {side.name} out" } else { weather }
   })
 
-  "{avenue.name}: {describe_street(avenue.street())} | {days.join(", ")}"
+  "{avenue.name}: {describe_puzzle(avenue.puzzle())} | {days.join(", ")}"
 }
 
-fn describe_street(street: Street) -> Text {
-  setup = street.setup
+fn describe_puzzle(puzzle: Puzzle) -> Text {
+  setup = puzzle.setup
   owed = Feud(setup).owed
   towers = Side.all.map(side => {
     tower = setup.towers.at(side)
     weights = Concern.all.map(concern => "{tower.standards.weight(concern)}").join("")
-    "{street.houses.at(side).title} {weights} owed {owed.at(side)}: {names(tower.revenges)}"
+    "{puzzle.houses.at(side).title} {weights} owed {owed.at(side)}: {names(tower.revenges)}"
   })
 
   accident = "{setup.accident.act.name} {setup.accident.loser.name}"
-  "{street.name} | {towers.join(" | ")} | {accident} | {names(setup.hand)} | {street.known.size} known | {street.fewest_days} days"
+  "{puzzle.name} | {towers.join(" | ")} | {accident} | {names(setup.hand)} | {puzzle.known.size} known | {puzzle.fewest_days} days"
 }
 
 fn names(acts: [Act]) -> Text { acts.map(act => act.name).join(" ") }

@@ -1,12 +1,12 @@
-// What makes a street fair to play. These checks share no code with the solver or the generator.
+// What makes a puzzle fair to play. These checks share no code with the solver or the generator.
 import ./feud { Feud }
 import ./round { Incident }
 import ./sides { Side }
-import ./streets { Street }
+import ./puzzle { Puzzle }
 import ./tower { Standards }
 
-pub fn expect_fair(street: Street) {
-  feud = Feud(street.setup)
+pub fn expect_fair(puzzle: Puzzle) {
+  feud = Feud(puzzle.setup)
   for side in Side.all {
     (us, them) = (feud.towers.at(side), feud.towers.at(side.other()))
     expect feud.owed.at(side) > 0
@@ -18,7 +18,7 @@ pub fn expect_fair(street: Street) {
 
   // Playing a card would take its twin out of the hand too.
   expect Set.of(feud.hand).size == feud.hand.size
-  expect street.houses.west != street.houses.east
+  expect puzzle.houses.west != puzzle.houses.east
 }
 
 fn standards_that_fit(feud: Feud, side: Side) -> List<Standards> {

@@ -63,7 +63,7 @@ pub fn Notes.worth(self, act: Act) -> Int? {
 pub fn Notes.cheapest_first(self, acts: [Act]) -> List<Act> {
   claim is_permutation(result, acts)
 
-  // The notes and the table of acts settle every place, so the order that a street happens to list
+  // The notes and the table of acts settle every place, so the order that a puzzle happens to list
   // them in can't give away their true worth.
   claim every i in 1..result.size {
     (before, after) = (@worth(result[i - 1]) else 0, @worth(result[i]) else 0)

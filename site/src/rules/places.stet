@@ -1,8 +1,10 @@
-// Anywhere that the caretaker can work.
+// Anywhere that the caretaker can work. A street is one of the 100 that have a number, and never an
+// avenue.
 import ./avenues { Avenue }
 import ./city { StreetNumber, fewest_days_on, last_street, street_at, street_name }
 import ./feud { week }
-import ./streets { Street, named_streets }
+import ./puzzle { Puzzle }
+import ./streets { named_streets }
 
 pub type Place = street(StreetNumber) | avenue(Avenue)
 
@@ -10,10 +12,10 @@ pub fn all_streets() -> List<Place> { List.filled_by(last_street, i => Place.str
 
 pub fn all_avenues() -> List<Place> { Avenue.all.map(avenue => Place.avenue(avenue)) }
 
-pub fn Place.puzzle(self) -> Street {
+pub fn Place.puzzle(self) -> Puzzle {
   match self {
     :street(number) => street_at(number)
-    :avenue(avenue) => avenue.street()
+    :avenue(avenue) => avenue.puzzle()
   }
 }
 

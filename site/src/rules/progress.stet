@@ -6,7 +6,7 @@ import ./city { StreetNumber }
 import ./notes { Notes }
 import ./places { Place }
 import ./sides { Both, Side }
-import ./streets { Street }
+import ./puzzle { Puzzle }
 import ./round { Incident }
 import ./feud { Feud, past_rounds }
 import ./tower { Standards, Weight }
@@ -22,23 +22,23 @@ pub data Visit {
 pub Visit is Json
 
 // A saved game may have been edited, so this stops at the first deed that the rules refuse.
-pub fn replay(street: Street, deeds: [Incident?]) -> Feud {
-  claim result.towers == street.setup.towers and result.almanac == street.setup.almanac
+pub fn replay(puzzle: Puzzle, deeds: [Incident?]) -> Feud {
+  claim result.towers == puzzle.setup.towers and result.almanac == puzzle.setup.almanac
   claim 0 <= result.days_used() <= deeds.size
   claim every day in 0..result.days_used() { result.rounds[past_rounds + day].deed == deeds[day] }
   claim if deeds.get(result.days_used()) is some(next) { result.refusal(next) is not none }
 
-  // It's this street's own history, and its own cards, less those that were played.
+  // It's this puzzle's own history, and its own cards, less those that were played.
   claim every i in 0..past_rounds {
-    result.rounds[i].deed == if i == 0 { some(street.setup.accident) } else { none }
+    result.rounds[i].deed == if i == 0 { some(puzzle.setup.accident) } else { none }
   }
 
   claim every act: Act {
     result.hand.has(act)
-      == (street.setup.hand.has(act) and not plays(deeds[..result.days_used()], act))
+      == (puzzle.setup.hand.has(act) and not plays(deeds[..result.days_used()], act))
   }
 
-  var feud = Feud(street.setup)
+  var feud = Feud(puzzle.setup)
   for today, deed in deeds {
     invariant feud.rounds.size == past_rounds + today
 
@@ -51,43 +51,43 @@ pub fn replay(street: Street, deeds: [Incident?]) -> Feud {
 
 spec fn plays(deeds: [Incident?], act: Act) -> Bool { deeds.any(deed => deed?.act == some(act)) }
 
-fn Visit.with_deeds(self, street: Street, deeds: [Incident?]) -> Visit {
+fn Visit.with_deeds(self, puzzle: Puzzle, deeds: [Incident?]) -> Visit {
   // Undoing, starting over or doing worse never costs the player a record or a note.
   claim if @best is some(record) { result.best is some(kept) and kept <= record }
   claim result.penciled == @penciled and result.deeds == deeds
 
   // Only a peace changes the record, and then it's the quicker of the two.
-  spec week = replay(street, deeds)
+  spec week = replay(puzzle, deeds)
   claim if not week.is_at_peace() { result.best == @best }
   claim if week.is_at_peace() {
     is_beaten = not (@best is some(record) and record <= week.days_used())
     result.best == if is_beaten { some(week.days_used()) } else { @best }
   }
 
-  feud = replay(street, deeds)
+  feud = replay(puzzle, deeds)
   days = feud.days_used()
   best = if feud.is_at_peace() { some(min(days, @best else days)) } else { @best }
   Visit { deeds, penciled: @penciled, best }
 }
 
 // The player's notes, with the last caretaker's ink on top.
-pub fn Visit.notes(self, street: Street) -> Both<Notes> {
-  // The notes give away no standard but those that the street says are known.
+pub fn Visit.notes(self, puzzle: Puzzle) -> Both<Notes> {
+  // The notes give away no standard but those that the puzzle says are known.
   claim every side: Side {
     every concern: Concern {
       result.at(side).at(concern)
-        == if street.known.has(concern) {
-          some(street.setup.towers.at(side).standards.weight(concern))
+        == if puzzle.known.has(concern) {
+          some(puzzle.setup.towers.at(side).standards.weight(concern))
         } else {
           @penciled.at(side).at(concern)
         }
     }
   }
 
-  towers = street.setup.towers
+  towers = puzzle.setup.towers
   Both {
-    west: inked(@penciled.west, towers.west.standards, street.known),
-    east: inked(@penciled.east, towers.east.standards, street.known),
+    west: inked(@penciled.west, towers.west.standards, puzzle.known),
+    east: inked(@penciled.east, towers.east.standards, puzzle.known),
   }
 }
 
@@ -186,16 +186,16 @@ pub fn Progress.go_to(edit self, place: Place) {
 }
 
 // A save may have a week that ends in peace, beside a record that's missing or slower. This puts
-// that right where the player is, on `street`.
-pub fn Progress.count_peace(edit self, street: Street) {
+// that right where the player is, whose `puzzle` this is.
+pub fn Progress.count_peace(edit self, puzzle: Puzzle) {
   spec here = old @place()
   spec was = old @visit(here)
-  claim @visit(here) == was.with_deeds(street, was.deeds)
-  claim is_on_record(replay(street, was.deeds), @visit(here).best)
+  claim @visit(here) == was.with_deeds(puzzle, was.deeds)
+  claim is_on_record(replay(puzzle, was.deeds), @visit(here).best)
   claim works_only_on(here, old self, self)
 
   visit = @visit(@place())
-  counted = visit.with_deeds(street, visit.deeds)
+  counted = visit.with_deeds(puzzle, visit.deeds)
   if counted.best == visit.best { return }
   if not is_believable(@place(), counted) { panic("no street can be settled sooner than it says") }
   @put(@place(), counted)
@@ -205,14 +205,14 @@ pub fn Progress.count_peace(edit self, street: Street) {
 pub fn Progress.set_deeds(
   edit self,
   place: Place,
-  street: Street,
+  puzzle: Puzzle,
   seen: [Incident?],
   deeds: [Incident?],
 ) -> Bool {
   spec was = old @visit(place)
   claim result == (was.deeds == seen)
-  spec counted = was.with_deeds(street, was.deeds)
-  claim @visit(place) == if result { counted.with_deeds(street, deeds) } else { counted }
+  spec counted = was.with_deeds(puzzle, was.deeds)
+  claim @visit(place) == if result { counted.with_deeds(puzzle, deeds) } else { counted }
   claim works_only_on(place, old self, self)
 
   // Nobody loses a day that they haven't seen.
@@ -221,12 +221,12 @@ pub fn Progress.set_deeds(
   }
 
   // Nobody loses a peace, whatever record was saved beside it.
-  claim is_on_record(replay(street, was.deeds), @visit(place).best)
+  claim is_on_record(replay(puzzle, was.deeds), @visit(place).best)
 
   @go_to(place)
-  @count_peace(street)
+  @count_peace(puzzle)
   if @visit(place).deeds != seen { return false }
-  visit = @visit(place).with_deeds(street, deeds)
+  visit = @visit(place).with_deeds(puzzle, deeds)
   if not is_believable(place, visit) { panic("no street can be settled sooner than it says") }
   @put(place, visit)
   true

@@ -44,12 +44,12 @@ test "whatever a save holds for an avenue can be played on" (avenue: Avenue, vis
 }
 
 fn expect_playable(place: Place, visit: Visit) {
-  street = place.puzzle()
-  feud = replay(street, visit.deeds)
-  if forecast(feud, visit.notes(street), none) is some(round) { expect round.morning == feud.owed }
+  puzzle = place.puzzle()
+  feud = replay(puzzle, visit.deeds)
+  if forecast(feud, visit.notes(puzzle), none) is some(round) { expect round.morning == feud.owed }
   for beat in Beat.all { expect account_at(feud, :west, beat).size > 0 }
   if feud.is_over() { return }
 
-  next = visit.with_deeds(street, visit.deeds[..feud.days_used()] + [none])
-  expect replay(street, next.deeds).days_used() == feud.days_used() + 1
+  next = visit.with_deeds(puzzle, visit.deeds[..feud.days_used()] + [none])
+  expect replay(puzzle, next.deeds).days_used() == feud.days_used() + 1
 }

@@ -1,4 +1,4 @@
-// Finds the quickest way to peace, for hints, for each street's target and for making new streets.
+// Finds the quickest way to peace, for hints, for each puzzle's target and for making new streets.
 part proofs/solver
 
 import ./acts { Act }
@@ -51,7 +51,7 @@ spec fn makes_peace(feud: Feud, plan: [Incident?]) -> Bool {
   end_of(feud, plan) is some(end) and is_peace(end.owed)
 }
 
-// Every revenge is worth at least as much to its victim as to its taker. Each street is tested for
+// Every revenge is worth at least as much to its victim as to its taker. Each puzzle is tested for
 // it.
 spec fn has_only_outrages(towers: Both<Tower>) -> Bool {
   (every act in towers.west.revenges { towers.east.worth(act) >= towers.west.worth(act) })

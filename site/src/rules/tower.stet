@@ -35,6 +35,10 @@ pub type Revenges = List<Act> where it.size > 0 and it.all(act => act.kind == :r
 
 pub data Tower { standards: Standards, revenges: Revenges }
 
+pub fn Tower.new(standards: Standards, revenges: Revenges) -> Tower {
+  Tower { standards, revenges }
+}
+
 pub fn Tower.worth(self, act: Act) -> Int { @standards.worth(act) }
 
 // No other revenge that's left is nearer to the amount, and none that's just as near is worth less

@@ -8,7 +8,7 @@ import ../stories { date_of, signed, story }
 
 pub view Chronicle(side: Side) {
   if game.is_celebrating { <p class="stamp">"Account closed"</p> }
-  <ol key={game.street.name} class="chronicle" aria-label="{game.name(side)}'s chronicle">
+  <ol key={game.puzzle.name} class="chronicle" aria-label="{game.name(side)}'s chronicle">
     for i, entry in reverse game.account(side) key i { <Line side={side} entry={entry}/> }
   </ol>
 }

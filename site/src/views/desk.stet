@@ -51,7 +51,7 @@ view Arrival() {
   <h2>"{game.name(:west)} and {game.name(:east)} have been getting even for sixty years."</h2>
   <p class="tale">{advice(game.place)}</p>
   <footer>
-    <p class="muted">"Peace can be made here in {game.street.fewest_days} days."</p>
+    <p class="muted">"Peace can be made here in {game.puzzle.fewest_days} days."</p>
     <Sweep/>
   </footer>
 }
@@ -122,8 +122,8 @@ view Peace() {
     </p>
     <p class="score">
       "Peace took {days} days. "
-      if days > game.street.fewest_days {
-        "It can be made in {game.street.fewest_days}."
+      if days > game.puzzle.fewest_days {
+        "It can be made in {game.puzzle.fewest_days}."
       } else {
         "Nobody could do it sooner."
       }

@@ -23,7 +23,7 @@ pub view Notebook(side: Side) {
 }
 
 view Scale(side: Side, concern: Concern) {
-  is_inked = game.street.known.has(concern)
+  is_inked = game.puzzle.known.has(concern)
 
   <div class="scale" class.known={is_inked}>
     <span class="label">

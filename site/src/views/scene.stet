@@ -15,7 +15,7 @@ pub view Scene() {
   is_sneaking = game.beat == :doing and round.deed?.act.kind == :mishap
 
   <Yard
-    houses={game.street.houses}
+    houses={game.puzzle.houses}
     owed={game.owed}
     light={light}
     day={game.day}

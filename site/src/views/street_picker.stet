@@ -56,18 +56,18 @@ fn summary(places: [Place], noun: Str) -> Text {
 }
 
 view Postcard(number: Int, place: Place, on.choose) {
-  street = place.puzzle()
+  puzzle = place.puzzle()
 
   <button
     class="plain postcard"
-    aria-label="{street.name}: {wording(place)}"
+    aria-label="{puzzle.name}: {wording(place)}"
     aria-current={place == game.place}
-    style.--west={street.houses.west.color}
-    style.--east={street.houses.east.color}
+    style.--west={puzzle.houses.west.color}
+    style.--east={puzzle.houses.east.color}
     on.click={on.choose()}
   >
-    <Yard houses={street.houses} owed={Feud(street.setup).owed}/>
-    <b>"{number}. {street.name}"</b>
+    <Yard houses={puzzle.houses} owed={Feud(puzzle.setup).owed}/>
+    <b>"{number}. {puzzle.name}"</b>
     <span class="record">{wording(place)}</span>
   </button>
 }

@@ -8,7 +8,7 @@ import ../rules/city { street_at }
 import ../rules/feud { Feud }
 import ../rules/round { Incident, Owed, Round }
 import ../rules/sides { Side }
-import ../rules/streets { Street }
+import ../rules/puzzle { Puzzle }
 import ../stories { story }
 
 with test_tabs
@@ -25,17 +25,17 @@ test "the page keeps step with the rules through a week of random moves" {
   seed = each(1, 2, 3, 4, 5, 6, 7, 42, 100, 101, 105, 108, 112)
   var rng = random.new(seed)
   avenue = Avenue.all.get(seed - 101)
-  (street, save) = if avenue is some(chosen) {
-    (chosen.street(), "\{\"avenue\":\"{chosen.name}\"}")
+  (puzzle, save) = if avenue is some(chosen) {
+    (chosen.puzzle(), "\{\"avenue\":\"{chosen.name}\"}")
   } else {
     (street_at(seed), "\{\"street\":{seed}}")
   }
 
-  var feud = Feud(street.setup)
+  var feud = Feud(puzzle.setup)
   tab = open_tab("/")
   tab.store(:unsent, "both-towers", save)
   expect tab.texts(css(".desk footer p"))
-    == ["Peace can be made here in {street.fewest_days} days."]
+    == ["Peace can be made here in {puzzle.fewest_days} days."]
 
   for day in days {
     if feud.is_over() { break }
@@ -48,7 +48,7 @@ test "the page keeps step with the rules through a week of random moves" {
     begin_day(tab, deed)
     feud.play(deed)
     expect tab.texts(css(".week [aria-current=true] .day")) == ["{day.first_bytes(3)}"]
-    watch_round(tab, street, feud, day)
+    watch_round(tab, puzzle, feud, day)
   }
 
   expect tab.count(css(".ending")) == 1
@@ -65,7 +65,7 @@ fn allowed_deeds(feud: Feud) -> List<Incident?> {
 }
 
 // Follows the feud's last round from its first beat to the next morning.
-fn watch_round(tab: BrowserTab, street: Street, feud: Feud, day: Str) {
+fn watch_round(tab: BrowserTab, puzzle: Puzzle, feud: Feud, day: Str) {
   round = feud.rounds[feud.rounds.size - 1]
   strikers = Side.all.filter(side => round.revenge.at(side) is not none)
 
@@ -83,7 +83,7 @@ fn watch_round(tab: BrowserTab, street: Street, feud: Feud, day: Str) {
     expect tab.texts(css(".tale")) == strikers.filter_map(side => {
       act = try round.revenge.at(side)
       worth = feud.towers.at(side).standards.worth(act)
-      "{street.houses.at(side).title} feels owed {round.dusk.at(side)}. Its {nearest} revenge is worth {worth}: {story(act).title}."
+      "{puzzle.houses.at(side).title} feels owed {round.dusk.at(side)}. Its {nearest} revenge is worth {worth}: {story(act).title}."
     })
 
     for side in strikers {
@@ -99,7 +99,7 @@ fn watch_round(tab: BrowserTab, street: Street, feud: Feud, day: Str) {
   expect_accounts(tab, feud, round.dawn)
   if not feud.is_over() or (feud.almanac is not none and not feud.is_at_peace()) {
     expect tab.texts(css(".report dd")) == report(round, :west) + report(round, :east)
-    expect tab.texts(css(".report dt")) == Side.all.map(side => "{street.houses.at(side).title}")
+    expect tab.texts(css(".report dt")) == Side.all.map(side => "{puzzle.houses.at(side).title}")
     expect tab.count(css(".report .settled"))
       == [round.dusk.west, round.dusk.east, round.dawn.west, round.dawn.east].count(
         owed => owed <= 0
