@@ -13,16 +13,8 @@ import ./saving { saved_game }
 var picked: Act? = none
 pub var beat = Beat.still
 
-// Only the area :unsent outlasts a browser that's killed. Earlier versions saved in :local, so
-// that's read until there's a save here.
-live old_save = saved_game(:local, Progress())
-live saved = saved_game(:unsent, @old_save.progress, on.outside_change: skip_ahead())
-
-pub live save_condition = if @saved.condition == :missing {
-  @old_save.condition
-} else {
-  @saved.condition
-}
+live saved = saved_game(on.outside_change: skip_ahead())
+pub live save_condition = @saved.condition
 
 pub live place = @saved.progress.place()
 pub live puzzle = @place.puzzle()

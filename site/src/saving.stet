@@ -1,16 +1,34 @@
 // Keeps the player's progress in the browser, and carries on from a save that's damaged.
-import json
 import page { StorageArea }
 import storage
 import ./rules/progress { Progress }
-import ./rules/salvage { read_sound, salvage }
+import ./rules/salvage { read_save, read_sound }
 
 const save_key = "both-towers"
 
 // How much of a save can be read.
 pub type Condition = missing | sound | salvaged | unreadable
 
-pub helper saved_game(area: StorageArea, default: Progress, on.outside_change) {
+pub helper saved_game(on.outside_change) {
+  // Only the area :unsent outlasts a browser that's killed. Earlier versions saved in :local, so
+  // that's read until there's a save here.
+  live old_save = save_in(:local, Progress())
+  live save = save_in(:unsent, @old_save.progress, on.outside_change: on.outside_change())
+
+  pub live condition = if @save.condition == :missing {
+    @old_save.condition
+  } else {
+    @save.condition
+  }
+
+  pub live progress = @save.progress
+
+  pub fn change<R: Owned>(make_change: pure fn(edit Progress) -> R) -> R {
+    @save.change(make_change)
+  }
+}
+
+helper save_in(area: StorageArea, default: Progress, on.outside_change) {
   live slot = storage.slot(
     save_key,
     default,
@@ -19,14 +37,17 @@ pub helper saved_game(area: StorageArea, default: Progress, on.outside_change) {
     on.outside_change: on.outside_change(),
   )
 
-  // This never saves. It only tells whether the same text can be read with nothing dropped.
-  live strict = storage.slot(save_key, Progress(), from_text: read_sound, area: area)
+  // Damage may leave the slot's value as it was, so this follows the text.
+  var is_damaged = damaged_text(area) is not none
+
+  live other_tabs =
+    storage.watch(save_key, on.outside_change: @is_damaged = damaged_text(area) is not none)
 
   pub live progress = @slot.value
 
   pub live condition: Condition = if @slot.is_unreadable {
     :unreadable
-  } else if @strict.is_unreadable {
+  } else if @is_damaged {
     :salvaged
   } else if @slot.found is none {
     :missing
@@ -35,20 +56,24 @@ pub helper saved_game(area: StorageArea, default: Progress, on.outside_change) {
   }
 
   pub fn change<R: Owned>(make_change: pure fn(edit Progress) -> R) -> R {
-    keep_damaged_text(area)
-    @slot.change(make_change)
+    if damaged_text(area) is some(text) { set_aside(area, text) }
+    before = Storage.get(area, save_key)
+    answer = @slot.change(make_change)
+
+    // Nothing is written if nothing changed or there's no room, and then the warning stays.
+    if Storage.get(area, save_key) != before { @is_damaged = false }
+    answer
   }
 }
 
-// This skips a damaged name, and takes null for an empty list.
-fn read_save(text: Str) -> Progress? { json.try_decode<Progress>(text) else try salvage(text) }
+fn damaged_text(area: StorageArea) -> Text? {
+  text = try Storage.get(area, save_key)
+  if read_sound(text) is none { text } else { none }
+}
 
 // A slot only copies aside a text that it can't read at all. This does the same for any that's
 // damaged, under the same keys: ".unread", and then ".unread.2" and so on.
-fn keep_damaged_text(area: StorageArea) {
-  text = Storage.get(area, save_key) else return
-  if read_sound(text) is not none { return }
-
+fn set_aside(area: StorageArea, text: Str) {
   var key = "{save_key}.unread", copies = 1
   while Storage.get(area, key) is some(earlier) and earlier != text {
     copies += 1

@@ -1,4 +1,4 @@
-// Tells a sound save from a damaged one, and gets what it can out of one that can't be read whole.
+// Reads a save's text, tells a sound one from a damaged one, and gets what it can out of the rest.
 import json { Json, Node }
 import ./avenues { Avenue }
 import ./city { StreetNumber }
@@ -7,6 +7,9 @@ import ./places { Place }
 import ./progress { Progress, Visit, is_believable }
 import ./round { Incident }
 import ./sides { Both }
+
+// What the page opens with. This skips a damaged name, and takes null for an empty list.
+pub fn read_save(text: Str) -> Progress? { json.try_decode<Progress>(text) else try salvage(text) }
 
 // This is none if a value can't be read, if a name isn't one that the game writes in that place, or
 // if there's null for a list.
