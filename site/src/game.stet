@@ -4,7 +4,7 @@ import ./rules/almanac { Day }
 import ./rules/beats { Beat, account_at, owed_at, spent_at }
 import ./rules/feud { Entry }
 import ./rules/round { Incident, Round }
-import ./rules/progress { Progress, replay }
+import ./rules/progress { replay }
 import ./rules/sides { Side }
 import ./rules/places { Place }
 import ./rules/tower { Weight }
@@ -15,17 +15,9 @@ pub var beat = Beat.still
 
 live saved = saved_game(on.outside_change: skip_ahead())
 pub live save_condition = @saved.condition
-
-pub live place = @saved.progress.place()
-pub live puzzle = @place.puzzle()
-
-// A saved peace is only counted where the player is, since drawing every street would take too
-// long. It's saved with the next change, so that a warning stays until then.
-pub live progress = {
-  var counted = @saved.progress
-  counted.count_peace(@puzzle)
-  counted
-}
+pub live progress = @saved.progress
+pub live place = @saved.place
+pub live puzzle = @saved.puzzle
 
 pub live is_avenue = @place is :avenue(_)
 pub live visit = @progress.visit(@place)
@@ -53,20 +45,10 @@ pub fn account(side: Side) -> List<Entry> { account_at(@feud, side, @beat) }
 
 pub fn name(side: Side) -> Text { @puzzle.houses.at(side).title }
 
-// The change is made to the newest save, once it has the record that a tab would show for it.
-fn change<R: Owned>(make_change: pure fn(edit Progress) -> R) -> R {
-  (here, shown) = (@place, @puzzle)
-  @saved.change(it => {
-    it.count_peace(if it.place() == here { shown } else { it.place().puzzle() })
-    make_change(edit it)
-  })
-}
-
 // Choosing the weight that's already there rubs it out.
 pub fn pencil(side: Side, concern: Concern, weight: Weight) {
-  here = @place
   guess = if @visit.penciled.at(side).at(concern) == weight { none } else { some(weight) }
-  change(it => it.pencil(here, side, concern, guess))
+  @saved.change((it, here) => it.pencil(here.place, side, concern, guess))
 }
 
 pub fn pick(act: Act) {
@@ -125,11 +107,11 @@ fn keep_deeds(deeds: [Incident?]) -> Bool {
   skip_ahead()
 
   // The change is made to the newest save, which may have another tab's notes and record in it.
-  (here, shown, seen) = (@place, @puzzle, @visit.deeds)
-  change(it => it.set_deeds(here, shown, seen, deeds))
+  seen = @visit.deeds
+  @saved.change((it, here) => it.set_deeds(here, seen, deeds))
 }
 
 pub fn go_to(next: Place) {
   skip_ahead()
-  change(it => it.go_to(next))
+  @saved.change((it, _) => it.go_to(next))
 }

@@ -1,7 +1,8 @@
 // Keeps the player's progress in the browser, and carries on from a save that's damaged.
 import page { StorageArea }
 import storage
-import ./rules/progress { Progress }
+import ./rules/progress { Progress, is_on_record, replay }
+import ./rules/puzzle { Puzzle }
 import ./rules/salvage { read_save, read_sound }
 
 const save_key = "both-towers"
@@ -21,11 +22,32 @@ pub helper saved_game(on.outside_change) {
     @save.condition
   }
 
-  pub live progress = @save.progress
+  pub live place = @save.progress.place()
+  pub live puzzle = @place.puzzle()
+  pub live progress = as_shown(@save.progress, @puzzle)
 
-  pub fn change<R: Owned>(make_change: pure fn(edit Progress) -> R) -> R {
-    @save.change(make_change)
+  // `make_change` gets the newest save as a tab would show it, and this tab's puzzle. So a saved
+  // peace is written down with the next change and not before, and a warning stays until then.
+  pub fn change<R: Owned>(make_change: pure fn(edit Progress, Puzzle) -> R) -> R {
+    drawn = @puzzle
+    @save.change(it => {
+      it = as_shown(it, drawn)
+      make_change(edit it, drawn)
+    })
   }
+}
+
+// A saved peace is only counted where the player is, since drawing every street would take too
+// long. That's usually the one that this tab has `drawn` already.
+fn as_shown(take progress: Progress, drawn: Puzzle) -> Progress {
+  // `set_deeds` relies on this.
+  spec visit = result.visit(drawn.place)
+  claim if result.place() == drawn.place { is_on_record(replay(drawn, visit.deeds), visit.best) }
+
+  progress.count_peace(
+    if progress.place() == drawn.place { drawn } else { progress.place().puzzle() }
+  )
+  progress
 }
 
 helper save_in(area: StorageArea, default: Progress, on.outside_change) {

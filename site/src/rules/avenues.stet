@@ -27,6 +27,7 @@ pub Avenue is Json
 
 pub fn Avenue.puzzle(self) -> Puzzle {
   Puzzle {
+    place: :avenue(self),
     name: @title,
     houses: Both { west: @west, east: @east },
     setup: @setup(),

@@ -26,6 +26,7 @@ pub fn street_at(number: StreetNumber) -> Puzzle {
     fewest_days = days_to_settle(Feud(setup)) else continue
     houses = named_streets[number % named_streets.size].houses
     return Puzzle {
+      place: :street(number),
       name: street_name(number),
       houses: Both { west: houses.east, east: houses.west },
       setup,

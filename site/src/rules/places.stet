@@ -13,6 +13,8 @@ pub fn all_streets() -> List<Place> { List.filled_by(last_street, i => Place.str
 pub fn all_avenues() -> List<Place> { Avenue.all.map(avenue => Place.avenue(avenue)) }
 
 pub fn Place.puzzle(self) -> Puzzle {
+  claim result.place == self
+
   match self {
     :street(number) => street_at(number)
     :avenue(avenue) => avenue.puzzle()

@@ -51,23 +51,24 @@ pub fn replay(puzzle: Puzzle, deeds: [Incident?]) -> Feud {
 
 spec fn plays(deeds: [Incident?], act: Act) -> Bool { deeds.any(deed => deed?.act == some(act)) }
 
-fn Visit.with_deeds(self, puzzle: Puzzle, deeds: [Incident?]) -> Visit {
+// This is the only way that a week becomes a record.
+fn Visit.with_peace_counted(self, puzzle: Puzzle) -> Visit {
   // Undoing, starting over or doing worse never costs the player a record or a note.
   claim if @best is some(record) { result.best is some(kept) and kept <= record }
-  claim result.penciled == @penciled and result.deeds == deeds
+  claim result.penciled == @penciled and result.deeds == @deeds
 
   // Only a peace changes the record, and then it's the quicker of the two.
-  spec week = replay(puzzle, deeds)
+  spec week = replay(puzzle, @deeds)
   claim if not week.is_at_peace() { result.best == @best }
   claim if week.is_at_peace() {
     is_beaten = not (@best is some(record) and record <= week.days_used())
     result.best == if is_beaten { some(week.days_used()) } else { @best }
   }
 
-  feud = replay(puzzle, deeds)
+  feud = replay(puzzle, @deeds)
   days = feud.days_used()
   best = if feud.is_at_peace() { some(min(days, @best else days)) } else { @best }
-  Visit { deeds, penciled: @penciled, best }
+  Visit { ..self, best }
 }
 
 // The player's notes, with the last caretaker's ink on top.
@@ -135,7 +136,7 @@ spec fn keeps_records(earlier: Progress, later: Progress) -> Bool {
 }
 
 // If this week has ended in peace, there's a record that's at least as quick.
-spec fn is_on_record(week: Feud, best: Int?) -> Bool {
+pub spec fn is_on_record(week: Feud, best: Int?) -> Bool {
   if week.is_at_peace() { best is some(record) and record <= week.days_used() }
 }
 
@@ -186,33 +187,38 @@ pub fn Progress.go_to(edit self, place: Place) {
 }
 
 // A save may have a week that ends in peace, beside a record that's missing or slower. This puts
-// that right where the player is, whose `puzzle` this is.
+// that right where the player is.
 pub fn Progress.count_peace(edit self, puzzle: Puzzle) {
-  spec here = old @place()
-  spec was = old @visit(here)
-  claim @visit(here) == was.with_deeds(puzzle, was.deeds)
-  claim is_on_record(replay(puzzle, was.deeds), @visit(here).best)
-  claim works_only_on(here, old self, self)
+  proved require puzzle.place == @place()
 
-  visit = @visit(@place())
-  counted = visit.with_deeds(puzzle, visit.deeds)
-  if counted.best == visit.best { return }
-  if not is_believable(@place(), counted) { panic("no street can be settled sooner than it says") }
-  @put(@place(), counted)
+  spec was = old @visit(puzzle.place)
+  claim @visit(puzzle.place) == was.with_peace_counted(puzzle)
+  claim is_on_record(replay(puzzle, was.deeds), @visit(puzzle.place).best)
+  claim works_only_on(puzzle.place, old self, self)
+
+  visit = @visit(puzzle.place)
+  counted = visit.with_peace_counted(puzzle)
+  if counted.best != visit.best { @put(puzzle.place, counted) }
 }
 
 // Replaces the week that the player has `seen`. Returns false if another tab has changed it since.
 pub fn Progress.set_deeds(
   edit self,
-  place: Place,
   puzzle: Puzzle,
   seen: [Incident?],
   deeds: [Incident?],
 ) -> Bool {
+  // Every change begins by counting the peace where the save has the player.
+  proved require if @place() == puzzle.place {
+    is_on_record(replay(puzzle, @visit(puzzle.place).deeds), @visit(puzzle.place).best)
+  }
+
+  spec place = puzzle.place
   spec was = old @visit(place)
   claim result == (was.deeds == seen)
-  spec counted = was.with_deeds(puzzle, was.deeds)
-  claim @visit(place) == if result { counted.with_deeds(puzzle, deeds) } else { counted }
+  spec counted = was.with_peace_counted(puzzle)
+  claim @visit(place)
+    == if result { Visit { ..counted, deeds }.with_peace_counted(puzzle) } else { counted }
   claim works_only_on(place, old self, self)
 
   // Nobody loses a day that they haven't seen.
@@ -223,12 +229,15 @@ pub fn Progress.set_deeds(
   // Nobody loses a peace, whatever record was saved beside it.
   claim is_on_record(replay(puzzle, was.deeds), @visit(place).best)
 
-  @go_to(place)
-  @count_peace(puzzle)
-  if @visit(place).deeds != seen { return false }
-  visit = @visit(place).with_deeds(puzzle, deeds)
-  if not is_believable(place, visit) { panic("no street can be settled sooner than it says") }
-  @put(place, visit)
+  // If another tab has gone elsewhere, it's the peace there that was counted.
+  if @place() != puzzle.place {
+    @go_to(puzzle.place)
+    @count_peace(puzzle)
+  }
+
+  visit = @visit(puzzle.place)
+  if visit.deeds != seen { return false }
+  @put(puzzle.place, Visit { ..visit, deeds }.with_peace_counted(puzzle))
   true
 }
 
@@ -251,11 +260,12 @@ pub fn Progress.pencil(edit self, place: Place, side: Side, concern: Concern, we
 }
 
 fn Progress.put(edit self, place: Place, visit: Visit) {
-  proved require place == @place() and is_believable(place, visit)
+  proved require place == @place()
   proved require if @visit(place).best is some(record) {
     visit.best is some(kept) and kept <= record
   }
 
+  if not is_believable(place, visit) { panic("no puzzle can be settled sooner than it says") }
   match place {
     :street(number) => @visits[number] = visit
     :avenue(avenue) => @avenue_visits[avenue] = visit

@@ -50,6 +50,7 @@ fn expect_playable(place: Place, visit: Visit) {
   for beat in Beat.all { expect account_at(feud, :west, beat).size > 0 }
   if feud.is_over() { return }
 
-  next = visit.with_deeds(puzzle, visit.deeds[..feud.days_used()] + [none])
+  deeds = visit.deeds[..feud.days_used()] + [none]
+  next = Visit { ..visit, deeds }.with_peace_counted(puzzle)
   expect replay(puzzle, next.deeds).days_used() == feud.days_used() + 1
 }

@@ -1,9 +1,11 @@
 // What there is to solve on a street or an avenue.
 import ./acts { Concern }
 import ./feud { Setup }
+import ./places { Place }
 import ./sides { Both }
 
 pub data Puzzle {
+  place: Place,
   name: Text,
   houses: Both<House>,
   setup: Setup,

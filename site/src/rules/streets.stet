@@ -7,6 +7,7 @@ import ./tower { Standards, Tower }
 
 pub const named_streets: List<Puzzle> = [
   Puzzle {
+    place: :street(1),
     name: "Peg Lane",
     houses: Both { west: :marigold, east: :juniper },
     setup: Setup {
@@ -21,6 +22,7 @@ pub const named_streets: List<Puzzle> = [
     fewest_days: 2,
   },
   Puzzle {
+    place: :street(2),
     name: "Mangle Row",
     houses: Both { west: :damson, east: :quince },
     setup: Setup {
@@ -35,6 +37,7 @@ pub const named_streets: List<Puzzle> = [
     fewest_days: 3,
   },
   Puzzle {
+    place: :street(3),
     name: "Starch Street",
     houses: Both { west: :bluebell, east: :rosehip },
     setup: Setup {
@@ -48,6 +51,7 @@ pub const named_streets: List<Puzzle> = [
     fewest_days: 3,
   },
   Puzzle {
+    place: :street(4),
     name: "Pulley Passage",
     houses: Both { west: :laurel, east: :foxglove },
     setup: Setup {
@@ -61,6 +65,7 @@ pub const named_streets: List<Puzzle> = [
     fewest_days: 4,
   },
   Puzzle {
+    place: :street(5),
     name: "Wringer Road",
     houses: Both { west: :saffron, east: :thistle },
     setup: Setup {
@@ -74,6 +79,7 @@ pub const named_streets: List<Puzzle> = [
     fewest_days: 5,
   },
   Puzzle {
+    place: :street(6),
     name: "Line's End",
     houses: Both { west: :poppy, east: :indigo },
     setup: Setup {
