@@ -1,5 +1,5 @@
 import test_tabs { css, open_tab }
-import ./views/playing { way_to }
+import ./views/playing { go_to }
 
 with test_tabs
 
@@ -43,8 +43,7 @@ test "each chronicle tells and draws an incident its own way" {
 test "on a phone, the page fits, and it scrolls to the choice and then to the yard" {
   tab = open_tab("/")
   tab.resize(360, 640)
-  tab.click("Streets")
-  tab.click(way_to("Wringer Road"))
+  go_to(tab, "Wringer Road")
   tab.click("The warm fridge")
   expect not tab.overflows_horizontally(css("html"))
   expect tab.bounding_box("Stage it at Thistle").y < 600.0

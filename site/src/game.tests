@@ -1,5 +1,5 @@
 import test_tabs { BrowserTab, open_tab, wait }
-import ./views/playing { open_street }
+import ./views/playing { open_place }
 
 with test_tabs
 
@@ -23,7 +23,7 @@ const moves: List<List<Text>> = [
 
 test "once another tab has moved on, a tab shows just what a new one would" {
   set_time_limit(120s)
-  tab = open_street("Mangle Row")
+  tab = open_place("Mangle Row")
   click_all(tab, ["The fallen sign", "Stage it at Quince", "Skip ahead"])
   begun = loose_ends[each(0..loose_ends.size)]
   click_all(tab, begun)
@@ -36,7 +36,7 @@ test "once another tab has moved on, a tab shows just what a new one would" {
 }
 
 test "a card stays picked while the notes are filled in, from this tab or another" {
-  tab = open_street("Mangle Row")
+  tab = open_place("Mangle Row")
   tab.click("A prize rosette")
   writer = if each(false, true) { open_tab("/") } else { tab }
   writer.click("Quince: food is worth 5")

@@ -5,26 +5,21 @@ import ./rules/feud { Feud }
 import ./rules/places { Place }
 import ./rules/progress { Progress }
 import ./rules/round { Incident }
+import ./rules/saves { save_of, visit_of }
 import ./rules/solver { quickest_peace }
-import ./views/playing { deed, play_days, save_on, two_day_peace, way_to }
+import ./views/playing {
+  deed, go_to, in_streets, open_save, play_days, remove_unread_copy, store_save, stored_save,
+  two_day_peace, way_to,
+}
 
 with test_tabs
 
 const salvaged: Text = "Part of your saved game couldn't be read. The rest has been kept."
 const unreadable: Text = "Your saved game couldn't be read, so the page has opened without it."
 
-fn open_save(save: Str, area: TabStorageArea = :unsent) -> BrowserTab {
-  tab = open_tab("/")
-  tab.store(area, "both-towers", save)
-  tab.reload()
-  tab
-}
-
-fn in_streets(tab: BrowserTab, selector: Str) -> List<Text> {
-  tab.click("Streets")
-  texts = tab.texts(css(selector))
-  tab.click("Close")
-  texts
+// A damaged save is set aside before it's overwritten. One that an earlier version left never is.
+fn kept_text(tab: BrowserTab, area: TabStorageArea) -> Text? {
+  stored_save(tab, area: area, suffix: if area == :local { "" } else { ".unread" })
 }
 
 const bad_note: Str = `{"street":2,"visits":[[1,{"best":2}],[2,{"best":4,"deeds":[null],"penciled":{"west":{"food":6},"east":{"food":3}}}],[3,{"best":4}]]}`
@@ -36,8 +31,7 @@ const records_beside_bad_note: List<Text> = [
 ]
 
 test "a bad note costs that street's notes and nothing else, and the damaged text is kept" {
-  (area, kept_as): (TabStorageArea, Str) =
-    each((:unsent, "both-towers.unread"), (:local, "both-towers"))
+  area: TabStorageArea = each(:unsent, :local)
   tab = open_save(bad_note, area)
   expect tab.texts(css(".street, .desk h2")) == ["Mangle Row", "Tuesday morning"]
   expect tab.texts(css(".warning")) == [salvaged]
@@ -51,7 +45,7 @@ test "a bad note costs that street's notes and nothing else, and the damaged tex
   tab.reload()
   expect tab.is_visible("Wednesday morning") and tab.count(css(".warning")) == 0
   expect in_streets(tab, ".record")[..3] == records_beside_bad_note
-  expect tab.stored(area, kept_as) == some(Text(bad_note))
+  expect kept_text(tab, area) == some(Text(bad_note))
 }
 
 test "a street that doesn't exist and an act that doesn't exist cost no other part" {
@@ -60,8 +54,7 @@ test "a street that doesn't exist and an act that doesn't exist cost no other pa
   )
   expect tab.texts(css(".street, .warning")) == ["Peg Lane", salvaged]
   expect in_streets(tab, ".tally") == ["1 of 100 streets at peace, 1 with a star."]
-  tab.click("Streets")
-  tab.click(way_to("Mangle Row"))
+  go_to(tab, "Mangle Row")
   expect tab.is_visible("Damson and Quince have been getting even for sixty years.")
   expect tab.attribute("Damson: food is worth 1", "aria-pressed") == "true"
 }
@@ -96,13 +89,13 @@ test "a note, an Undo or a change of street saves what was salvaged, as a day do
   tab.reload()
   expect tab.count(css(".warning")) == 0
   expect in_streets(tab, ".record")[..3] == records_beside_bad_note
-  expect tab.stored(:unsent, "both-towers.unread") == some(Text(bad_note))
+  expect stored_save(tab, suffix: ".unread") == some(Text(bad_note))
 }
 
 test "a second damaged text is kept beside the first, even if there was no room at first" {
   tab = open_save("not JSON")
   play_days(tab, [none])
-  tab.store(:unsent, "both-towers", bad_note)
+  store_save(tab, bad_note)
   tab.set_storage_full(true)
   play_days(tab, [none])
   tab.set_storage_full(false)
@@ -110,8 +103,8 @@ test "a second damaged text is kept beside the first, even if there was no room 
   tab.reload()
   expect tab.is_visible("Thursday morning")
   expect in_streets(tab, ".record")[..3] == records_beside_bad_note
-  expect tab.stored(:unsent, "both-towers.unread") == some(Text("not JSON"))
-  expect tab.stored(:unsent, "both-towers.unread.2") == some(Text(bad_note))
+  expect stored_save(tab, suffix: ".unread") == some(Text("not JSON"))
+  expect stored_save(tab, suffix: ".unread.2") == some(Text(bad_note))
 }
 
 test "each different damaged text is kept once, in the order that they came" {
@@ -119,10 +112,7 @@ test "each different damaged text is kept once, in the order that they came" {
   for i in [0, 1, 0, 2] { play_days(open_save(saves[i]), [none]) }
 
   tab = open_tab("/")
-  kept = ["", ".2", ".3", ".4"].map(copy_number => {
-    tab.stored(:unsent, "both-towers.unread{copy_number}")
-  })
-
+  kept = ["", ".2", ".3", ".4"].map(number => stored_save(tab, suffix: ".unread{number}"))
   expect kept == [some(saves[0]), some(saves[1]), some(saves[2]), none]
 }
 
@@ -136,76 +126,69 @@ table Part     | sound: Str                        | damaged: Str               
   late_record  | `3`                               | `3.5`                           | `null`
 }
 
-fn save_of(value: fn(Part) -> Str) -> Text {
+fn two_visits(value: fn(Part) -> Str) -> List<(Place, Text)> {
   early = visit_of(value(:early_week), value(:early_notes), value(:early_record))
   late = visit_of(value(:late_week), value(:late_notes), value(:late_record))
-  `{"visits":[[2,` + early + `],[8,` + late + `]]}`
-}
-
-fn visit_of(week: Str, notes: Str, record: Str) -> Text {
-  `{"deeds":` + week + `,"penciled":` + notes + `,"best":` + record + `}`
+  [(:street(2), early), (:street(8), late)]
 }
 
 test "whichever parts are damaged, the next move saves all the others" {
   broken = Part.all.filter(_ => each(false, true))
-  save = save_of(part => if broken.has(part) { part.damaged } else { part.sound })
+  save = save_of(none, two_visits(part => if broken.has(part) { part.damaged } else { part.sound }))
 
   // The tab has read an earlier save. It may open again, or hear of this one, or be yet to hear.
   tab = open_tab("/")
-  tab.store(:unsent, "both-towers", `{"street":1}`)
+  store_save(tab, `{"street":1}`)
   (is_heard, is_reloaded) = each((true, true), (true, false), (false, false))
-  tab.store(:unsent, "both-towers", save, is_heard: is_heard)
+  store_save(tab, save, is_heard: is_heard)
   if is_reloaded { tab.reload() }
   expect tab.count(css(".warning")) == if is_heard and broken.size > 0 { 1 } else { 0 }
   tab.click("Just sweep the yard today")
 
-  kept = json.decode<Progress>(tab.stored(:unsent, "both-towers") else "")
-  rest =
-    json.decode<Progress>(save_of(part => if broken.has(part) { part.dropped } else { part.sound }))
+  kept = json.decode<Progress>(stored_save(tab) else "")
+  left = two_visits(part => if broken.has(part) { part.dropped } else { part.sound })
+  rest = json.decode<Progress>(save_of(none, left))
   expect kept.visit(:street(2)) == rest.visit(:street(2))
     and kept.visit(:street(8)) == rest.visit(:street(8))
   expect kept.visit(:street(1)).deeds == [none] and tab.count(css(".warning")) == 0
-  expect tab.stored(:unsent, "both-towers.unread")
-    == if broken.size > 0 { some(save) } else { none }
+  expect stored_save(tab, suffix: ".unread") == if broken.size > 0 { some(save) } else { none }
 }
 
 test "an avenue's week, notes and record are salvaged one by one, as a street's are" {
-  week = `"deeds":[null],"penciled":{"west":{"food":6},"east":{}},"best":6`
-  save = `{"avenue":"weathervane","visits":[[1,{"best":2}]],"avenue_visits":[["weathervane",{`
-    + week
-    + `}],["kite",{"best":5}]]}`
+  visit = visit_of(deeds: "[null]", penciled: `{"west":{"food":6},"east":{}}`, best: "6")
+  save = save_of(:avenue(:weathervane), [
+    (:street(1), visit_of(best: "2")),
+    (:avenue(:weathervane), visit),
+    (:avenue(:kite), visit_of(best: "5")),
+  ])
   tab = open_save(save)
   expect tab.texts(css(".street, .warning, .desk h2"))
     == ["Weathervane Avenue", salvaged, "Tuesday morning"]
   play_days(tab, [none])
-  expect json.try_decode<Progress>(tab.stored(:unsent, "both-towers") else "")
-    == json.decode<Progress>(
-      `{"avenue":"weathervane","visits":[[1,{"best":2}]],"avenue_visits":[["weathervane",{"deeds":[null,null],"best":6}]]}`
-    )
-  expect tab.stored(:unsent, "both-towers.unread") == some(save)
+  expect json.try_decode<Progress>(stored_save(tab) else "") == json.decode<Progress>(
+    `{"avenue":"weathervane","visits":[[1,{"best":2}]],"avenue_visits":[["weathervane",{"deeds":[null,null],"best":6}]]}`
+  )
+  expect stored_save(tab, suffix: ".unread") == some(save)
 }
 
 test "a saved week is followed only as far as it keeps to the almanac, and that isn't damage" {
-  week = `[null,null,null,{"act":"soup","loser":"east"}]`
-  tab = open_save(
-    `{"avenue":"weathervane","avenue_visits":[["weathervane",{"deeds":` + week + `}]]}`
-  )
+  visit = visit_of(deeds: `[null,null,null,{"act":"soup","loser":"east"}]`)
+  tab = open_save(save_of(:avenue(:weathervane), [(:avenue(:weathervane), visit)]))
   expect tab.texts(css(".desk h2, .total")) == ["Thursday morning", "is owed 27", "is owed 21"]
   expect tab.count(css(".warning")) == 0
 }
 
 test "a misspelled list of visits warns, and its text outlasts the next move" {
-  (area, kept_as): (TabStorageArea, Str) =
-    each((:unsent, "both-towers.unread"), (:local, "both-towers"))
+  area: TabStorageArea = each(:unsent, :local)
   save = `{"street":2,"visit":[[1,{"best":2}],[2,{"deeds":[null],"best":4}]]}`
   tab = open_save(save, area)
   expect tab.texts(css(".street, .warning, .total"))
     == ["Mangle Row", salvaged, "is owed 14", "is owed 14"]
   play_days(tab, [none])
   tab.reload()
-  expect tab.count(css(".warning")) == 0 and tab.stored(area, kept_as) == some(Text(save))
+  expect tab.count(css(".warning")) == 0 and kept_text(tab, area) == some(Text(save))
 
-  tab.store(:unsent, "both-towers", save.replace("visit", "visits"))
+  store_save(tab, save.replace("visit", "visits"))
   tab.reload()
   expect tab.texts(css(".warning, .total")) == ["is owed 16", "is owed 22"]
   expect in_streets(tab, ".tally") == ["2 of 100 streets at peace, 1 with a star."]
@@ -281,7 +264,7 @@ fn with_one_slip(save: Str) -> List<Text> {
 test "wherever a name or a list is damaged, the page says so and keeps the text" {
   set_time_limit(120s)
   notes = `{"west":{"sleep":1,"food":2,"laundry":3,"pride":4},"east":{}}`
-  visit = visit_of(`[null,{"act":"sign","loser":"east"}]`, notes, "7")
+  visit = visit_of(deeds: `[null,{"act":"sign","loser":"east"}]`, penciled: notes, best: "7")
   parts = `{"street":2,"visits":[[2,?]],"avenue":"kite","avenue_visits":[["puddle",?]]}`.replace(
     "?",
     visit,
@@ -293,23 +276,20 @@ test "wherever a name or a list is damaged, the page says so and keeps the text"
   expect tab.count(css(".warning")) == 0
 
   for damaged in with_one_slip(sound) {
-    tab.store(:unsent, "both-towers.unread", none)
-    tab.store(:unsent, "both-towers", damaged)
+    remove_unread_copy(tab)
+    store_save(tab, damaged)
     expect tab.texts(css(".warning")) == [salvaged]
     tab.click(css("#tower-west [aria-label$='food is worth 5']"))
     expect tab.count(css(".warning")) == 0
-    expect tab.stored(:unsent, "both-towers.unread") == some(damaged)
+    expect stored_save(tab, suffix: ".unread") == some(damaged)
   }
 }
 
-fn peg_lane_with(week: [Incident?], record: Str) -> Text {
-  `{"street":1,"visits":[[1,{"deeds":` + json.encode<List<Incident?>>(week) + record + `}]]}`
-}
-
 test "a saved peace is counted beside a record that's damaged, slower or missing" {
-  (record, warnings): (Str, List<Text>) =
-    each((`,"best":"x"`, [salvaged]), (`,"best":5`, []), ("", []))
-  tab = open_save(peg_lane_with([deed(:ironing, :west), deed(:rosette, :east)], record))
+  (record, warnings): (Str, List<Text>) = each((`"x"`, [salvaged]), ("5", []), ("", []))
+  week: List<Incident?> = [deed(:ironing, :west), deed(:rosette, :east)]
+  visit = visit_of(deeds: json.encode(week), best: record)
+  tab = open_save(save_of(:street(1), [(:street(1), visit)]))
   expect tab.is_visible("Both accounts are closed.") and tab.texts(css(".warning")) == warnings
   expect in_streets(tab, ".tally") == ["1 of 100 streets at peace, 1 with a star."]
   tab.click("Start over")
@@ -320,22 +300,20 @@ test "a saved peace is counted beside a record that's damaged, slower or missing
 test "a saved peace doesn't replace a quicker record, and an unfinished week is none" {
   week = [deed(:rosette, :east), deed(:cocoa, :west), deed(:quilt, :west)]
   (days, record, shown): (Int, Str, Text) = each(
-    (3, `,"best":2`, "★ Peace in 2 days"),
-    (3, `,"best":"x"`, "Peace in 3 days. Try for 2."),
-    (1, `,"best":"x"`, "Still feuding"),
+    (3, "2", "★ Peace in 2 days"),
+    (3, `"x"`, "Peace in 3 days. Try for 2."),
+    (1, `"x"`, "Still feuding"),
   )
-  expect in_streets(open_save(peg_lane_with(week[..days], record)), ".record")[0] == shown
+  visit = visit_of(deeds: json.encode<List<Incident?>>(week[..days]), best: record)
+  expect in_streets(open_save(save_of(:street(1), [(:street(1), visit)])), ".record")[0] == shown
 }
 
 test "a saved peace elsewhere is counted once its avenue has been opened" {
   week: List<Incident?> = [deed(:alarm, :east), deed(:washer, :west), deed(:ironing, :west)]
-  visit = `{"deeds":` + json.encode(week) + `,"best":0}`
-  tab = open_save(`{"street":2,"avenue_visits":[["conjurer",` + visit + `]]}`)
+  visit = visit_of(deeds: json.encode(week), best: "0")
+  tab = open_save(save_of(:street(2), [(:avenue(:conjurer), visit)]))
   expect tab.texts(css(".street, .warning")) == ["Mangle Row", salvaged]
-  for place in ["Conjurer Avenue", "Peg Lane"] {
-    tab.click("Streets")
-    tab.click(way_to(place))
-  }
+  for place in ["Conjurer Avenue", "Peg Lane"] { go_to(tab, place) }
 
   tab.reload()
   expect in_streets(tab, ".avenues > p") == ["1 of 12 avenues at peace, 1 with a star."]
@@ -343,12 +321,11 @@ test "a saved peace elsewhere is counted once its avenue has been opened" {
 
 test "a saved peace elsewhere isn't listed until it's opened, and then its refused days don't count" {
   week = json.encode<List<Incident?>>([deed(:ironing, :west), deed(:rosette, :east), none, none])
-  tab = open_save(`{"street":2,"visits":[[1,{"deeds":` + week + `}]]}`)
+  tab = open_save(save_of(:street(2), [(:street(1), visit_of(deeds: week))]))
   expect tab.texts(css(".street, .warning")) == ["Mangle Row"]
   expect in_streets(tab, ".record")[0] == "Still feuding"
 
-  tab.click("Streets")
-  tab.click(way_to("Peg Lane"))
+  go_to(tab, "Peg Lane")
   expect tab.texts(css(".score")) == ["Peace took 2 days. Nobody could do it sooner."]
   tab.click("Undo")
   expect tab.texts(css(".desk h2, .total")) == ["Tuesday morning", "is even", "is owed 12"]
@@ -363,13 +340,13 @@ test "a peace that's shown is on record, and stays there whatever the player doe
   place: Place = each(:street(2), :street(8), :avenue(:conjurer))
   record: Str = each("null", "7", "0")
   week = quickest_peace(Feud(place.puzzle().setup)) else panic("every place can be settled")
-  save = save_on(place, `{"deeds":` + json.encode(week) + `,"best":` + record + `}`)
+  save = save_of(place, [(place, visit_of(deeds: json.encode(week), best: record))])
   starred = "{place.title()}: ★ Peace in {week.size} days"
 
   tab = open_tab("/")
   sequel = Sequel.all[each(0..Sequel.all.size)]
   is_behind = sequel is :move_in_a_tab_behind | :leave_in_a_tab_behind
-  tab.store(:unsent, "both-towers", save, is_heard: not is_behind)
+  store_save(tab, save, is_heard: not is_behind)
   if not is_behind {
     expect tab.is_visible("Both accounts are closed.")
     expect tab.count(css(".warning")) == if record == "0" { 1 } else { 0 }
@@ -381,10 +358,7 @@ test "a peace that's shown is on record, and stays there whatever the player doe
     :reload => {}
     :leave => tab.click(css(".ending .primary"))
     :move_in_a_tab_behind => tab.click("Just sweep the yard today")
-    :leave_in_a_tab_behind => {
-      tab.click("Streets")
-      tab.click(way_to("Starch Street"))
-    }
+    :leave_in_a_tab_behind => go_to(tab, "Starch Street")
   }
 
   tab.reload()

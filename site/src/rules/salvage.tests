@@ -1,22 +1,5 @@
 import ./places { all_avenues, all_streets }
-
-// Each entry is a place, and the text of its visit.
-fn save_of(current: Place, entries: [(Place, Text)]) -> Text {
-  var streets = List<Text>(), avenues = List<Text>()
-  for (place, visit) in entries {
-    match place {
-      :street(number) => streets.push("[{number},{visit}]")
-      :avenue(avenue) => avenues.push("[\"{avenue.name}\",{visit}]")
-    }
-  }
-
-  here = match current {
-    :street(number) => "\"street\":{number}"
-    :avenue(avenue) => "\"avenue\":\"{avenue.name}\""
-  }
-
-  "\{{here},\"visits\":[{streets.join(",")}],\"avenue_visits\":[{avenues.join(",")}]\}"
-}
+import ./saves { save_of, visit_of }
 
 // Each of these is damage to a week, to notes, to a record, to a visit and to a street's number.
 const junk: List<Text> = [
@@ -43,8 +26,7 @@ test "every part that's sound is kept, and no other" (current: Place, entries: M
       }
     }
 
-    fields = Field.all.map(field => "\"{field.name}\":{values[Int(field)]}").join(",")
-    written.push((place, "\{{fields}\}"))
+    written.push((place, visit_of(deeds: values[0], penciled: values[1], best: values[2])))
     if visit.best is some(days) and (days < place.fewest_days() or days > 7) { visit.best = none }
 
     expected[place] = visit
@@ -64,23 +46,23 @@ test "junk in place of the current street, a number, a visit or an entry costs n
 }
 
 test "the current street is kept when the visits are junk" {
-  save = `{"street":9,"visits":` + junk[each(0..junk.size)] + `}`
+  save = `{"street":9,"visits":?}`.replace("?", junk[each(0..junk.size)])
   expect salvage(save) == json.try_decode<Progress>(`{"street":9}`)
 }
 
 test "a street that's saved twice keeps the work from both, and the quicker record" {
-  week = `[2,{"deeds":[null],"penciled":{"west":{},"east":{}},"best":5}]`
-  notes = `[2,{"deeds":[],"penciled":{"west":{"food":1},"east":{}},"best":4}]`
-  both = `[2,{"deeds":[null],"penciled":{"west":{"food":1},"east":{}},"best":4}]`
-  twice = each(week + "," + notes, notes + "," + week)
-  expect salvage(`{"visits":[` + twice + `]}`)
-    == json.try_decode<Progress>(`{"visits":[` + both + `]}`)
+  (blank, penciled) = (`{"west":{},"east":{}}`, `{"west":{"food":1},"east":{}}`)
+  week = (Place.street(2), visit_of(deeds: "[null]", penciled: blank, best: "5"))
+  notes = (Place.street(2), visit_of(deeds: "[]", penciled: penciled, best: "4"))
+  both = (Place.street(2), visit_of(deeds: "[null]", penciled: penciled, best: "4"))
+  expect salvage(save_of(:street(1), each([week, notes], [notes, week])))
+    == json.decode<Progress>(save_of(:street(1), [both]))
 }
 
 test "on every street and avenue, a record is believed just when it's from the fewest days to seven" {
   for place in all_streets() + all_avenues() {
     for days in -1..=9 {
-      save = save_of(:street(1), [(place, "\{\"best\":{days}\}")])
+      save = save_of(:street(1), [(place, visit_of(best: "{days}"))])
       is_possible = place.fewest_days() <= days <= 7
       expect (json.try_decode<Progress>(save) is not none) == is_possible
       expect salvage(save).map(kept => kept.visit(place).best)
@@ -91,9 +73,8 @@ test "on every street and avenue, a record is believed just when it's from the f
 
 test "junk in place of the current avenue, a name, a visit or an entry costs nothing else" {
   bad = (junk + ["5", `"Kite Avenue"`])[each(0..junk.size + 2)]
-  avenues = `"avenue_visits":[[?,{"best":7}],["puddle",?],?,["kite",{"best":6}]]`
-  save = (`{"avenue":?,"visits":[[2,{"best":3}]],` + avenues + "}").replace("?", bad)
-  expect salvage(save)
+  save = `{"avenue":?,"visits":[[2,{"best":3}]],"avenue_visits":[[?,{"best":7}],["puddle",?],?,["kite",{"best":6}]]}`
+  expect salvage(save.replace("?", bad))
     == json.decode<Progress>(`{"visits":[[2,{"best":3}]],"avenue_visits":[["kite",{"best":6}]]}`)
 }
 

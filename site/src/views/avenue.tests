@@ -1,10 +1,12 @@
 // What the page says of an avenue's rules, on Weathervane Avenue.
 import test_tabs { BrowserTab, css, open_tab, wait }
-import ./playing { begin_day, deed, open_sleeves, open_street, pencil, play_days, way_to }
+import ./playing {
+  begin_day, deed, go_to, open_place, open_sleeves, pencil, play_days, store_save, way_to,
+}
 
 with test_tabs
 
-fn open_avenue() -> BrowserTab { open_street("Weathervane Avenue") }
+fn open_avenue() -> BrowserTab { open_place("Weathervane Avenue") }
 
 // These are the west's dusk, revenge and dawn, and then the east's.
 fn report(tab: BrowserTab) -> Text { tab.texts(css(".report dd")).join(", ") }
@@ -133,7 +135,7 @@ test "a favor's heading names the west tower in a west wind, and both on a stree
     ("Windmill Avenue", "A prize rosette. Only Teasel will send a favor today."),
     ("Peg Lane", "A prize rosette. Either tower will send a favor if you ask."),
   )
-  expect heading_of(open_street(place), "A prize rosette") == heading
+  expect heading_of(open_place(place), "A prize rosette") == heading
 }
 
 test "revenges are crossed out once they land, through a reload, until they're undone" {
@@ -180,13 +182,12 @@ test "nothing is crossed out on a street" {
 
 test "another tab follows to an avenue, and a move in one that's behind only brings it up to date" {
   (tab, other) = (open_tab("/"), open_tab("/"))
-  other.click("Streets")
-  other.click(way_to("Weathervane Avenue"))
+  go_to(other, "Weathervane Avenue")
   play_days(other, [none])
   expect crossed_out(tab) == ["A box of mice", "Fireworks"]
 
   newer = `{"avenue_visits":[["weathervane",{"deeds":[null,null,null],"best":6}]]}`
-  tab.store(:unsent, "both-towers", newer, is_heard: false)
+  store_save(tab, newer, is_heard: false)
   tab.click("Just sweep the yard today")
   expect tab.texts(css(".street, .desk h2")) == ["Weathervane Avenue", "Thursday morning"]
   tab.click("Streets")
@@ -213,13 +214,12 @@ fn expect_almanac(tab: BrowserTab) {
 test "the first avenue's almanac is blank, and a street has none" {
   tab = open_tab("/")
   expect tab.count(css("[aria-label='The almanac'], .outlook")) == 0
-  tab.click("Streets")
-  tab.click(way_to("Conjurer Avenue"))
+  go_to(tab, "Conjurer Avenue")
   expect tab.texts(css("[aria-label='The almanac'] .outlook")) == List.filled(7, Text("Fair"))
 }
 
 test "the fullest almanac fits a phone, and a wide window" {
-  tab = open_street("Rainbow Avenue")
+  tab = open_place("Rainbow Avenue")
   tab.resize(each(320, 680, 1180), 640)
   expect not tab.overflows_horizontally(css("html"))
   expect not tab.overflows_horizontally(css("#picture"))
@@ -290,7 +290,7 @@ test "each of the first four avenues opens with a word on what's new there" {
     ("Windmill Avenue", "favors go only with the wind"),
     ("Playhouse Avenue", "A tower that's out for the night takes no revenge"),
   )
-  expect open_street(name).has_text(css(".tale"), advice)
+  expect open_place(name).has_text(css(".tale"), advice)
 }
 
 // An arrow is drawn as its head and then its shaft, in a square that's 24 wide.
@@ -304,7 +304,7 @@ test "the arrow beside a wind points to the tower that it blows toward" {
     ("Weathervane Avenue", 5, "Wind from Larkspur", :left),
     ("Windmill Avenue", 1, "Wind from Teasel", :right),
   )
-  tab = open_street(name)
+  tab = open_place(name)
   entry = ".almanac li:nth-child({day}) .outlook"
   expect tab.texts(css(entry)) == [outlook]
   expect tab.attribute(css("{entry} path"), "d") == some(Text(arrow.outline))

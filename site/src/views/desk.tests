@@ -1,10 +1,12 @@
 import test_tabs { BrowserTab, css, open_tab, wait }
 import ./playing {
-  begin_day, deed, open_street, play_days, spend_day, sunday_peace, three_day_peace, way_to,
+  begin_day, deed, go_to, open_place, play_days, spend_day, store_save, sunday_peace,
+  three_day_peace,
 }
 import ../rules/city { StreetNumber }
 import ../rules/feud { Feud }
 import ../rules/places { Place, all_avenues }
+import ../rules/saves { save_of }
 import ../rules/solver { quickest_peace }
 
 with test_tabs
@@ -16,8 +18,7 @@ test "a card shows what each tower thinks it's worth, as far as the notes go" {
   expect tab.texts(css(".worth.side-east"))
     == ["Juniper: 4", "Juniper: 19", "Juniper: 20", "Juniper: 16"]
 
-  tab.click("Streets")
-  tab.click(way_to("Mangle Row"))
+  go_to(tab, "Mangle Row")
   expect tab.texts(css(".worth.side-west"))
     == ["Damson: ?", "Damson: 20", "Damson: ?", "Damson: ?", "Damson: 15"]
   tab.click("A prize rosette")
@@ -54,8 +55,7 @@ test "a card that's picked on one street isn't picked on the next" {
   tab.click("A prize rosette")
   expect tab.count(css(".way")) == 2
   mover = if each(false, true) { open_tab("/") } else { tab }
-  mover.click("Streets")
-  mover.click(way_to("Mangle Row"))
+  go_to(mover, "Mangle Row")
   wait(200ms)
   expect tab.is_visible("Mangle Row") and tab.count(css(".way")) == 0
 }
@@ -96,7 +96,7 @@ test "a wasted week is lost, and can be tried again" {
 }
 
 test "a repayment is refused until its payer stops feeling owed" {
-  tab = open_street("Starch Street")
+  tab = open_place("Starch Street")
   tab.click("A public apology")
   expect tab.is_disabled("Ask Rosehip to repay Bluebell")
   tab.click("A prize rosette")
@@ -153,7 +153,7 @@ test "the ending says that the east is ahead when the west is even" {
 }
 
 test "the ending gives each tower its own lead" {
-  tab = open_street("Mangle Row")
+  tab = open_place("Mangle Row")
   play_days(tab, [deed(:rosette, :east), deed(:fridge, :west), deed(:sign, :east)])
   expect tab.texts(css(".total")) == ["owes 2", "owes 1"]
   expect_ending(
@@ -164,7 +164,7 @@ test "the ending gives each tower its own lead" {
 }
 
 test "it's peace when both towers are just even" {
-  tab = open_street("Mangle Row")
+  tab = open_place("Mangle Row")
   play_days(tab, [
     deed(:sign, :east), deed(:soup, :west), deed(:fridge, :west), deed(:rosette, :east),
   ])
@@ -189,7 +189,7 @@ test "peace on Line's End or 100th Street offers the first avenue, and on no oth
   (number, offers): (StreetNumber, List<Text>) =
     each((5, [street]), (6, [street, avenue]), (7, [street]), (100, [avenue]))
   tab = open_tab("/")
-  tab.store(:unsent, "both-towers", "\{\"street\":{number}}")
+  store_save(tab, save_of(:street(number)))
   settle(tab, :street(number))
   expect tab.texts(css(".ending button")) == offers
   if offers.has(avenue) {
@@ -201,7 +201,7 @@ test "peace on Line's End or 100th Street offers the first avenue, and on no oth
 test "each avenue but the last leads to the next" {
   set_time_limit(120s)
   i = each(0..12)
-  tab = open_street(all_avenues()[i].title())
+  tab = open_place(all_avenues()[i].title())
   settle(tab, all_avenues()[i])
   expect tab.texts(css(".score"))[0].ends_with("Nobody could do it sooner.")
   expect tab.count(css(".ending button")) == if i == 11 { 0 } else { 1 }
@@ -234,7 +234,7 @@ test "a lost week ends with Sunday's report on an avenue, and with none on a str
     ("Weathervane Avenue", ["Sunday: You swept the yard, and said nothing."]),
     ("Peg Lane", []),
   )
-  tab = open_street(name)
+  tab = open_place(name)
   play_days(tab, [none; 7])
   expect tab.texts(css(".desk h2")) == ["The week is over, and the feud isn't."]
   expect tab.texts(css(".report .tale")) == reports and tab.count(css(".outcome")) == reports.size
@@ -246,5 +246,5 @@ test "the last named street, the numbered streets and the later avenues each hav
     ("7th Street", "Word of your work has spread."),
     ("Weathervane Avenue", "Rain, wind and outings are all in the almanac here"),
   )
-  expect open_street(name).texts(css(".tale"))[0].starts_with(advice)
+  expect open_place(name).texts(css(".tale"))[0].starts_with(advice)
 }

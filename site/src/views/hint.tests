@@ -1,5 +1,5 @@
 import test_tabs { BrowserTab, css, open_tab, wait }
-import ./playing { open_street, play_days, spend_day, sunday_peace, way_to }
+import ./playing { go_to, open_place, play_days, spend_day, sunday_peace }
 
 with test_tabs
 
@@ -16,13 +16,13 @@ fn follow_the_cat_for_six_days(tab: BrowserTab) {
 }
 
 test "doing as the cat says settles the hardest street in six days" {
-  tab = open_street("Line's End")
+  tab = open_place("Line's End")
   follow_the_cat_for_six_days(tab)
   expect tab.is_visible("Both accounts are closed.") and tab.is_disabled("Ask the cat")
 }
 
 test "the cat saves a week whose only peace is on Sunday" {
-  tab = open_street("Wringer Road")
+  tab = open_place("Wringer Road")
   play_days(tab, [none])
   follow_the_cat_for_six_days(tab)
   expect tab.texts(css(".score")) == ["Peace took 7 days. It can be made in 5."]
@@ -38,7 +38,7 @@ test "the cat says to sweep when the last card has to wait" {
 }
 
 test "the cat says when a week can't be saved, and then offers no move" {
-  tab = open_street(each("Peg Lane", "Weathervane Avenue"))
+  tab = open_place(each("Peg Lane", "Weathervane Avenue"))
   for _ in 0..7 { spend_day(tab, "Just sweep the yard today") }
   tab.click("Ask the cat")
   expect tab.texts(css(".hint h2, .hint p"))
@@ -47,7 +47,7 @@ test "the cat says when a week can't be saved, and then offers no move" {
 }
 
 test "the cat corrects the first note that's wrong" {
-  tab = open_street("Mangle Row")
+  tab = open_place("Mangle Row")
   tab.click("Damson: food is worth 1")
   tab.click("Damson: laundry is worth 4")
   tab.click("Ask the cat")
@@ -56,7 +56,7 @@ test "the cat corrects the first note that's wrong" {
 }
 
 test "the cat gives away one note at a time, until both towers' are right" {
-  tab = open_street("Mangle Row")
+  tab = open_place("Mangle Row")
   for (tower, concern, weight) in [
     ("Damson", "food", 1), ("Damson", "laundry", 1), ("Quince", "food", 3),
     ("Quince", "laundry", 3),
@@ -79,8 +79,7 @@ test "the cat takes back its advice when another tab goes to a different street"
   tab.click("Ask the cat")
   tab.click("Check my notes")
   expect tab.texts(css(".secret")) == ["Your notes are right."]
-  other.click("Streets")
-  other.click(way_to("Starch Street"))
+  go_to(other, "Starch Street")
   wait(200ms)
   expect tab.texts(css(".street, .hint h2, .secret")) == ["Starch Street", "Peace is 3 days away."]
 }

@@ -1,5 +1,5 @@
 import test_tabs { BrowserTab, css, open_tab }
-import ./playing { open_street, spend_day, way_to }
+import ./playing { go_to, open_place, open_sleeve, spend_day }
 
 with test_tabs
 
@@ -11,9 +11,7 @@ test "the first street's standards are known, and can't be changed" {
 }
 
 test "a chronicle marks the entries that a guess fits, and those that it doesn't" {
-  tab = open_tab("/")
-  tab.click("Streets")
-  tab.click(way_to("Mangle Row"))
+  tab = open_place("Mangle Row")
   tab.click("Damson: food is worth 2")
 
   // The beet balloons get no mark, since laundry is still blank.
@@ -31,7 +29,7 @@ test "a chronicle marks the entries that a guess fits, and those that it doesn't
 
 test "a tower's revenges are listed from the mildest, with what each side makes of them" {
   tab = open_tab("/")
-  tab.click(css("#tower-west [role=tab]", text: "Up their sleeve"))
+  open_sleeve(tab, :west)
   expect tab.texts(css(".effect")) == [
     "Settles 6, but Juniper counts 8",
     "Settles 7, but Juniper counts 15",
@@ -42,7 +40,7 @@ test "a tower's revenges are listed from the mildest, with what each side makes 
 }
 
 test "the handbook and a tower's sleeve give both rules for ties, and don't promise the milder" {
-  tab = open_street("13th Street")
+  tab = open_place("13th Street")
   expect tab.attribute(css(".yard"), "aria-label")
     == "Quince says it is owed 9. Damson says it is owed 35."
 
@@ -72,7 +70,7 @@ const wrong_guesses: List<Text> = [
 ]
 
 fn open_with_wrong_notes() -> BrowserTab {
-  tab = open_street("Mangle Row")
+  tab = open_place("Mangle Row")
   for guess in wrong_guesses { tab.click(guess) }
   tab
 }
@@ -112,7 +110,7 @@ test "the cards and the revenges are priced by the notes, however wrong" {
   expect tab.texts(css(".worth.side-east"))
     == ["Quince: 13", "Quince: 4", "Quince: 15", "Quince: 17", "Quince: 3"]
 
-  tab.click(css("#tower-west [role=tab]", text: "Up their sleeve"))
+  open_sleeve(tab, :west)
   expect tab.texts(css(".effect")) == [
     "Settles 4, but Quince counts 10",
     "Settles 12, but Quince counts 21",
@@ -123,8 +121,8 @@ test "the cards and the revenges are priced by the notes, however wrong" {
 }
 
 test "a revenge has no price while a note that it needs is blank" {
-  tab = open_street("Mangle Row")
-  tab.click(css("#tower-east [role=tab]", text: "Up their sleeve"))
+  tab = open_place("Mangle Row")
+  open_sleeve(tab, :east)
   expect tab.texts(css(".effect")) == [
     "Settles ?, but Damson counts ?",
     "Settles ?, but Damson counts ?",
@@ -135,8 +133,8 @@ test "a revenge has no price while a note that it needs is blank" {
 }
 
 test "with blank notes, the order of the revenges doesn't say which is milder" {
-  tab = open_street("Starch Street")
-  tab.click(css("#tower-west [role=tab]", text: "Up their sleeve"))
+  tab = open_place("Starch Street")
+  open_sleeve(tab, :west)
 
   // This is their order among the acts. To Bluebell they're worth 2, 13, 6, 23 and 11.
   expect tab.texts(css("#tower-west li h3"))
@@ -148,8 +146,7 @@ test "notes outlast undoing, starting over and a visit to another street" {
   spend_day(tab, "Just sweep the yard today")
   tab.click(each("Undo", "Start over"))
   for street in ["Starch Street", "Mangle Row"] {
-    tab.click("Streets")
-    tab.click(way_to(street))
+    go_to(tab, street)
     expect tab.count(css(".scale [aria-pressed=true]"))
       == if street == "Mangle Row" { 8 } else { 0 }
   }

@@ -1,7 +1,6 @@
 // Steps that the page tests share.
-import test_tabs { BrowserTab, css, open_tab, wait }
+import test_tabs { BrowserTab, TabStorageArea, css, open_tab, wait }
 import ../rules/acts { Act }
-import ../rules/places { Place }
 import ../rules/round { Incident }
 import ../rules/sides { Side }
 import ../stories { story }
@@ -9,26 +8,57 @@ import ../stories { story }
 // A postcard or a tile in Streets, whatever its record.
 pub fn way_to(name: Str) -> Text { css("dialog [aria-label^=\"{name}:\"]") }
 
-pub fn open_street(name: Str) -> BrowserTab {
-  tab = open_tab("/")
+pub fn go_to(tab: BrowserTab, name: Str) {
   tab.click("Streets")
   tab.click(way_to(name))
+}
+
+pub fn open_place(name: Str) -> BrowserTab {
+  tab = open_tab("/")
+  go_to(tab, name)
   tab
 }
 
-// A save in which the player is at this place, and has done nothing anywhere else.
-pub fn save_on(place: Place, visit: Str = `{}`) -> Text {
-  match place {
-    :street(number) => "\{\"street\":{number},\"visits\":[[{number},{visit}]]\}"
-    :avenue(avenue) =>
-      "\{\"avenue\":\"{avenue.name}\",\"avenue_visits\":[[\"{avenue.name}\",{visit}]]\}"
-  }
+// Opens Streets just to read these texts.
+pub fn in_streets(tab: BrowserTab, selector: Str) -> List<Text> {
+  tab.click("Streets")
+  texts = tab.texts(css(selector))
+  tab.click("Close")
+  texts
+}
+
+// Players' saves are under this key, so the tests don't borrow it from saving.stet.
+const save_key: Str = "both-towers"
+
+// The page takes this for another tab's save. If it isn't heard, the tab is then behind.
+pub fn store_save(
+  tab: BrowserTab,
+  save: Str?,
+  area: TabStorageArea = :unsent,
+  is_heard: Bool = true,
+) {
+  tab.store(area, save_key, save, is_heard: is_heard)
+}
+
+pub fn stored_save(tab: BrowserTab, area: TabStorageArea = :unsent, suffix: Str = "") -> Text? {
+  tab.stored(area, "{save_key}{suffix}")
+}
+
+pub fn remove_unread_copy(tab: BrowserTab) { tab.store(:unsent, "{save_key}.unread", none) }
+
+pub fn open_save(save: Str, area: TabStorageArea = :unsent) -> BrowserTab {
+  tab = open_tab("/")
+  store_save(tab, save, area: area)
+  tab.reload()
+  tab
+}
+
+pub fn open_sleeve(tab: BrowserTab, side: Side) {
+  tab.click(css("#tower-{side.name} [role=tab]", text: "Up their sleeve"))
 }
 
 pub fn open_sleeves(tab: BrowserTab) {
-  for side in ["west", "east"] {
-    tab.click(css("#tower-{side} [role=tab]", text: "Up their sleeve"))
-  }
+  for side in Side.all { open_sleeve(tab, side) }
 }
 
 pub fn pencil(tab: BrowserTab, tower: Str, weights: [Int]) {

@@ -1,7 +1,9 @@
 // What Streets says of the player's records.
-import test_tabs { BrowserTab, css, open_tab }
+import test_tabs { css, open_tab }
+import ./playing { deed, go_to, open_save, play_days, store_save }
 import ../rules/city { StreetNumber, street_at }
-import ./playing { deed, play_days, way_to }
+import ../rules/places { Place }
+import ../rules/saves { save_of, visit_of }
 
 with test_tabs
 
@@ -49,13 +51,13 @@ type Slack = Int where 0 <= it <= 5
 
 // Each street that's given was settled in so many days more than it needs, or else on Sunday.
 fn expect_shown(current: StreetNumber, wins: [(StreetNumber, Slack)]) {
-  var saved = List<Text>(), stars = 0
+  var saved = List<(Place, Text)>(), stars = 0
   var wordings = List.filled(100, Text("Still feuding"))
   var faces = List.filled(100, Text(""))
   for number, slack in Map.of(wins, win => win) {
     fewest = street_at(number).fewest_days
     days = min(fewest + slack, 7)
-    saved.push("[{number},\{\"best\":{days}\}]")
+    saved.push((:street(number), visit_of(best: "{days}")))
     if slack == 0 {
       stars += 1
       wordings[number - 1] = "★ Peace in {days} days"
@@ -66,9 +68,7 @@ fn expect_shown(current: StreetNumber, wins: [(StreetNumber, Slack)]) {
     }
   }
 
-  tab = open_tab("/")
-  tab.store(:unsent, "both-towers", "\{\"street\":{current},\"visits\":[{saved.join(",")}]\}")
-  tab.reload()
+  tab = open_save(save_of(:street(current), saved))
   expect tab.count(css(".warning")) == 0
   tab.click("Streets")
   expect tab.texts(css(".streets .record")) == wordings[..6]
@@ -99,7 +99,7 @@ test "Streets shows a record for each of the 100 streets at once" {
 test "on a phone, the tiles fit, and are large enough to tap" {
   tab = open_tab("/")
   tab.resize(each(320, 390), 640)
-  tab.store(:unsent, "both-towers", `{"street":100,"visits":[[100,{"best":5}]]}`)
+  store_save(tab, `{"street":100,"visits":[[100,{"best":5}]]}`)
   tab.click("Streets")
   expect not tab.overflows_horizontally(css("dialog")) and not tab.overflows_horizontally(tile(100))
   expect tab.bounding_boxes(css(".tile")).all(box => box.width >= 44.0 and box.height >= 44.0)
@@ -109,7 +109,7 @@ test "on a phone, the tiles fit, and are large enough to tap" {
 
 test "a screen reader hears each postcard's record" {
   tab = open_tab("/")
-  tab.store(:unsent, "both-towers", `{"visits":[[2,{"best":3}],[3,{"best":4}]]}`)
+  store_save(tab, `{"visits":[[2,{"best":3}],[3,{"best":4}]]}`)
   tab.click("Streets")
   expect [1, 2, 3].map(number => tab.name_of(css(".streets > :nth-child({number})"))) == [
     "Peg Lane: Still feuding",
@@ -137,10 +137,11 @@ test "in a new game every avenue is open, and still feuding" {
 
 test "the avenues have their own records and their own line, apart from the streets'" {
   tab = open_tab("/")
-  avenues = `[["conjurer",{"best":3}],["weathervane",{"best":7}],["rainbow",{"best":7}]]`
-  tab.store(:unsent, "both-towers", `{"visits":[[2,{"best":4}]],"avenue_visits":` + avenues + "}")
-  tab.click("Streets")
-  tab.click(way_to("Weathervane Avenue"))
+  store_save(
+    tab,
+    `{"visits":[[2,{"best":4}]],"avenue_visits":[["conjurer",{"best":3}],["weathervane",{"best":7}],["rainbow",{"best":7}]]}`,
+  )
+  go_to(tab, "Weathervane Avenue")
   tab.click("Streets")
   var records = List.filled(12, Text("Still feuding"))
   records[0] = "★ Peace in 3 days"

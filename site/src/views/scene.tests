@@ -1,5 +1,5 @@
 import test_tabs { BrowserTab, css, open_tab, wait }
-import ./playing { begin_day, deed, open_street, play_days, spend_day, two_day_peace }
+import ./playing { begin_day, deed, open_place, play_days, spend_day, two_day_peace }
 import ../rules/feud { Feud }
 import ../rules/solver { quickest_peace }
 import ../rules/streets { named_streets }
@@ -45,14 +45,14 @@ test "a tower's residents look cross while it's owed 14, and furious when it's o
 }
 
 test "a tower's residents look content while it owes 1, and furious when it's owed 15" {
-  tab = open_street("Weathervane Avenue")
+  tab = open_place("Weathervane Avenue")
   play_days(tab, [deed(:pipe, :east), deed(:soup, :west)])
   expect tab.texts(css(".total")) == ["owes 1", "is owed 15"]
   expect_moods(tab, "content", "furious")
 }
 
 test "a mishap lands on its victim" {
-  tab = open_street("Mangle Row")
+  tab = open_place("Mangle Row")
   tab.click("The fallen sign")
   tab.click("Stage it at Quince")
   expect tab.count(css(".caretaker.to-east")) == 1
@@ -120,7 +120,7 @@ test "nothing tells of peace until both bedsheets do, whatever is opened during 
   set_time_limit(120s)
   street = named_streets[each(0..3)]
   plan = quickest_peace(Feud(street.setup)) else panic("every street can be settled")
-  tab = open_street(street.name)
+  tab = open_place(street.name)
   tab.set_frame_rate(4)
   play_days(tab, plan[..plan.size - 1])
 

@@ -1,6 +1,7 @@
 // The line that says at what amounts a tower picks each revenge.
 import test_tabs { BrowserTab, css, open_tab, wait }
-import ./playing { begin_day, open_sleeves, open_street, pencil, play_days, way_to }
+import ./playing { begin_day, go_to, open_place, open_sleeve, open_sleeves, pencil, play_days }
+import ../rules/sides { Side }
 
 with test_tabs
 
@@ -14,7 +15,7 @@ fn lines(tab: BrowserTab, side: Side) -> List<Text> {
 }
 
 fn open_weathervane() -> BrowserTab {
-  tab = open_street("Weathervane Avenue")
+  tab = open_place("Weathervane Avenue")
   pencil(tab, "Hollyhock", [3, 1, 4, 3])
   pencil(tab, "Larkspur", [3, 3, 1, 2])
   tab
@@ -58,7 +59,7 @@ fn expect_peg_lane(tab: BrowserTab) {
 }
 
 test "a range of one amount gives just that amount" {
-  tab = open_street("Mangle Row")
+  tab = open_place("Mangle Row")
   for guess in [
     "Damson: food is worth 1",
     "Damson: laundry is worth 1",
@@ -79,7 +80,7 @@ test "a range of one amount gives just that amount" {
 }
 
 test "a revenge that's valued the same as the one that's taken is passed over for it" {
-  tab = open_street("9th Street")
+  tab = open_place("9th Street")
   pencil(tab, "Foxglove", [3, 4, 4, 3])
   pencil(tab, "Laurel", [4, 3, 1, 5])
   expect lines(tab, :east) == [
@@ -129,7 +130,7 @@ test "a tower's last revenge has every amount, and then there are no lines" {
 }
 
 test "a revenge that was passed over gets its range once the other is spent" {
-  tab = open_street("Conjurer Avenue")
+  tab = open_place("Conjurer Avenue")
   pencil(tab, "Aster", [3, 1, 1, 3])
   pencil(tab, "Tansy", [1, 2, 4, 3])
   expect lines(tab, :east) == [
@@ -146,7 +147,7 @@ test "a revenge that was passed over gets its range once the other is spent" {
 }
 
 test "the lines follow a tower's own notes however wrong, and wait until each revenge has a price" {
-  tab = open_street("Mangle Row")
+  tab = open_place("Mangle Row")
   open_sleeves(tab)
 
   // Three of Quince's revenges have prices already.
@@ -167,7 +168,7 @@ test "the lines follow a tower's own notes however wrong, and wait until each re
 }
 
 test "a sleeve asks for more notes just while a revenge that's left has no price" {
-  tab = open_street("Weathervane Avenue")
+  tab = open_place("Weathervane Avenue")
   plea = "Fill in Hollyhock's blanks to see when each revenge is picked."
   play_days(tab, [none])
   for guess in ["food is worth 1", "laundry is worth 4", "pride is worth 3"] {
@@ -188,11 +189,10 @@ test "a sleeve stays open on the way to an avenue, where it tells of spending, u
   spending = "Here it picks only from those that aren't spent."
   open_leaves = css("[role=tab][aria-selected=true]")
   tab = open_tab("/")
-  tab.click(css("#tower-west [role=tab]", text: "Up their sleeve"))
+  open_sleeve(tab, :west)
   expect not tab.has_text(css(".how"), spending)
 
-  tab.click("Streets")
-  tab.click(way_to("Conjurer Avenue"))
+  go_to(tab, "Conjurer Avenue")
   expect tab.texts(css(".dossier h2")) == ["Aster", "Tansy"]
   expect tab.texts(open_leaves) == ["Up their sleeve", "Their chronicle"]
   expect tab.has_text(css("#tower-west .how"), spending) and tab.count(css(".chronicle")) == 1
@@ -211,7 +211,7 @@ test "the handbook explains the lines" {
 }
 
 test "the longest lines fit a phone, and the narrowest column of a wide window" {
-  tab = open_street("9th Street")
+  tab = open_place("9th Street")
   pencil(tab, "Laurel", [4, 3, 1, 5])
   open_sleeves(tab)
   tab.resize(each(320, 1180), 640)

@@ -1,12 +1,14 @@
 import test_tabs { BrowserTab, TabStorageArea, css, open_blank_tab, open_tab, wait }
 import ./playing {
-  deed, open_street, play_days, spend_day, sunday_peace, three_day_peace, two_day_peace, way_to,
+  deed, go_to, in_streets, open_place, open_save, play_days, spend_day, store_save, stored_save,
+  sunday_peace, three_day_peace, two_day_peace,
 }
+import ../rules/saves { save_of, visit_of }
 
 with test_tabs
 
 test "the street, the notes and the day all survive a reload in the middle of a round" {
-  tab = open_street("Mangle Row")
+  tab = open_place("Mangle Row")
   tab.click("Quince: food is worth 5")
   tab.click("The warm fridge")
   tab.click("Stage it at Damson")
@@ -27,20 +29,13 @@ test "a street's record outlasts starting over" {
   expect tab.texts(css(".record"))[..2] == ["★ Peace in 2 days", "Still feuding"]
 }
 
-fn first_record(tab: BrowserTab) -> Text {
-  tab.click("Streets")
-  record = tab.texts(css(".record"))[0]
-  tab.click("Close")
-  record
-}
-
 test "a week that's unfinished or lost sets no record" {
   tab = open_tab("/")
   play_days(tab, [none, none])
-  expect first_record(tab) == "Still feuding"
+  expect in_streets(tab, ".record")[0] == "Still feuding"
   play_days(tab, [none, none, none, none, none])
   expect tab.is_visible("The week is over, and the feud isn't.")
-  expect first_record(tab) == "Still feuding"
+  expect in_streets(tab, ".record")[0] == "Still feuding"
 }
 
 test "the record is the quickest peace so far, and only the quickest possible earns a star" {
@@ -54,14 +49,14 @@ test "the record is the quickest peace so far, and only the quickest possible ea
     (three_day_peace, "★ Peace in 2 days"),
   ] {
     play_days(tab, week)
-    expect first_record(tab) == record
+    expect in_streets(tab, ".record")[0] == record
     tab.click("Start over")
   }
 }
 
 test "each postcard has its own street's grudges, record and target" {
   tab = open_tab("/")
-  tab.store(:unsent, "both-towers", `{"visits":[[2,{"best":3}],[3,{"best":4}],[6,{"best":6}]]}`)
+  store_save(tab, `{"visits":[[2,{"best":3}],[3,{"best":4}],[6,{"best":6}]]}`)
   tab.click("Streets")
   expect tab.texts(css(".streets .record")) == [
     "Still feuding",
@@ -86,13 +81,12 @@ test "a round stops playing if another tab undoes it" {
 // Another tab has just made peace on Mangle Row and penciled a note, and this one hasn't heard.
 fn open_stale_tab() -> BrowserTab {
   other = open_tab("/", browser: "other")
-  other.click("Streets")
-  other.click(way_to("Mangle Row"))
+  go_to(other, "Mangle Row")
   other.click("Damson: food is worth 1")
   play_days(other, [deed(:rosette, :east), deed(:fridge, :west), deed(:sign, :east)])
 
-  tab = open_street("Mangle Row")
-  tab.store(:unsent, "both-towers", other.stored(:unsent, "both-towers"), is_heard: false)
+  tab = open_place("Mangle Row")
+  store_save(tab, stored_save(other), is_heard: false)
   tab
 }
 
@@ -117,18 +111,18 @@ test "a move in a tab that's behind only brings it up to date, and it can then p
   (tab, other) = (open_tab("/"), open_tab("/", browser: "other"))
   play_days(tab, [none])
   play_days(other, sunday_peace[..4])
-  tab.store(:unsent, "both-towers", other.stored(:unsent, "both-towers"), is_heard: false)
+  store_save(tab, stored_save(other), is_heard: false)
 
   tab.click(each("Just sweep the yard today", "Undo", "Start over"))
   expect tab.texts(css(".desk h2")) == ["Friday morning"]
-  expect tab.stored(:unsent, "both-towers") == other.stored(:unsent, "both-towers")
+  expect stored_save(tab) == stored_save(other)
   play_days(tab, sunday_peace[4..])
   expect tab.is_visible("Both accounts are closed.")
 }
 
 test "a tab that's behind stays on the street that the player is working on" {
-  tab = open_street("Mangle Row")
-  tab.store(:unsent, "both-towers", `{"street":6}`, is_heard: false)
+  tab = open_place("Mangle Row")
+  store_save(tab, `{"street":6}`, is_heard: false)
   (button, heading) = each(
     ("Just sweep the yard today", "Monday night"),
     ("Quince: food is worth 5", "Damson and Quince have been getting even for sixty years."),
@@ -145,17 +139,11 @@ test "a week can be played when nothing can be saved, and is saved once there's 
   tab.set_storage_full(false)
   tab.click("On to the next street")
   tab.reload()
-  expect first_record(tab) == "★ Peace in 2 days"
+  expect in_streets(tab, ".record")[0] == "★ Peace in 2 days"
 }
 
 test "a saved game is only followed as far as it keeps the rules" {
-  tab = open_tab("/")
-  tab.store(
-    :unsent,
-    "both-towers",
-    `{"visits":[[1,{"deeds":[null,{"act":"goat","loser":"west"},null]}]]}`,
-  )
-  tab.reload()
+  tab = open_save(`{"visits":[[1,{"deeds":[null,{"act":"goat","loser":"west"},null]}]]}`)
   expect tab.is_visible("Tuesday morning") and tab.count(css(".warning")) == 0
   spend_day(tab, "Just sweep the yard today")
   expect tab.is_visible("Wednesday morning")
@@ -163,11 +151,7 @@ test "a saved game is only followed as far as it keeps the rules" {
 
 test "undo takes back the last day that was played, and not one that was refused" {
   tab = open_tab("/")
-  tab.store(
-    :unsent,
-    "both-towers",
-    `{"visits":[[1,{"deeds":[null,{"act":"goat","loser":"west"}]}]]}`,
-  )
+  store_save(tab, `{"visits":[[1,{"deeds":[null,{"act":"goat","loser":"west"}]}]]}`)
   tab.click("Undo")
   expect tab.texts(css(".total")) == ["is owed 12", "is owed 9"]
 }
@@ -184,10 +168,11 @@ test "a street can be reached by its number, if there is one" {
 }
 
 test "a game that was saved on a numbered street comes back as the same puzzle" {
-  tab = open_tab("/")
-  visit = `{"deeds":[{"act":"ironing","loser":"west"}],"penciled":{"west":{"laundry":1},"east":{}}}`
-  tab.store(:unsent, "both-towers", `{"street":100,"visits":[[100,` + visit + `]]}`)
-  tab.reload()
+  visit = visit_of(
+    deeds: `[{"act":"ironing","loser":"west"}]`,
+    penciled: `{"west":{"laundry":1},"east":{}}`,
+  )
+  tab = open_save(save_of(:street(100), [(:street(100), visit)]))
   expect tab.is_visible("100th Street") and tab.is_visible("Tuesday morning")
   expect tab.is_visible("Yesterday: Ironed shirts, sent from Thistle to Saffron.")
 
@@ -197,38 +182,36 @@ test "a game that was saved on a numbered street comes back as the same puzzle" 
 }
 
 test "a save that can't be read opens on the first street" {
-  tab = open_street("Mangle Row")
+  tab = open_place("Mangle Row")
   bad_note = `{"visits":[[2,{"penciled":{"west":{"food":6},"east":{}}}]]}`
-  tab.store(:unsent, "both-towers", each("not JSON", `{"street":101}`, `{"street":0}`, bad_note))
+  store_save(tab, each("not JSON", `{"street":101}`, `{"street":0}`, bad_note))
   tab.reload()
   expect tab.is_visible("Peg Lane") and tab.texts(css(".total")) == ["is owed 12", "is owed 9"]
 }
 
 test "a game that an earlier version saved is carried on, and its save is left as it was" {
-  visit = `{"deeds":[null],"penciled":{"west":{"food":1},"east":{}}}`
-  old_save = `{"street":2,"visits":[[1,{"best":2}],[2,` + visit + `]]}`
+  old_save: Text = `{"street":2,"visits":[[1,{"best":2}],[2,{"deeds":[null],"penciled":{"west":{"food":1},"east":{}}}]]}`
   tab = open_blank_tab()
-  tab.store(:local, "both-towers", old_save)
+  store_save(tab, old_save, area: :local)
   tab.visit("/")
   play_days(tab, [none])
   tab.reload()
   expect tab.texts(css(".street, .desk h2")) == ["Mangle Row", "Wednesday morning"]
   expect tab.attribute("Damson: food is worth 1", "aria-pressed") == "true"
-  expect first_record(tab) == "★ Peace in 2 days"
-  expect tab.stored(:local, "both-towers") == some(old_save)
+  expect in_streets(tab, ".record")[0] == "★ Peace in 2 days"
+  expect stored_save(tab, area: :local) == some(old_save)
 }
 
 test "the player is told of a save that can't be read, and its text outlasts their next move" {
   damaged = `{"street":2,"visits":[[1,{"be`
-  (area, kept_as): (TabStorageArea, Str) =
-    each((:unsent, "both-towers.unread"), (:local, "both-towers"))
+  (area, suffix): (TabStorageArea, Str) = each((:unsent, ".unread"), (:local, ""))
   tab = open_tab("/")
   expect tab.count(css(".warning")) == 0
-  tab.store(area, "both-towers", damaged)
+  store_save(tab, damaged, area: area)
   tab.reload()
   expect tab.texts(css(".warning"))
     == ["Your saved game couldn't be read, so the page has opened without it."]
   play_days(tab, [none])
   expect tab.count(css(".warning")) == 0
-  expect tab.stored(area, kept_as) == some(damaged)
+  expect stored_save(tab, area: area, suffix: suffix) == some(damaged)
 }

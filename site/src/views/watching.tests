@@ -1,10 +1,11 @@
 // What's in the window while a round is acted out. These run in Chromium.
 import random
 import test_tabs { BoundingBox, BrowserTab, css, open_tab, role, wait }
-import ./playing { begin_day, deed, save_on }
+import ./playing { begin_day, deed, store_save }
 import ../rules/feud { Feud }
 import ../rules/places { all_avenues, all_streets }
 import ../rules/round { Incident }
+import ../rules/saves { save_of }
 import ../rules/sides { Side }
 
 with test_tabs
@@ -55,7 +56,7 @@ test "both figures, the commentary and Skip ahead are in the window until the ro
     each((weathervane, none), (weathervane, deed(:pipe, :east)), (`{}`, none))
   tab = open_tab("/")
   tab.resize(width, height)
-  tab.store(:unsent, "both-towers", save)
+  store_save(tab, save)
   begin_day(tab, move)
   expect watch_round(tab, width, height) == 3
 
@@ -71,7 +72,7 @@ test "a move that's made by a key is in view, wherever the page has been scrolle
   (width, height) = each((360, 640), (844, 390), (1180, 390))
   tab = open_tab("/")
   tab.resize(width, height)
-  tab.store(:unsent, "both-towers", weathervane)
+  store_save(tab, weathervane)
   tab.focus("Just sweep the yard today")
   tab.scroll_by("Just sweep the yard today", 0.0, each(-5000.0, 5000.0))
   tab.press("enter")
@@ -109,7 +110,7 @@ test "on every street and avenue, a drawn move's round is in view in a drawn win
     move = if feud.refusal(card) is none { card } else { none }
 
     tab.resize(width, height)
-    tab.store(:unsent, "both-towers", save_on(place))
+    store_save(tab, save_of(place))
     begin_day(tab, move)
     expect watch_round(tab, width, height) >= 3
   }

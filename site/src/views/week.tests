@@ -2,13 +2,13 @@
 // expect. This checks that each figure gets to the right place at the right time.
 import random
 import test_tabs { BrowserTab, css, open_tab, wait }
-import ./playing { begin_day }
-import ../rules/avenues { Avenue }
-import ../rules/city { street_at }
+import ./playing { begin_day, store_save }
 import ../rules/feud { Feud }
-import ../rules/round { Incident, Owed, Round }
-import ../rules/sides { Side }
+import ../rules/places { Place, all_avenues, all_streets }
 import ../rules/puzzle { Puzzle }
+import ../rules/round { Incident, Owed, Round }
+import ../rules/saves { save_of }
+import ../rules/sides { Side }
 import ../stories { story }
 
 with test_tabs
@@ -19,21 +19,23 @@ const days: List<Text> = [
 
 const dates: List<Text> = ["1967", "1979", "1994", "2011", "2026"] + days
 
-// A week takes two seconds, which is too slow for generated inputs. Seeds over 100 are avenues.
+const sample: List<Place> = [
+  :street(1), :street(2), :street(3), :street(4), :street(5), :street(6), :street(7), :street(42),
+  :street(100), :avenue(:conjurer), :avenue(:weathervane), :avenue(:kite), :avenue(:rainbow),
+]
+
+// A week takes two seconds, which is too slow for generated inputs.
 test "the page keeps step with the rules through a week of random moves" {
   set_time_limit(120s)
-  seed = each(1, 2, 3, 4, 5, 6, 7, 42, 100, 101, 105, 108, 112)
-  var rng = random.new(seed)
-  avenue = Avenue.all.get(seed - 101)
-  (puzzle, save) = if avenue is some(chosen) {
-    (chosen.puzzle(), "\{\"avenue\":\"{chosen.name}\"}")
-  } else {
-    (street_at(seed), "\{\"street\":{seed}}")
-  }
+  place = sample[each(0..sample.size)]
 
+  // Each place has its own moves, which are the same on every run.
+  position = (all_streets() + all_avenues()).find(place) else panic("that's every place")
+  var rng = random.new(position + 1)
+  puzzle = place.puzzle()
   var feud = Feud(puzzle.setup)
   tab = open_tab("/")
-  tab.store(:unsent, "both-towers", save)
+  store_save(tab, save_of(place))
   expect tab.texts(css(".desk footer p"))
     == ["Peace can be made here in {puzzle.fewest_days} days."]
 
