@@ -1,6 +1,7 @@
-// What the page makes of a save that's damaged.
+// What's saved and what comes back: from a sound save, from a damaged one, and from one that has a
+// peace without its record.
 import json
-import test_tabs { BrowserTab, TabStorageArea, css, open_tab }
+import test_tabs { BrowserTab, TabStorageArea, css, open_blank_tab, open_tab }
 import ./rules/feud { Feud }
 import ./rules/places { Place }
 import ./rules/progress { Progress }
@@ -8,11 +9,81 @@ import ./rules/round { Incident }
 import ./rules/saves { save_of, visit_of }
 import ./rules/solver { quickest_peace }
 import ./views/playing {
-  deed, go_to, in_streets, open_save, play_days, remove_unread_copy, store_save, stored_save,
-  two_day_peace, way_to,
+  deed, go_to, in_streets, open_place, open_save, play_days, remove_unread_copy, spend_day,
+  store_save, stored_save, two_day_peace, way_to,
 }
 
 with test_tabs
+
+test "the street, the notes and the day all survive a reload in the middle of a round" {
+  tab = open_place("Mangle Row")
+  tab.click("Quince: food is worth 5")
+  tab.click("The warm fridge")
+  tab.click("Stage it at Damson")
+  tab.reload()
+  expect tab.is_visible("Yesterday: The warm fridge, at Damson. Quince gets the blame.")
+  expect tab.texts(css(".total")) == ["is owed 30", "is owed 1"]
+  expect tab.attribute("Quince: food is worth 5", "aria-pressed") == "true"
+}
+
+test "a week can be played when nothing can be saved, and is saved once there's room" {
+  tab = open_tab("/")
+  tab.set_storage_full(true)
+  play_days(tab, two_day_peace)
+  expect tab.has_text(css("body"), "Your changes couldn't be saved on this device.")
+  tab.set_storage_full(false)
+  tab.click("On to the next street")
+  tab.reload()
+  expect in_streets(tab, ".record")[0] == "★ Peace in 2 days"
+}
+
+test "a saved game is only followed as far as it keeps the rules" {
+  tab = open_save(`{"visits":[[1,{"deeds":[null,{"act":"goat","loser":"west"},null]}]]}`)
+  expect tab.is_visible("Tuesday morning") and tab.count(css(".warning")) == 0
+  spend_day(tab, "Just sweep the yard today")
+  expect tab.is_visible("Wednesday morning")
+}
+
+test "a saved week is followed only as far as it keeps to the almanac, and that isn't damage" {
+  visit = visit_of(deeds: `[null,null,null,{"act":"soup","loser":"east"}]`)
+  tab = open_save(save_of(:avenue(:weathervane), [(:avenue(:weathervane), visit)]))
+  expect tab.texts(css(".desk h2, .total")) == ["Thursday morning", "is owed 27", "is owed 21"]
+  expect tab.count(css(".warning")) == 0
+}
+
+test "undo takes back the last day that was played, and not one that was refused" {
+  tab = open_tab("/")
+  store_save(tab, `{"visits":[[1,{"deeds":[null,{"act":"goat","loser":"west"}]}]]}`)
+  tab.click("Undo")
+  expect tab.texts(css(".total")) == ["is owed 12", "is owed 9"]
+}
+
+test "a game that was saved on a numbered street comes back as the same puzzle" {
+  visit = visit_of(
+    deeds: `[{"act":"ironing","loser":"west"}]`,
+    penciled: `{"west":{"laundry":1},"east":{}}`,
+  )
+  tab = open_save(save_of(:street(100), [(:street(100), visit)]))
+  expect tab.is_visible("100th Street") and tab.is_visible("Tuesday morning")
+  expect tab.is_visible("Yesterday: Ironed shirts, sent from Thistle to Saffron.")
+
+  // They began owed 18 and 12, and laundry is worth 1 and 2 to them.
+  expect tab.texts(css(".report [aria-label='At dusk']")) == ["is owed 22", "is owed 4"]
+  expect tab.attribute("Thistle: laundry is worth 1", "aria-pressed") == "true"
+}
+
+test "a game that an earlier version saved is carried on, and its save is left as it was" {
+  old_save: Text = `{"street":2,"visits":[[1,{"best":2}],[2,{"deeds":[null],"penciled":{"west":{"food":1},"east":{}}}]]}`
+  tab = open_blank_tab()
+  store_save(tab, old_save, area: :local)
+  tab.visit("/")
+  play_days(tab, [none])
+  tab.reload()
+  expect tab.texts(css(".street, .desk h2")) == ["Mangle Row", "Wednesday morning"]
+  expect tab.attribute("Damson: food is worth 1", "aria-pressed") == "true"
+  expect in_streets(tab, ".record")[0] == "★ Peace in 2 days"
+  expect stored_save(tab, area: :local) == some(old_save)
+}
 
 const salvaged: Text = "Part of your saved game couldn't be read. The rest has been kept."
 const unreadable: Text = "Your saved game couldn't be read, so the page has opened without it."
@@ -76,10 +147,33 @@ test "a record that its street doesn't allow is dropped, and can then be earned"
   expect in_streets(tab, ".record")[0] == "★ Peace in 2 days"
 }
 
-test "a save of which nothing can be read opens a new game, and says so" {
-  tab = open_save(each("not JSON", "", "[]", `{"street":101}`, `{"visits":[[101,{"best":3}]]}`))
-  expect tab.texts(css(".street, .warning")) == ["Peg Lane", unreadable]
+const unreadable_saves: List<Text> = [
+  "not JSON",
+  "",
+  "[]",
+  `{"street":0}`,
+  `{"street":101}`,
+  `{"visits":[[101,{"best":3}]]}`,
+  `{"visits":[[2,{"penciled":{"west":{"food":6},"east":{}}}]]}`,
+  `{"street":2,"visits":[[1,{"be`,
+]
+
+test "a save of which nothing can be read opens a new game, says so, and outlasts the next move" {
+  set_time_limit(120s)
+  save = unreadable_saves[each(0..unreadable_saves.size)]
+  area: TabStorageArea = each(:unsent, :local)
+
+  // An earlier version's save is only read until there's another.
+  tab = if area == :unsent { open_place("Mangle Row") } else { open_tab("/") }
+  expect tab.count(css(".warning")) == 0
+  store_save(tab, save, area: area)
+  tab.reload()
+  expect tab.texts(css(".street, .warning, .total"))
+    == ["Peg Lane", unreadable, "is owed 12", "is owed 9"]
   expect in_streets(tab, ".tally") == ["0 of 100 streets at peace, 0 with a star."]
+
+  play_days(tab, [none])
+  expect tab.count(css(".warning")) == 0 and kept_text(tab, area) == some(save)
 }
 
 test "a note, an Undo or a change of street saves what was salvaged, as a day does" {
@@ -169,13 +263,6 @@ test "an avenue's week, notes and record are salvaged one by one, as a street's 
     `{"avenue":"weathervane","visits":[[1,{"best":2}]],"avenue_visits":[["weathervane",{"deeds":[null,null],"best":6}]]}`
   )
   expect stored_save(tab, suffix: ".unread") == some(save)
-}
-
-test "a saved week is followed only as far as it keeps to the almanac, and that isn't damage" {
-  visit = visit_of(deeds: `[null,null,null,{"act":"soup","loser":"east"}]`)
-  tab = open_save(save_of(:avenue(:weathervane), [(:avenue(:weathervane), visit)]))
-  expect tab.texts(css(".desk h2, .total")) == ["Thursday morning", "is owed 27", "is owed 21"]
-  expect tab.count(css(".warning")) == 0
 }
 
 test "a misspelled list of visits warns, and its text outlasts the next move" {

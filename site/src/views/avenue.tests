@@ -1,8 +1,6 @@
 // What the page says of an avenue's rules, on Weathervane Avenue.
 import test_tabs { BrowserTab, css, open_tab, wait }
-import ./playing {
-  begin_day, deed, go_to, open_place, open_sleeves, pencil, play_days, store_save, way_to,
-}
+import ./playing { begin_day, crossed_out, deed, open_place, pencil, play_days, way_to }
 
 with test_tabs
 
@@ -10,12 +8,6 @@ fn open_avenue() -> BrowserTab { open_place("Weathervane Avenue") }
 
 // These are the west's dusk, revenge and dawn, and then the east's.
 fn report(tab: BrowserTab) -> Text { tab.texts(css(".report dd")).join(", ") }
-
-fn crossed_out(tab: BrowserTab) -> List<Text> {
-  open_sleeves(tab)
-  expect tab.count(css(".effect")) == 10
-  tab.texts(css(".dossier s"))
-}
 
 test "the fifth avenue opens with nothing known or spent, and the cat knows the way" {
   tab = open_avenue()
@@ -180,54 +172,6 @@ test "nothing is crossed out on a street" {
   expect crossed_out(tab).is_empty()
 }
 
-test "another tab follows to an avenue, and a move in one that's behind only brings it up to date" {
-  (tab, other) = (open_tab("/"), open_tab("/"))
-  go_to(other, "Weathervane Avenue")
-  play_days(other, [none])
-  expect crossed_out(tab) == ["A box of mice", "Fireworks"]
-
-  newer = `{"avenue_visits":[["weathervane",{"deeds":[null,null,null],"best":6}]]}`
-  store_save(tab, newer, is_heard: false)
-  tab.click("Just sweep the yard today")
-  expect tab.texts(css(".street, .desk h2")) == ["Weathervane Avenue", "Thursday morning"]
-  tab.click("Streets")
-  expect tab.is_visible("1 of 12 avenues at peace, 0 with a star.")
-}
-
-test "all seven days of the almanac can be read, from Monday until the week is over" {
-  tab = open_avenue()
-  for _ in 0..7 {
-    expect_almanac(tab)
-    begin_day(tab, none)
-    expect_almanac(tab)
-    wait(6s)
-  }
-
-  expect_almanac(tab)
-}
-
-fn expect_almanac(tab: BrowserTab) {
-  expect tab.texts(css("[aria-label='The almanac'] li span:not(.outlook)")).join(", ")
-    == "Mon, Fair, Tue, Fair, Larkspur out, Wed, Fair, Hollyhock out, Thu, Rain, Fri, Wind from Larkspur, Sat, Rain, Sun, Fair"
-}
-
-test "the first avenue's almanac is blank, and a street has none" {
-  tab = open_tab("/")
-  expect tab.count(css("[aria-label='The almanac'], .outlook")) == 0
-  go_to(tab, "Conjurer Avenue")
-  expect tab.texts(css("[aria-label='The almanac'] .outlook")) == List.filled(7, Text("Fair"))
-}
-
-test "the fullest almanac fits a phone, and a wide window" {
-  tab = open_place("Rainbow Avenue")
-  tab.resize(each(320, 680, 1180), 640)
-  expect not tab.overflows_horizontally(css("html"))
-  expect not tab.overflows_horizontally(css("#picture"))
-  for day in 1..=7 {
-    expect not tab.overflows_horizontally(css(".almanac li:nth-child({day})"))
-  }
-}
-
 fn in_picture(tab: BrowserTab) -> List<Text> {
   parts: List<Text> = [
     ".rainfall",
@@ -270,19 +214,6 @@ test "it doesn't rain on the supper, though the almanac has rain for the next da
   expect tab.count(css(".supper")) == 1 and in_picture(tab).is_empty()
 }
 
-test "the handbook explains the avenues' rules" {
-  tab = open_tab("/")
-  tab.click("Rules")
-  for rule in [
-    "It picks the nearest of those it has left",
-    "In rain, no favor can be sent.",
-    "In wind, favors go only with the wind",
-    "A tower that's out takes no revenge that night",
-  ] {
-    expect tab.has_text(css("dialog"), rule)
-  }
-}
-
 test "each of the first four avenues opens with a word on what's new there" {
   (name, advice) = each(
     ("Conjurer Avenue", "no trick works twice"),
@@ -291,28 +222,4 @@ test "each of the first four avenues opens with a word on what's new there" {
     ("Playhouse Avenue", "A tower that's out for the night takes no revenge"),
   )
   expect open_place(name).has_text(css(".tale"), advice)
-}
-
-// An arrow is drawn as its head and then its shaft, in a square that's 24 wide.
-table Arrow | outline: Str {
-  left      | "M6 8L2 12L6 16M2 12H22"
-  right     | "M18 8L22 12L18 16M2 12H22"
-}
-
-test "the arrow beside a wind points to the tower that it blows toward" {
-  (name, day, outlook, arrow): (Str, Int, Text, Arrow) = each(
-    ("Weathervane Avenue", 5, "Wind from Larkspur", :left),
-    ("Windmill Avenue", 1, "Wind from Teasel", :right),
-  )
-  tab = open_place(name)
-  entry = ".almanac li:nth-child({day}) .outlook"
-  expect tab.texts(css(entry)) == [outlook]
-  expect tab.attribute(css("{entry} path"), "d") == some(Text(arrow.outline))
-}
-
-test "the days that have been played are crossed out, and no other" {
-  tab = open_avenue()
-  expect tab.count(css(".week .spent")) == 0
-  play_days(tab, [deed(:pipe, :east), deed(:soup, :west)])
-  expect tab.texts(css(".week .spent .day")) == ["Mon", "Tue"]
 }

@@ -1,5 +1,5 @@
-import test_tabs { BrowserTab, css, open_tab, wait }
-import ./playing { go_to, open_place, play_days, spend_day, sunday_peace }
+import test_tabs { BrowserTab, css, open_tab }
+import ./playing { open_place, play_days, spend_day, sunday_peace }
 
 with test_tabs
 
@@ -72,22 +72,4 @@ test "the cat gives away one note at a time, until both towers' are right" {
   tab.click("Ask the cat")
   tab.click("Check my notes")
   expect tab.texts(css(".secret")) == ["Your notes are right."]
-}
-
-test "the cat takes back its advice when another tab goes to a different street" {
-  (tab, other) = (open_tab("/"), open_tab("/"))
-  tab.click("Ask the cat")
-  tab.click("Check my notes")
-  expect tab.texts(css(".secret")) == ["Your notes are right."]
-  go_to(other, "Starch Street")
-  wait(200ms)
-  expect tab.texts(css(".street, .hint h2, .secret")) == ["Starch Street", "Peace is 3 days away."]
-}
-
-test "the handbook opens, and Escape closes it" {
-  tab = open_tab("/")
-  tab.click("Rules")
-  expect tab.is_visible("The caretaker's handbook")
-  tab.press("escape")
-  expect not tab.is_visible("The caretaker's handbook")
 }

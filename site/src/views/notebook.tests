@@ -1,5 +1,5 @@
-import test_tabs { BrowserTab, css, open_tab }
-import ./playing { go_to, open_place, open_sleeve, spend_day }
+import test_tabs { css, open_tab }
+import ./playing { go_to, open_place, open_with_wrong_notes, spend_day, wrong_guesses }
 
 with test_tabs
 
@@ -25,54 +25,6 @@ test "a chronicle marks the entries that a guess fits, and those that it doesn't
   // A second press rubs a guess out.
   tab.click("Damson: food is worth 1")
   expect tab.texts(css("#tower-west .fit")) == ["3 of 6 entries fit"]
-}
-
-test "a tower's revenges are listed from the mildest, with what each side makes of them" {
-  tab = open_tab("/")
-  open_sleeve(tab, :west)
-  expect tab.texts(css(".effect")) == [
-    "Settles 6, but Juniper counts 8",
-    "Settles 7, but Juniper counts 15",
-    "Settles 9, but Juniper counts 17",
-    "Settles 11, but Juniper counts 28",
-    "Settles 16, but Juniper counts 19",
-  ]
-}
-
-test "the handbook and a tower's sleeve give both rules for ties, and don't promise the milder" {
-  tab = open_place("13th Street")
-  expect tab.attribute(css(".yard"), "aria-label")
-    == "Quince says it is owed 9. Damson says it is owed 35."
-
-  // To Damson, Salted sugar is worth 2 as well, and Quince would have counted it as 4 and not 10.
-  expect tab.texts(css("#tower-east .entry h3"))[0] == "2026 The mustache"
-  expect tab.texts(css(".entry:first-child .points")) == ["+10", "−2"]
-
-  (button, place) = each(
-    (Text("Rules"), css("dialog")),
-    (css("#tower-east [role=tab]", text: "Up their sleeve"), css(".how")),
-  )
-  tab.click(button)
-  expect tab.has_text(place, "Of two that are equally near, it takes the one that it values less.")
-  expect tab.has_text(
-    place,
-    "Of two that it values the same, it always takes the same one, and the forecast shows which.",
-  )
-  expect not tab.has_text(place, "milder")
-}
-
-// In truth, food and laundry are worth 1 each to Damson, and 3 each to Quince.
-const wrong_guesses: List<Text> = [
-  "Damson: food is worth 2",
-  "Damson: laundry is worth 4",
-  "Quince: food is worth 5",
-  "Quince: laundry is worth 1",
-]
-
-fn open_with_wrong_notes() -> BrowserTab {
-  tab = open_place("Mangle Row")
-  for guess in wrong_guesses { tab.click(guess) }
-  tab
 }
 
 test "a forecast follows wrong notes, and the day follows the truth" {
@@ -103,42 +55,12 @@ test "sweeping has no forecast while any one note is blank, and still takes one 
   expect tab.is_visible("Tuesday morning") and tab.count(css(".sweep .outcome")) == 0
 }
 
-test "the cards and the revenges are priced by the notes, however wrong" {
+test "the cards are priced by the notes, however wrong" {
   tab = open_with_wrong_notes()
   expect tab.texts(css(".worth.side-west"))
     == ["Damson: 14", "Damson: 20", "Damson: 6", "Damson: 9", "Damson: 15"]
   expect tab.texts(css(".worth.side-east"))
     == ["Quince: 13", "Quince: 4", "Quince: 15", "Quince: 17", "Quince: 3"]
-
-  open_sleeve(tab, :west)
-  expect tab.texts(css(".effect")) == [
-    "Settles 4, but Quince counts 10",
-    "Settles 12, but Quince counts 21",
-    "Settles 14, but Quince counts 8",
-    "Settles 16, but Quince counts 29",
-    "Settles 21, but Quince counts 5",
-  ]
-}
-
-test "a revenge has no price while a note that it needs is blank" {
-  tab = open_place("Mangle Row")
-  open_sleeve(tab, :east)
-  expect tab.texts(css(".effect")) == [
-    "Settles ?, but Damson counts ?",
-    "Settles ?, but Damson counts ?",
-    "Settles 2, but Damson counts 10",
-    "Settles 6, but Damson counts 23",
-    "Settles 7, but Damson counts 14",
-  ]
-}
-
-test "with blank notes, the order of the revenges doesn't say which is milder" {
-  tab = open_place("Starch Street")
-  open_sleeve(tab, :west)
-
-  // This is their order among the acts. To Bluebell they're worth 2, 13, 6, 23 and 11.
-  expect tab.texts(css("#tower-west li h3"))
-    == ["Salted sugar", "Midnight tuba", "The stolen pie", "Fireworks", "A box of mice"]
 }
 
 test "notes outlast undoing, starting over and a visit to another street" {

@@ -100,3 +100,24 @@ pub const sunday_peace: List<Incident?> = [
   deed(:rosette, :east), none, none, deed(:cocoa, :west), deed(:quilt, :west), none,
   deed(:ironing, :west),
 ]
+
+// The spent revenges, west and then east.
+pub fn crossed_out(tab: BrowserTab) -> List<Text> {
+  open_sleeves(tab)
+  expect tab.count(css(".effect")) == 10
+  tab.texts(css(".dossier s"))
+}
+
+// In truth, food and laundry are worth 1 each to Damson, and 3 each to Quince.
+pub const wrong_guesses: List<Text> = [
+  "Damson: food is worth 2",
+  "Damson: laundry is worth 4",
+  "Quince: food is worth 5",
+  "Quince: laundry is worth 1",
+]
+
+pub fn open_with_wrong_notes() -> BrowserTab {
+  tab = open_place("Mangle Row")
+  for guess in wrong_guesses { tab.click(guess) }
+  tab
+}

@@ -1,9 +1,78 @@
-// The line that says at what amounts a tower picks each revenge.
+// A tower's revenges, their prices, and the line that says at what amounts it picks each one.
 import test_tabs { BrowserTab, css, open_tab, wait }
-import ./playing { begin_day, go_to, open_place, open_sleeve, open_sleeves, pencil, play_days }
+import ./playing {
+  begin_day, go_to, open_place, open_sleeve, open_sleeves, open_with_wrong_notes, pencil, play_days,
+}
 import ../rules/sides { Side }
 
 with test_tabs
+
+test "a tower's revenges are listed from the mildest, with what each side makes of them" {
+  tab = open_tab("/")
+  open_sleeve(tab, :west)
+  expect tab.texts(css(".effect")) == [
+    "Settles 6, but Juniper counts 8",
+    "Settles 7, but Juniper counts 15",
+    "Settles 9, but Juniper counts 17",
+    "Settles 11, but Juniper counts 28",
+    "Settles 16, but Juniper counts 19",
+  ]
+}
+
+test "the revenges are priced by the notes, however wrong" {
+  tab = open_with_wrong_notes()
+  open_sleeve(tab, :west)
+  expect tab.texts(css(".effect")) == [
+    "Settles 4, but Quince counts 10",
+    "Settles 12, but Quince counts 21",
+    "Settles 14, but Quince counts 8",
+    "Settles 16, but Quince counts 29",
+    "Settles 21, but Quince counts 5",
+  ]
+}
+
+test "a revenge has no price while a note that it needs is blank" {
+  tab = open_place("Mangle Row")
+  open_sleeve(tab, :east)
+  expect tab.texts(css(".effect")) == [
+    "Settles ?, but Damson counts ?",
+    "Settles ?, but Damson counts ?",
+    "Settles 2, but Damson counts 10",
+    "Settles 6, but Damson counts 23",
+    "Settles 7, but Damson counts 14",
+  ]
+}
+
+test "with blank notes, the order of the revenges doesn't say which is milder" {
+  tab = open_place("Starch Street")
+  open_sleeve(tab, :west)
+
+  // This is their order among the acts. To Bluebell they're worth 2, 13, 6, 23 and 11.
+  expect tab.texts(css("#tower-west li h3"))
+    == ["Salted sugar", "Midnight tuba", "The stolen pie", "Fireworks", "A box of mice"]
+}
+
+test "the handbook and a tower's sleeve give both rules for ties, and don't promise the milder" {
+  tab = open_place("13th Street")
+  expect tab.attribute(css(".yard"), "aria-label")
+    == "Quince says it is owed 9. Damson says it is owed 35."
+
+  // To Damson, Salted sugar is worth 2 as well, and Quince would have counted it as 4 and not 10.
+  expect tab.texts(css("#tower-east .entry h3"))[0] == "2026 The mustache"
+  expect tab.texts(css(".entry:first-child .points")) == ["+10", "−2"]
+
+  (button, place) = each(
+    (Text("Rules"), css("dialog")),
+    (css("#tower-east [role=tab]", text: "Up their sleeve"), css(".how")),
+  )
+  tab.click(button)
+  expect tab.has_text(place, "Of two that are equally near, it takes the one that it values less.")
+  expect tab.has_text(
+    place,
+    "Of two that it values the same, it always takes the same one, and the forecast shows which.",
+  )
+  expect not tab.has_text(place, "milder")
+}
 
 // Each revenge's title and line, in the list's order. A bare range stands for "Picked when owed".
 fn lines(tab: BrowserTab, side: Side) -> List<Text> {
@@ -200,14 +269,6 @@ test "a sleeve stays open on the way to an avenue, where it tells of spending, u
   tab.reload()
   expect tab.texts(open_leaves) == ["Their chronicle", "Their chronicle"]
   expect tab.count(css(".chronicle")) == 2
-}
-
-test "the handbook explains the lines" {
-  tab = open_tab("/")
-  tab.click("Rules")
-  for words in ["Picked when owed 4 to 6", "Passed over for", "These lines come from your notes"] {
-    expect tab.has_text(css("dialog"), words)
-  }
 }
 
 test "the longest lines fit a phone, and the narrowest column of a wide window" {

@@ -1,57 +1,37 @@
-import test_tabs { BrowserTab, TabStorageArea, css, open_blank_tab, open_tab, wait }
-import ./playing {
-  deed, go_to, in_streets, open_place, open_save, play_days, spend_day, store_save, stored_save,
-  sunday_peace, three_day_peace, two_day_peace,
-}
+// What Streets shows, and where its postcards, tiles and numbers lead.
+import test_tabs { css, open_tab }
+import ./playing { go_to, open_save, store_save }
+import ../rules/city { StreetNumber, street_at }
+import ../rules/places { Place }
 import ../rules/saves { save_of, visit_of }
 
 with test_tabs
 
-test "the street, the notes and the day all survive a reload in the middle of a round" {
-  tab = open_place("Mangle Row")
-  tab.click("Quince: food is worth 5")
-  tab.click("The warm fridge")
-  tab.click("Stage it at Damson")
-  tab.reload()
-  expect tab.is_visible("Yesterday: The warm fridge, at Damson. Quince gets the blame.")
-  expect tab.texts(css(".total")) == ["is owed 30", "is owed 1"]
-  expect tab.attribute("Quince: food is worth 5", "aria-pressed") == "true"
-}
+fn tile(number: Int) -> Text { css(".tile:nth-child({number - 6})") }
 
-test "a street's record outlasts starting over" {
+test "in a new game every street is still feuding, and a tile goes to its street" {
   tab = open_tab("/")
-  tab.click("A prize rosette")
-  spend_day(tab, "Send from Juniper to Marigold")
-  tab.click("Patchwork quilt")
-  spend_day(tab, "Send from Marigold to Juniper")
-  tab.click("Start over")
   tab.click("Streets")
-  expect tab.texts(css(".record"))[..2] == ["★ Peace in 2 days", "Still feuding"]
+  expect tab.texts(css(".streets .record")) == List.filled(6, Text("Still feuding"))
+  expect tab.texts(css(".tile")) == List.filled_by(94, i => "{i + 7}")
+  expect tab.count(css(".tile.feuding")) == 94
+  expect tab.texts(css(".tally")) == ["0 of 100 streets at peace, 0 with a star."]
+
+  tab.click("42nd Street: Still feuding")
+  expect tab.count(css("dialog")) == 0 and tab.is_visible("42nd Street")
+  expect tab.attribute(css(".yard"), "aria-label")
+    == "Juniper says it is owed 16. Marigold says it is owed 13."
 }
 
-test "a week that's unfinished or lost sets no record" {
+test "a street can be reached by its number, if there is one" {
   tab = open_tab("/")
-  play_days(tab, [none, none])
-  expect in_streets(tab, ".record")[0] == "Still feuding"
-  play_days(tab, [none, none, none, none, none])
-  expect tab.is_visible("The week is over, and the feud isn't.")
-  expect in_streets(tab, ".record")[0] == "Still feuding"
-}
-
-test "the record is the quickest peace so far, and only the quickest possible earns a star" {
-  set_time_limit(120s)
-  tab = open_tab("/")
-  for (week, record) in [
-    (sunday_peace, "Peace in 7 days. Try for 2."),
-    (three_day_peace, "Peace in 3 days. Try for 2."),
-    (sunday_peace, "Peace in 3 days. Try for 2."),
-    (two_day_peace, "★ Peace in 2 days"),
-    (three_day_peace, "★ Peace in 2 days"),
-  ] {
-    play_days(tab, week)
-    expect in_streets(tab, ".record")[0] == record
-    tab.click("Start over")
-  }
+  tab.click("Streets")
+  tab.type("Street number", "8")
+  tab.type("Street number", each("", "0", "101", "ten"))
+  expect tab.is_disabled("Go")
+  tab.type("Street number", "42")
+  tab.click("Go")
+  expect tab.is_visible("42nd Street") and tab.count(css(".deed")) == 8
 }
 
 test "each postcard has its own street's grudges, record and target" {
@@ -69,149 +49,109 @@ test "each postcard has its own street's grudges, record and target" {
   expect tab.texts(css(".postcard .sum"))[..4] == ["12", "9", "14", "14"]
 }
 
-test "a round stops playing if another tab undoes it" {
-  (first, second) = (open_tab("/"), open_tab("/"))
-  first.click("Just sweep the yard today")
-  wait(200ms)
-  second.click("Undo")
-  wait(200ms)
-  expect first.texts(css(".sum")) == ["12", "9"] and first.count(css(".night")) == 0
-}
+type Slack = Int where 0 <= it <= 5
 
-// Another tab has just made peace on Mangle Row and penciled a note, and this one hasn't heard.
-fn open_stale_tab() -> BrowserTab {
-  other = open_tab("/", browser: "other")
-  go_to(other, "Mangle Row")
-  other.click("Damson: food is worth 1")
-  play_days(other, [deed(:rosette, :east), deed(:fridge, :west), deed(:sign, :east)])
+// Each street that's given was settled in so many days more than it needs, or else on Sunday.
+fn expect_shown(current: StreetNumber, wins: [(StreetNumber, Slack)]) {
+  var saved = List<(Place, Text)>(), stars = 0
+  var wordings = List.filled(100, Text("Still feuding"))
+  var faces = List.filled(100, Text(""))
+  for number, slack in Map.of(wins, win => win) {
+    fewest = street_at(number).fewest_days
+    days = min(fewest + slack, 7)
+    saved.push((:street(number), visit_of(best: "{days}")))
+    if slack == 0 {
+      stars += 1
+      wordings[number - 1] = "★ Peace in {days} days"
+      faces[number - 1] = "★ {days} days"
+    } else {
+      wordings[number - 1] = "Peace in {days} days. Try for {fewest}."
+      faces[number - 1] = "{days} days"
+    }
+  }
 
-  tab = open_place("Mangle Row")
-  store_save(tab, stored_save(other), is_heard: false)
-  tab
-}
-
-test "a tab that's behind never erases another's record or notes" {
-  tab = open_stale_tab()
-  tab.click(each("Just sweep the yard today", "Quince: food is worth 5"))
-  tab.reload()
-  expect tab.attribute("Damson: food is worth 1", "aria-pressed") == "true"
+  tab = open_save(save_of(:street(current), saved))
+  expect tab.count(css(".warning")) == 0
   tab.click("Streets")
-  expect tab.texts(css(".record"))[1] == "★ Peace in 3 days"
+  expect tab.texts(css(".streets .record")) == wordings[..6]
+  expect tab.texts(css(".tile b")) == List.filled_by(94, i => "{i + 7}")
+  expect tab.texts(css(".tile small")) == faces[6..].filter(face => face != "")
+  for (number, _) in wins.filter(win => win.0 > 6) {
+    expect tab.name_of(tile(number)) == "{street_at(number).name}: {wordings[number - 1]}"
+  }
+
+  expect tab.texts(css(".tally")) == ["{saved.size} of 100 streets at peace, {stars} with a star."]
+  expect tab.name_of(css("dialog [aria-current=true]")).starts_with(street_at(current).name)
 }
 
-test "a note that's penciled in a tab that's behind leaves the other's week alone" {
-  tab = open_stale_tab()
-  tab.click("Quince: food is worth 5")
-  tab.reload()
-  expect tab.attribute("Quince: food is worth 5", "aria-pressed") == "true"
-  expect tab.is_visible("Both accounts are closed.")
+test "Streets shows every record in a save, and no other" (
+  current: StreetNumber,
+  wins: List<(StreetNumber, Slack)>,
+) {
+  expect_shown(current, wins)
 }
 
-test "a move in a tab that's behind only brings it up to date, and it can then play on" {
-  (tab, other) = (open_tab("/"), open_tab("/", browser: "other"))
-  play_days(tab, [none])
-  play_days(other, sunday_peace[..4])
-  store_save(tab, stored_save(other), is_heard: false)
-
-  tab.click(each("Just sweep the yard today", "Undo", "Start over"))
-  expect tab.texts(css(".desk h2")) == ["Friday morning"]
-  expect stored_save(tab) == stored_save(other)
-  play_days(tab, sunday_peace[4..])
-  expect tab.is_visible("Both accounts are closed.")
+test "Streets shows a record for each of the 100 streets at once" {
+  set_time_limit(120s)
+  var wins = List<(StreetNumber, Slack)>()
+  for number in 1..=100 { wins.push((number, number % 3)) }
+  expect_shown(100, wins)
 }
 
-test "a tab that's behind stays on the street that the player is working on" {
-  tab = open_place("Mangle Row")
-  store_save(tab, `{"street":6}`, is_heard: false)
-  (button, heading) = each(
-    ("Just sweep the yard today", "Monday night"),
-    ("Quince: food is worth 5", "Damson and Quince have been getting even for sixty years."),
-  )
-  tab.click(button)
-  expect tab.texts(css(".street, .desk h2")) == ["Mangle Row", heading]
-}
-
-test "a week can be played when nothing can be saved, and is saved once there's room" {
+test "on a phone, the tiles fit, and are large enough to tap" {
   tab = open_tab("/")
-  tab.set_storage_full(true)
-  play_days(tab, two_day_peace)
-  expect tab.has_text(css("body"), "Your changes couldn't be saved on this device.")
-  tab.set_storage_full(false)
-  tab.click("On to the next street")
-  tab.reload()
-  expect in_streets(tab, ".record")[0] == "★ Peace in 2 days"
+  tab.resize(each(320, 390), 640)
+  store_save(tab, `{"street":100,"visits":[[100,{"best":5}]]}`)
+  tab.click("Streets")
+  expect not tab.overflows_horizontally(css("dialog")) and not tab.overflows_horizontally(tile(100))
+  expect tab.bounding_boxes(css(".tile")).all(box => box.width >= 44.0 and box.height >= 44.0)
+  tab.click(tile(99))
+  expect tab.is_visible("99th Street")
 }
 
-test "a saved game is only followed as far as it keeps the rules" {
-  tab = open_save(`{"visits":[[1,{"deeds":[null,{"act":"goat","loser":"west"},null]}]]}`)
-  expect tab.is_visible("Tuesday morning") and tab.count(css(".warning")) == 0
-  spend_day(tab, "Just sweep the yard today")
-  expect tab.is_visible("Wednesday morning")
-}
-
-test "undo takes back the last day that was played, and not one that was refused" {
+test "a screen reader hears each postcard's record" {
   tab = open_tab("/")
-  store_save(tab, `{"visits":[[1,{"deeds":[null,{"act":"goat","loser":"west"}]}]]}`)
-  tab.click("Undo")
-  expect tab.texts(css(".total")) == ["is owed 12", "is owed 9"]
+  store_save(tab, `{"visits":[[2,{"best":3}],[3,{"best":4}]]}`)
+  tab.click("Streets")
+  expect [1, 2, 3].map(number => tab.name_of(css(".streets > :nth-child({number})"))) == [
+    "Peg Lane: Still feuding",
+    "Mangle Row: ★ Peace in 3 days",
+    "Starch Street: Peace in 4 days. Try for 3.",
+  ]
 }
 
-test "a street can be reached by its number, if there is one" {
+test "on a phone, Close is beside the heading" {
+  tab = open_tab("/")
+  tab.resize(each(320, 390), 640)
+  tab.click("Streets")
+  (heading, close) = (tab.bounding_box(css("dialog h2")), tab.bounding_box("Close"))
+  expect close.x >= heading.x + heading.width and close.y < heading.y + heading.height
+}
+
+test "in a new game every avenue is open, and still feuding" {
   tab = open_tab("/")
   tab.click("Streets")
-  tab.type("Street number", "8")
-  tab.type("Street number", each("", "0", "101", "ten"))
-  expect tab.is_disabled("Go")
-  tab.type("Street number", "42")
-  tab.click("Go")
-  expect tab.is_visible("42nd Street") and tab.count(css(".deed")) == 8
+  expect tab.texts(css(".avenues .record")) == List.filled(12, Text("Still feuding"))
+  expect tab.is_visible("0 of 12 avenues at peace, 0 with a star.")
+  tab.click("Rainbow Avenue: Still feuding")
+  expect tab.texts(css(".street, .dossier h2")) == ["Rainbow Avenue", "Primrose", "Heather"]
 }
 
-test "a game that was saved on a numbered street comes back as the same puzzle" {
-  visit = visit_of(
-    deeds: `[{"act":"ironing","loser":"west"}]`,
-    penciled: `{"west":{"laundry":1},"east":{}}`,
-  )
-  tab = open_save(save_of(:street(100), [(:street(100), visit)]))
-  expect tab.is_visible("100th Street") and tab.is_visible("Tuesday morning")
-  expect tab.is_visible("Yesterday: Ironed shirts, sent from Thistle to Saffron.")
-
-  // They began owed 18 and 12, and laundry is worth 1 and 2 to them.
-  expect tab.texts(css(".report [aria-label='At dusk']")) == ["is owed 22", "is owed 4"]
-  expect tab.attribute("Thistle: laundry is worth 1", "aria-pressed") == "true"
-}
-
-test "a save that can't be read opens on the first street" {
-  tab = open_place("Mangle Row")
-  bad_note = `{"visits":[[2,{"penciled":{"west":{"food":6},"east":{}}}]]}`
-  store_save(tab, each("not JSON", `{"street":101}`, `{"street":0}`, bad_note))
-  tab.reload()
-  expect tab.is_visible("Peg Lane") and tab.texts(css(".total")) == ["is owed 12", "is owed 9"]
-}
-
-test "a game that an earlier version saved is carried on, and its save is left as it was" {
-  old_save: Text = `{"street":2,"visits":[[1,{"best":2}],[2,{"deeds":[null],"penciled":{"west":{"food":1},"east":{}}}]]}`
-  tab = open_blank_tab()
-  store_save(tab, old_save, area: :local)
-  tab.visit("/")
-  play_days(tab, [none])
-  tab.reload()
-  expect tab.texts(css(".street, .desk h2")) == ["Mangle Row", "Wednesday morning"]
-  expect tab.attribute("Damson: food is worth 1", "aria-pressed") == "true"
-  expect in_streets(tab, ".record")[0] == "★ Peace in 2 days"
-  expect stored_save(tab, area: :local) == some(old_save)
-}
-
-test "the player is told of a save that can't be read, and its text outlasts their next move" {
-  damaged = `{"street":2,"visits":[[1,{"be`
-  (area, suffix): (TabStorageArea, Str) = each((:unsent, ".unread"), (:local, ""))
+test "the avenues have their own records and their own line, apart from the streets'" {
   tab = open_tab("/")
-  expect tab.count(css(".warning")) == 0
-  store_save(tab, damaged, area: area)
-  tab.reload()
-  expect tab.texts(css(".warning"))
-    == ["Your saved game couldn't be read, so the page has opened without it."]
-  play_days(tab, [none])
-  expect tab.count(css(".warning")) == 0
-  expect stored_save(tab, area: area, suffix: suffix) == some(damaged)
+  store_save(
+    tab,
+    `{"visits":[[2,{"best":4}]],"avenue_visits":[["conjurer",{"best":3}],["weathervane",{"best":7}],["rainbow",{"best":7}]]}`,
+  )
+  go_to(tab, "Weathervane Avenue")
+  tab.click("Streets")
+  var records = List.filled(12, Text("Still feuding"))
+  records[0] = "★ Peace in 3 days"
+  records[4] = "Peace in 7 days. Try for 5."
+  records[11] = "★ Peace in 7 days"
+  expect tab.texts(css(".avenues .record")) == records
+  expect tab.is_visible("3 of 12 avenues at peace, 2 with a star.")
+  expect tab.is_visible("1 of 100 streets at peace, 0 with a star.")
+  expect tab.name_of(css("dialog [aria-current=true]"))
+    == "Weathervane Avenue: Peace in 7 days. Try for 5."
 }

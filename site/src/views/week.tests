@@ -1,142 +1,63 @@
-// Plays whole weeks, and reads the page back. The rules are proved, so they say what to
-// expect. This checks that each figure gets to the right place at the right time.
-import random
+// The strip of weekdays under the picture, which on an avenue is the almanac.
 import test_tabs { BrowserTab, css, open_tab, wait }
-import ./playing { begin_day, store_save }
-import ../rules/feud { Feud }
-import ../rules/places { Place, all_avenues, all_streets }
-import ../rules/puzzle { Puzzle }
-import ../rules/round { Incident, Owed, Round }
-import ../rules/saves { save_of }
-import ../rules/sides { Side }
-import ../stories { story }
+import ./playing { begin_day, deed, go_to, open_place, play_days }
 
 with test_tabs
 
-const days: List<Text> = [
-  "Monday", "Tuesday", "Wednesday", "Thursday", "Friday", "Saturday", "Sunday",
-]
+test "the days that have been played are crossed out, and no other" {
+  tab = open_place("Weathervane Avenue")
+  expect tab.count(css(".week .spent")) == 0
+  play_days(tab, [deed(:pipe, :east), deed(:soup, :west)])
+  expect tab.texts(css(".week .spent .day")) == ["Mon", "Tue"]
+}
 
-const dates: List<Text> = ["1967", "1979", "1994", "2011", "2026"] + days
+test "all seven days of the almanac can be read, from Monday until the week is over" {
+  tab = open_place("Weathervane Avenue")
+  for _ in 0..7 {
+    expect_almanac(tab)
+    begin_day(tab, none)
+    expect_almanac(tab)
+    wait(6s)
+  }
 
-const sample: List<Place> = [
-  :street(1), :street(2), :street(3), :street(4), :street(5), :street(6), :street(7), :street(42),
-  :street(100), :avenue(:conjurer), :avenue(:weathervane), :avenue(:kite), :avenue(:rainbow),
-]
+  expect_almanac(tab)
+}
 
-// A week takes two seconds, which is too slow for generated inputs.
-test "the page keeps step with the rules through a week of random moves" {
-  set_time_limit(120s)
-  place = sample[each(0..sample.size)]
+fn expect_almanac(tab: BrowserTab) {
+  expect tab.texts(css("[aria-label='The almanac'] li span:not(.outlook)")).join(", ")
+    == "Mon, Fair, Tue, Fair, Larkspur out, Wed, Fair, Hollyhock out, Thu, Rain, Fri, Wind from Larkspur, Sat, Rain, Sun, Fair"
+}
 
-  // Each place has its own moves, which are the same on every run.
-  position = (all_streets() + all_avenues()).find(place) else panic("that's every place")
-  var rng = random.new(position + 1)
-  puzzle = place.puzzle()
-  var feud = Feud(puzzle.setup)
+test "the first avenue's almanac is blank, and a street has none" {
   tab = open_tab("/")
-  store_save(tab, save_of(place))
-  expect tab.texts(css(".desk footer p"))
-    == ["Peace can be made here in {puzzle.fewest_days} days."]
-
-  for day in days {
-    if feud.is_over() { break }
-    expect day == "Monday" or tab.texts(css(".desk h2")) == ["{day} morning"]
-    expect tab.texts(css(".week [aria-current=true] .day")) == ["{day.first_bytes(3)}"]
-    expect tab.texts(css(".deed > b")) == feud.hand.map(act => "{story(act).title}")
-
-    deeds = allowed_deeds(feud)
-    deed = deeds[rng.below(deeds.size)]
-    begin_day(tab, deed)
-    feud.play(deed)
-    expect tab.texts(css(".week [aria-current=true] .day")) == ["{day.first_bytes(3)}"]
-    watch_round(tab, puzzle, feud, day)
-  }
-
-  expect tab.count(css(".ending")) == 1
-  expect (tab.count(css(".supper")) == 1) == feud.is_at_peace()
+  expect tab.count(css("[aria-label='The almanac'], .outlook")) == 0
+  go_to(tab, "Conjurer Avenue")
+  expect tab.texts(css("[aria-label='The almanac'] .outlook")) == List.filled(7, Text("Fair"))
 }
 
-fn allowed_deeds(feud: Feud) -> List<Incident?> {
-  var deeds: List<Incident?> = [none]
-  for act in feud.hand {
-    for loser in Side.all { deeds.push(Incident { act, loser }) }
-  }
-
-  deeds.filter(deed => feud.refusal(deed) is none)
+// An arrow is drawn as its head and then its shaft, in a square that's 24 wide.
+table Arrow | outline: Str {
+  left      | "M6 8L2 12L6 16M2 12H22"
+  right     | "M18 8L22 12L18 16M2 12H22"
 }
 
-// Follows the feud's last round from its first beat to the next morning.
-fn watch_round(tab: BrowserTab, puzzle: Puzzle, feud: Feud, day: Str) {
-  round = feud.rounds[feud.rounds.size - 1]
-  strikers = Side.all.filter(side => round.revenge.at(side) is not none)
-
-  if round.deed is not none {
-    expect tab.texts(css(".desk h2")) == ["{day}"]
-    expect_accounts(tab, feud, round.morning, yet_to_show: strikers.size + 1)
-    wait(1250ms)
-    expect_accounts(tab, feud, round.dusk, yet_to_show: strikers.size)
-    wait(1100ms)
-  }
-
-  if not strikers.is_empty() {
-    expect tab.texts(css(".desk h2")) == ["{day} night"]
-    nearest: Str = if feud.almanac is none { "nearest" } else { "nearest unspent" }
-    expect tab.texts(css(".tale")) == strikers.filter_map(side => {
-      act = try round.revenge.at(side)
-      worth = feud.towers.at(side).standards.worth(act)
-      "{puzzle.houses.at(side).title} feels owed {round.dusk.at(side)}. Its {nearest} revenge is worth {worth}: {story(act).title}."
-    })
-
-    for side in strikers {
-      expect tab.count(css(".missile.at-{side.other().name}")) == 1
-    }
-
-    expect_accounts(tab, feud, round.dusk, yet_to_show: strikers.size)
-    wait(1450ms)
-    expect_accounts(tab, feud, round.dawn)
-    wait(1500ms)
-  }
-
-  expect_accounts(tab, feud, round.dawn)
-  if not feud.is_over() or (feud.almanac is not none and not feud.is_at_peace()) {
-    expect tab.texts(css(".report dd")) == report(round, :west) + report(round, :east)
-    expect tab.texts(css(".report dt")) == Side.all.map(side => "{puzzle.houses.at(side).title}")
-    expect tab.count(css(".report .settled"))
-      == [round.dusk.west, round.dusk.east, round.dawn.west, round.dawn.east].count(
-        owed => owed <= 0
-      )
-  }
+test "the arrow beside a wind points to the tower that it blows toward" {
+  (name, day, outlook, arrow): (Str, Int, Text, Arrow) = each(
+    ("Weathervane Avenue", 5, "Wind from Larkspur", :left),
+    ("Windmill Avenue", 1, "Wind from Teasel", :right),
+  )
+  tab = open_place(name)
+  entry = ".almanac li:nth-child({day}) .outlook"
+  expect tab.texts(css(entry)) == [outlook]
+  expect tab.attribute(css("{entry} path"), "d") == some(Text(arrow.outline))
 }
 
-fn expect_accounts(tab: BrowserTab, feud: Feud, owed: Owed, yet_to_show: Int = 0) {
-  expect tab.texts(css(".sum")) == ["{owed.west.abs()}", "{owed.east.abs()}"]
-  expect tab.texts(css(".total")) == [in_words(owed.west), in_words(owed.east)]
-  for side in Side.all {
-    account = feud.account(side)
-    lines = account[..account.size - yet_to_show].reversed().map(entry => {
-      points = if entry.points > 0 { "+{entry.points}" } else { "−{-entry.points}" }
-      ["{dates[entry.round]} {story(entry.incident.act).title}", points]
-    })
-
-    expect tab.texts(css("#tower-{side.name} .entry h3")) == lines.map(line => line[0])
-    expect tab.texts(css("#tower-{side.name} .points")) == lines.map(line => line[1])
+test "the fullest almanac fits a phone, and a wide window" {
+  tab = open_place("Rainbow Avenue")
+  tab.resize(each(320, 680, 1180), 640)
+  expect not tab.overflows_horizontally(css("html"))
+  expect not tab.overflows_horizontally(css("#picture"))
+  for day in 1..=7 {
+    expect not tab.overflows_horizontally(css(".almanac li:nth-child({day})"))
   }
-}
-
-fn report(round: Round, side: Side) -> List<Text> {
-  had_mishap = round.deed is some(deed) and deed.act.kind == :mishap and deed.loser == side
-  revenge: Text = match round.revenge.at(side) {
-    some(act) => story(act).title
-    none if had_mishap and round.dusk.at(side) > 0 => "too busy"
-    none if round.conditions.day.out == side and round.dusk.at(side) > 0 => "out tonight"
-    none if round.dusk.at(side) > 0 => "nothing left"
-    none => "none"
-  }
-
-  [in_words(round.dusk.at(side)), revenge, in_words(round.dawn.at(side))]
-}
-
-fn in_words(owed: Int) -> Text {
-  if owed == 0 { "is even" } else if owed < 0 { "owes {-owed}" } else { "is owed {owed}" }
 }

@@ -20,7 +20,7 @@ fn is_inside(box: BoundingBox, frame: BoundingBox) -> Bool {
 }
 
 // Looks at every beat of the round that has just begun, and returns how many times it looked.
-fn watch_round(tab: BrowserTab, width: Int, height: Int) -> Int {
+fn expect_round_in_view(tab: BrowserTab, width: Int, height: Int) -> Int {
   window = BoundingBox { x: 0.0, y: 0.0, width: F64(width), height: F64(height) }
   skip = tab.bounding_box("Skip ahead")
   var looks = 0
@@ -58,7 +58,7 @@ test "both figures, the commentary and Skip ahead are in the window until the ro
   tab.resize(width, height)
   store_save(tab, save)
   begin_day(tab, move)
-  expect watch_round(tab, width, height) == 3
+  expect expect_round_in_view(tab, width, height) == 3
 
   tab.click("Undo")
   begin_day(tab, move)
@@ -76,7 +76,7 @@ test "a move that's made by a key is in view, wherever the page has been scrolle
   tab.focus("Just sweep the yard today")
   tab.scroll_by("Just sweep the yard today", 0.0, each(-5000.0, 5000.0))
   tab.press("enter")
-  expect watch_round(tab, width, height) == 3
+  expect expect_round_in_view(tab, width, height) == 3
 }
 
 test "the notice of a save that failed covers no part of a round" {
@@ -88,7 +88,7 @@ test "the notice of a save that failed covers no part of a round" {
   begin_day(tab, none)
   notice = tab.bounding_box(role(:alert))
   expect not tab.bounding_boxes(css("#picture .sum, .desk")).any(part => part.overlaps(notice))
-  expect watch_round(tab, width, height) == 3
+  expect expect_round_in_view(tab, width, height) == 3
 }
 
 // These are the least that the page promises, and the two sides of each change in its layout.
@@ -112,6 +112,6 @@ test "on every street and avenue, a drawn move's round is in view in a drawn win
     tab.resize(width, height)
     store_save(tab, save_of(place))
     begin_day(tab, move)
-    expect watch_round(tab, width, height) >= 3
+    expect expect_round_in_view(tab, width, height) >= 3
   }
 }
