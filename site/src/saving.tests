@@ -2,12 +2,11 @@
 // peace without its record.
 import json
 import test_tabs { BrowserTab, TabStorageArea, css, open_blank_tab, open_tab }
-import ./rules/feud { Feud }
 import ./rules/places { Place }
+import ./rules/plans { plan_for }
 import ./rules/progress { Progress }
 import ./rules/round { Incident }
 import ./rules/saves { save_of, visit_of }
-import ./rules/solver { quickest_peace }
 import ./views/playing {
   deed, go_to, in_streets, open_place, open_save, play_days, remove_unread_copy, spend_day,
   store_save, stored_save, two_day_peace, way_to,
@@ -426,7 +425,7 @@ test "a peace that's shown is on record, and stays there whatever the player doe
   set_time_limit(120s)
   place: Place = each(:street(2), :street(8), :avenue(:conjurer))
   record: Str = each("null", "7", "0")
-  week = quickest_peace(Feud(place.puzzle().setup)) else panic("every place can be settled")
+  week = plan_for(place.puzzle())
   save = save_of(place, [(place, visit_of(deeds: json.encode(week), best: record))])
   starred = "{place.title()}: ★ Peace in {week.size} days"
 

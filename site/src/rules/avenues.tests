@@ -1,6 +1,7 @@
 import ./fairness { expect_fair }
 import ./feud { Feud, past_rounds }
 import ./model { first_morning }
+import ./plans { expect_settled_in_fewest_days }
 import ./sides { Side }
 import ./solver { quickest_peace }
 import ./streets { named_streets }
@@ -19,10 +20,7 @@ test "every avenue can be settled in the days that it says, and no sooner" {
   set_time_limit(120s)
   puzzle = Avenue.all[each(0..12)].puzzle()
   expect first_morning(puzzle.setup).days_to_peace(puzzle.setup) == some(puzzle.fewest_days)
-
-  var feud = Feud(puzzle.setup)
-  for deed in quickest_peace(feud) else [] { feud.play(deed) }
-  expect feud.is_at_peace() and feud.days_used() == puzzle.fewest_days
+  expect_settled_in_fewest_days(puzzle)
 }
 
 test "the fewest days never fall, from three to seven" {

@@ -1,17 +1,15 @@
 import ./acts { Concern }
 import ./avenues { Avenue }
 import ./fairness { can_end_within, expect_fair }
+import ./plans { expect_settled_in_fewest_days }
 
 test "every numbered street is fair, and can be settled in the days that it says and no sooner" {
   set_time_limit(120s)
   for number in 7..=last_street {
     street = street_at(number)
     expect_fair(street)
-
-    var feud = Feud(street.setup)
-    expect not can_end_within(feud, street.fewest_days - 1)
-    for deed in quickest_peace(feud) else [] { feud.play(deed) }
-    expect feud.is_at_peace() and feud.days_used() == street.fewest_days
+    expect not can_end_within(Feud(street.setup), street.fewest_days - 1)
+    expect_settled_in_fewest_days(street)
   }
 }
 

@@ -4,10 +4,9 @@ import ./playing {
   three_day_peace,
 }
 import ../rules/city { StreetNumber }
-import ../rules/feud { Feud }
 import ../rules/places { Place, all_avenues }
+import ../rules/plans { plan_for }
 import ../rules/saves { save_of }
-import ../rules/solver { quickest_peace }
 
 with test_tabs
 
@@ -180,7 +179,7 @@ test "a peace that's made on Sunday is in time" {
 }
 
 fn settle(tab: BrowserTab, place: Place) {
-  play_days(tab, quickest_peace(Feud(place.puzzle().setup)) else [])
+  play_days(tab, plan_for(place.puzzle()))
   expect tab.is_visible("Both accounts are closed.")
 }
 

@@ -1,7 +1,6 @@
 import test_tabs { BrowserTab, css, open_tab, wait }
 import ./playing { begin_day, deed, open_place, play_days, spend_day, two_day_peace }
-import ../rules/feud { Feud }
-import ../rules/solver { quickest_peace }
+import ../rules/plans { plan_for }
 import ../rules/streets { named_streets }
 
 with test_tabs
@@ -119,7 +118,7 @@ fn shows_no_early_peace(tab: BrowserTab) -> Bool {
 test "nothing tells of peace until both bedsheets do, whatever is opened during the last round" {
   set_time_limit(120s)
   street = named_streets[each(0..3)]
-  plan = quickest_peace(Feud(street.setup)) else panic("every street can be settled")
+  plan = plan_for(street)
   tab = open_place(street.name)
   tab.set_frame_rate(4)
   play_days(tab, plan[..plan.size - 1])
