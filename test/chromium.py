@@ -7,11 +7,16 @@ import os
 import signal
 import subprocess
 import sys
+import tempfile
 import threading
 import time
 
 CHROMIUM = os.environ.get("CHROME_PATH") or os.environ.get("CHROME") or "chromium"
 SAVE_KEY = "stet-account/:unsent/both-towers"
+
+# This is a function in JavaScript, which takes a button's whole label.
+FIND_BUTTON = """label => [...document.querySelectorAll("button")]
+  .find(it => (it.ariaLabel ?? it.textContent).trim() == label)"""
 
 
 class QuietHandler(http.server.SimpleHTTPRequestHandler):
@@ -40,7 +45,10 @@ class Tab:
                 return reply.get("result", {})
 
     def evaluate(self, script):
-        reply = self.call("Runtime.evaluate", expression=script, returnByValue=True)
+        """Returns the script's value, and waits for it if it's a promise."""
+        reply = self.call(
+            "Runtime.evaluate", expression=script, awaitPromise=True, returnByValue=True
+        )
         if "exceptionDetails" in reply:
             sys.exit(f"{script} failed: {reply}")
         return reply["result"].get("value")
@@ -65,8 +73,7 @@ class Tab:
 
 
 def button(label):
-    name = "(it.ariaLabel ?? it.textContent).trim()"
-    return f"[...document.querySelectorAll('button')].find(it => {name} == {json.dumps(label)})"
+    return f"({FIND_BUTTON})({json.dumps(label)})"
 
 
 @contextlib.contextmanager
@@ -90,3 +97,16 @@ def serve_site():
     server = http.server.ThreadingHTTPServer(("127.0.0.1", 0), handler)
     threading.Thread(target=server.serve_forever, daemon=True).start()
     return f"http://127.0.0.1:{server.server_port}/"
+
+
+@contextlib.contextmanager
+def new_browser():
+    """Gives a function that opens the built page, with what the last call left on disk."""
+    with tempfile.TemporaryDirectory(ignore_cleanup_errors=True) as profile:
+        yield functools.partial(open_until_killed, profile, serve_site())
+
+
+@contextlib.contextmanager
+def open_page():
+    with new_browser() as start, start() as tab:
+        yield tab

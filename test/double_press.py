@@ -5,10 +5,9 @@ A page test can't choose the time between the two presses, or tap twice on one s
 """
 import json
 import sys
-import tempfile
 import time
 
-from chromium import button, open_until_killed, serve_site
+from chromium import button, open_page
 
 WINDOWS = [(360, 640), (390, 664), (844, 390), (1024, 768), (1366, 650), (1920, 1080)]
 SWEEP = "Just sweep the yard today"
@@ -69,23 +68,22 @@ def press_twice(tab, save, lead_up, label, press, gap):
 
 def main():
     failures = []
-    with tempfile.TemporaryDirectory(ignore_cleanup_errors=True) as profile:
-        with open_until_killed(profile, serve_site()) as tab:
-            for i, (width, height) in enumerate(WINDOWS):
-                for press in [click, tap]:
-                    tab.call("Emulation.setTouchEmulationEnabled", enabled=press is tap)
-                    tab.call(
-                        "Emulation.setDeviceMetricsOverride",
-                        width=width, height=height, deviceScaleFactor=1, mobile=press is tap,
-                    )
-                    for j, (save, lead_up, label) in enumerate(PRESSES):
-                        gap = [0.02, 0.12][(i + j) % 2]
-                        pressed = press_twice(tab, save, lead_up, label, press, gap)
-                        if pressed != [label]:
-                            failures.append(
-                                f"At {width} by {height}, after {lead_up} in {save}, "
-                                f"a double {press.__name__} pressed {pressed}."
-                            )
+    with open_page() as tab:
+        for i, (width, height) in enumerate(WINDOWS):
+            for press in [click, tap]:
+                tab.call("Emulation.setTouchEmulationEnabled", enabled=press is tap)
+                tab.call(
+                    "Emulation.setDeviceMetricsOverride",
+                    width=width, height=height, deviceScaleFactor=1, mobile=press is tap,
+                )
+                for j, (save, lead_up, label) in enumerate(PRESSES):
+                    gap = [0.02, 0.12][(i + j) % 2]
+                    pressed = press_twice(tab, save, lead_up, label, press, gap)
+                    if pressed != [label]:
+                        failures.append(
+                            f"At {width} by {height}, after {lead_up} in {save}, "
+                            f"a double {press.__name__} pressed {pressed}."
+                        )
 
     if failures:
         sys.exit("\n".join(failures))

@@ -3,10 +3,9 @@
 
 A page test can't do this, since only a real browser puts off writing its storage to disk.
 """
-import tempfile
 import time
 
-from chromium import button, open_until_killed, serve_site
+from chromium import button, new_browser
 
 STREET = "Mangle Row: Still feuding"
 NOTE = "Quince: food is worth 5"
@@ -17,9 +16,8 @@ def expect_game(tab, complaint):
 
 
 def main():
-    address = serve_site()
-    with tempfile.TemporaryDirectory(ignore_cleanup_errors=True) as profile:
-        with open_until_killed(profile, address) as tab:
+    with new_browser() as start:
+        with start() as tab:
             for label in ["Streets", STREET, NOTE, "Just sweep the yard today"]:
                 tab.click(label)
             expect_game(tab, "The note and the day weren't taken.")
@@ -27,7 +25,7 @@ def main():
             # Chromium keeps localStorage in memory for at least five seconds.
             time.sleep(3)
 
-        with open_until_killed(profile, address) as tab:
+        with start() as tab:
             expect_game(tab, "The street, the note or the day was lost when the browser was killed.")
 
 

@@ -5,14 +5,12 @@ It searches longest early in the week, so it's asked on Monday and after each of
 A page test can't time it, since its clock is simulated.
 """
 import sys
-import tempfile
 
-from chromium import open_until_killed, serve_site
+from chromium import FIND_BUTTON, open_page
 
 # This gives the time in milliseconds of each answer on one avenue.
-TIME_AVENUE = """async avenue => {
+TIME_AVENUE = """async (avenue, named) => {
   const all = selector => [...document.querySelectorAll(selector)]
-  const named = name => all("button").find(it => it.textContent.trim() == name)
   const press = async it => { it.click(); await new Promise(done => setTimeout(done)) }
   const times = []
   const ask = async () => {
@@ -43,18 +41,13 @@ TIME_AVENUE = """async avenue => {
 
 
 def main():
-    with tempfile.TemporaryDirectory(ignore_cleanup_errors=True) as profile:
-        with open_until_killed(profile, serve_site()) as tab:
-            tab.wait_for("!!document.querySelector('.deed')", "The page didn't open.")
-            for avenue in range(12):
-                script = f"({TIME_AVENUE})({avenue})"
-                reply = tab.call(
-                    "Runtime.evaluate", expression=script, awaitPromise=True, returnByValue=True
-                )
-                times = reply["result"].get("value") or sys.exit(f"Avenue {avenue + 1}: {reply}")
-                print(f"Avenue {avenue + 1}: {len(times)} answers, in at most {max(times):.0f} ms")
-                if max(times) >= 1000:
-                    sys.exit("That's too slow.")
+    with open_page() as tab:
+        tab.wait_for("!!document.querySelector('.deed')", "The page didn't open.")
+        for avenue in range(12):
+            times = tab.evaluate(f"({TIME_AVENUE})({avenue}, {FIND_BUTTON})")
+            print(f"Avenue {avenue + 1}: {len(times)} answers, in at most {max(times):.0f} ms")
+            if max(times) >= 1000:
+                sys.exit("That's too slow.")
 
 
 main()

@@ -5,10 +5,9 @@ So must Streets. Neither has time to draw every street, to see whether its week 
 """
 import json
 import sys
-import tempfile
 import time
 
-from chromium import open_until_killed, serve_site
+from chromium import open_page
 
 AVENUES = """conjurer umbrella windmill playhouse weathervane barometer puddle kite bandstand chimney
 thunder rainbow""".split()
@@ -24,18 +23,17 @@ TALLIES = ["0 of 100 streets at peace, 0 with a star.", "0 of 12 avenues at peac
 
 def main():
     opening, listing = [], []
-    with tempfile.TemporaryDirectory(ignore_cleanup_errors=True) as profile:
-        with open_until_killed(profile, serve_site()) as tab:
-            # The other scripts run beside this one, so it takes the best of three.
-            for _ in range(3):
-                tab.open_save(json.dumps(SAVE))
-                opening.append(tab.evaluate("performance.now()") / 1000)
-                start = time.monotonic()
-                tab.click("Streets")
-                tab.wait_for("document.querySelector('.tally')?.offsetHeight", "Streets didn't open.")
-                listing.append(time.monotonic() - start)
-                if tab.evaluate(SHOWN) != TALLIES:
-                    sys.exit(f"The page says {tab.evaluate(SHOWN)}.")
+    with open_page() as tab:
+        # The other scripts run beside this one, so it takes the best of three.
+        for _ in range(3):
+            tab.open_save(json.dumps(SAVE))
+            opening.append(tab.evaluate("performance.now()") / 1000)
+            start = time.monotonic()
+            tab.click("Streets")
+            tab.wait_for("document.querySelector('.tally')?.offsetHeight", "Streets didn't open.")
+            listing.append(time.monotonic() - start)
+            if tab.evaluate(SHOWN) != TALLIES:
+                sys.exit(f"The page says {tab.evaluate(SHOWN)}.")
 
     print(f"The page opened in {min(opening):.2f} s, and Streets in {min(listing):.2f} s.")
     if max(min(opening), min(listing)) >= 1:
