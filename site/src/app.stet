@@ -27,13 +27,11 @@ view Page() {
     @popup = next
   }
 
-  houses = game.puzzle.houses
-
   <div
     class="page light"
     class.acting={game.beat != :still}
-    style.--west={houses.west.color}
-    style.--east={houses.east.color}
+    style.--west={game.houses.west.color}
+    style.--east={game.houses.east.color}
   >
     <header>
       <h1>"Both Towers Are Owed"</h1>

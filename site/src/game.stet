@@ -19,6 +19,7 @@ pub live progress = @saved.progress
 pub live place = @saved.place
 pub live puzzle = @saved.puzzle
 
+pub live houses = @puzzle.houses
 pub live is_avenue = @place is :avenue(_)
 pub live visit = @progress.visit(@place)
 pub live feud = replay(@puzzle, @visit.deeds)
@@ -43,7 +44,7 @@ pub live day = if @beat != :still {
 
 pub fn account(side: Side) -> List<Entry> { account_at(@feud, side, @beat) }
 
-pub fn name(side: Side) -> Text { @puzzle.houses.at(side).title }
+pub fn name(side: Side) -> Text { @houses.at(side).title }
 
 // Choosing the weight that's already there rubs it out.
 pub fn pencil(side: Side, concern: Concern, weight: Weight) {

@@ -1,6 +1,5 @@
 // What each act is called, and how the two chronicles tell it.
-import ./rules/acts { Act, Concern, Kind }
-import ./rules/feud { past_rounds }
+import ./rules/acts { Act }
 
 // A chronicle tells an act as a `grievance` if its tower was the loser, and otherwise as an
 // `excuse`.
@@ -223,37 +222,4 @@ pub fn story(act: Act) -> Story {
       "We offered some honest advice.",
     )
   }
-}
-
-pub table concern_title(concern: Concern) -> Str {
-  :sleep   => "Sleep"
-  :food    => "Food"
-  :laundry => "Laundry"
-  :pride   => "Pride"
-}
-
-pub table rule_of(kind: Kind) -> Str {
-  :favor     => "Either tower will send a favor if you ask."
-  :repayment => "A tower will only repay if it doesn't feel owed."
-  :mishap    => "The victim blames the other tower, but is too busy to strike tonight."
-  :revenge   => "A tower that feels owed at dusk picks the revenge nearest that amount. Of two that are equally near, it takes the one that it values less. Of two that it values the same, it always takes the same one, and the forecast shows which."
-}
-
-pub const weekdays: List<Text> = [
-  "Monday", "Tuesday", "Wednesday", "Thursday", "Friday", "Saturday", "Sunday",
-]
-
-const years: List<Text> = ["1967", "1979", "1994", "2011", "2026"]
-
-pub fn date_of(round: Int) -> Str {
-  if round < past_rounds { years[round] } else { weekdays[round - past_rounds] }
-}
-
-pub fn signed(points: Int) -> Text {
-  if points < 0 { "−{-points}" } else { "+{points}" }
-}
-
-// How a tower sees its own account, in words that follow its name.
-pub fn standing(owed: Int) -> Text {
-  if owed > 0 { "is owed {owed}" } else if owed == 0 { "is even" } else { "owes {-owed}" }
 }

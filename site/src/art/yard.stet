@@ -7,7 +7,7 @@ import ../rules/almanac { Day }
 import ../rules/round { Owed }
 import ../rules/sides { Both, Side }
 import ../rules/puzzle { House }
-import ../stories { standing }
+import ../wording { standing }
 
 table Garment | outline: Literal {
   shirt       | "M-9 0h18l9 8l-5 6l-4 -3v18h-18v-18l-4 3l-5 -6z"

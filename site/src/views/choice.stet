@@ -2,11 +2,11 @@
 import ./outcome { Outcome }
 import ../game
 import ../rules/acts { Act, Kind }
-import ../rules/feud { is_willing }
 import ../rules/notes { forecast }
 import ../rules/round { Incident }
 import ../rules/sides { Side }
-import ../stories { rule_of, story }
+import ../stories { story }
+import ../wording { order, rule_of }
 
 pub view Choice(act: Act) {
   <p class="rule"><b>"{story(act).title}. "</b>{rule_today(act.kind)}</p>
@@ -27,7 +27,9 @@ view Way(deed: Incident) {
   obstacle = obstacle_to(deed)
 
   <div class="way side-{deed.loser.name}">
-    <button disabled={obstacle is not none} on.click={game.spend_day(deed)}>{order(deed)}</button>
+    <button disabled={obstacle is not none} on.click={game.spend_day(deed)}>
+      {order(game.houses, deed)}
+    </button>
     if obstacle is some(reason) {
       <p class="unknown">{reason}</p>
     } else if forecast(game.feud, game.notes, deed) is some(round) {
@@ -41,24 +43,12 @@ view Way(deed: Incident) {
 }
 
 fn obstacle_to(deed: Incident) -> Text? {
-  if not is_willing(game.feud.owed, deed) {
-    return "“Us, repay them?” {game.name(deed.loser)} feels owed, and won't hear of it."
-  }
-
-  weather = game.feud.today().day.weather
-  if weather.allows(deed) { return none }
-  if weather is :wind(from) {
-    "The wind blows from {game.name(from)} to {game.name(from.other())} today, and no favor can go against it."
-  } else {
-    "No favor can be sent in the rain."
-  }
-}
-
-pub fn order(deed: Incident) -> Text {
   (loser, gainer) = (game.name(deed.loser), game.name(deed.loser.other()))
-  match deed.act.kind {
-    :favor => "Send from {loser} to {gainer}"
-    :repayment => "Ask {loser} to repay {gainer}"
-    :mishap | :revenge => "Stage it at {loser}"
+  match try game.feud.refusal(deed) {
+    :unwilling => "“Us, repay them?” {loser} feels owed, and won't hear of it."
+    :weather if game.feud.today().day.weather == :rain => "No favor can be sent in the rain."
+    :weather => "The wind blows from {gainer} to {loser} today, and no favor can go against it."
+    // The desk offers no choice once the week is over, or of a card that's gone.
+    :at_peace | :out_of_time | :not_in_hand => none
   }
 }

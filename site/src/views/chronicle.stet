@@ -4,7 +4,8 @@ import ../art/plate { Plate }
 import ../game
 import ../rules/feud { Entry }
 import ../rules/sides { Side }
-import ../stories { date_of, signed, story }
+import ../stories { story }
+import ../wording { date_of, signed }
 
 pub view Chronicle(side: Side) {
   if game.is_celebrating { <p class="stamp">"Account closed"</p> }

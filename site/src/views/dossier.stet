@@ -5,7 +5,7 @@ import ./chronicle { Chronicle }
 import ./notebook { Notebook }
 import ../game
 import ../rules/sides { Side }
-import ../stories { standing }
+import ../wording { standing }
 
 table Leaf  | title: Str {
   chronicle | "Their chronicle"

@@ -5,6 +5,7 @@ import ../game
 import ../rules/acts { Act }
 import ../rules/sides { Side }
 import ../stories { story }
+import ../wording { price_tag }
 
 pub view Hand() {
   if game.has_ended { return }
@@ -29,7 +30,7 @@ view Card(act: Act) {
       for side in Side.all {
         <span class="worth side-{side.name}">
           <span class="sr-only">"{game.name(side)}: "</span>
-          if game.notes.at(side).worth(act) is some(worth) { "{worth}" } else { "?" }
+          {price_tag(game.notes.at(side).worth(act))}
         </span>
       }
     </span>

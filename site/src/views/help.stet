@@ -1,7 +1,7 @@
 import widgets/dialog
 import ../art/props { PropIcon }
 import ../rules/acts { Act }
-import ../stories { rule_of }
+import ../wording { rule_of }
 
 pub view Help(on.close) {
   <dialog.Dialog class="help" aria-label="How to play" on.close={on.close()}>

@@ -1,6 +1,5 @@
 // The cat has watched both towers for years. It says a little at first, and more if it's pressed.
 import widgets/dialog
-import ./choice { order }
 import ../art/people { Cat }
 import ../game
 import ../rules/acts { Concern }
@@ -8,6 +7,7 @@ import ../rules/round { Incident }
 import ../rules/sides { Side }
 import ../rules/solver { quickest_peace }
 import ../stories { story }
+import ../wording { order }
 
 pub view Hint(on.close) {
   var secret = ""
@@ -59,7 +59,7 @@ fn correction() -> Text {
 
 fn instruction(deed: Incident?) -> Text {
   if deed is some(next) {
-    "{story(next.act).title}: {order(next)}."
+    "{story(next.act).title}: {order(game.houses, next)}."
   } else {
     "Just sweep the yard today."
   }

@@ -4,7 +4,7 @@ import ../game
 import ../rules/acts { Concern }
 import ../rules/sides { Side }
 import ../rules/tower { max_weight }
-import ../stories { concern_title }
+import ../wording { concern_title }
 
 pub view Notebook(side: Side) {
   account = game.account(side)

@@ -2,7 +2,8 @@
 import ../game
 import ../rules/round { Round, is_peace }
 import ../rules/sides { Side }
-import ../stories { standing, story }
+import ../stories { story }
+import ../wording { standing }
 
 pub view Outcome(round: Round, is_forecast: Bool = false) {
   <div class="outcome">

@@ -15,7 +15,7 @@ pub view Scene() {
   is_sneaking = game.beat == :doing and round.deed?.act.kind == :mishap
 
   <Yard
-    houses={game.puzzle.houses}
+    houses={game.houses}
     owed={game.owed}
     light={light}
     day={game.day}

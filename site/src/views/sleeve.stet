@@ -2,10 +2,10 @@
 import ./amounts { Amounts }
 import ../art/props { PropIcon }
 import ../game
-import ../rules/acts { Act }
 import ../rules/sides { Side }
 import ../rules/steering { Picked, when_picked }
-import ../stories { rule_of, story }
+import ../stories { story }
+import ../wording { price_tag, rule_of }
 
 pub view Sleeve(side: Side) {
   revenges = game.feud.towers.at(side).revenges
@@ -36,12 +36,12 @@ pub view Sleeve(side: Side) {
           <Amounts act={act}/>
           <p class="effect">
             "Settles "
-            <b>{guess(side, act)}</b>
+            <b>{price_tag(notes.worth(act))}</b>
             ", but {game.name(side.other())} counts "
-            <b>{guess(side.other(), act)}</b>
+            <b>{price_tag(game.notes.at(side.other()).worth(act))}</b>
           </p>
           if when_picked(notes, revenges, spent, act) is some(picked) {
-            <p class="picked">{wording(picked)}</p>
+            <p class="picked">{picked_line(picked)}</p>
           }
         </div>
       </li>
@@ -49,11 +49,7 @@ pub view Sleeve(side: Side) {
   </ul>
 }
 
-fn guess(side: Side, act: Act) -> Text {
-  if game.notes.at(side).worth(act) is some(worth) { "{worth}" } else { "?" }
-}
-
-fn wording(picked: Picked) -> Text {
+fn picked_line(picked: Picked) -> Text {
   match picked {
     :when_owed(least, none) => "Picked when owed {least} or more"
     :when_owed(least, some(most)) if least == most => "Picked when owed {least}"

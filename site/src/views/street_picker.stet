@@ -60,7 +60,7 @@ view Postcard(number: Int, place: Place, on.choose) {
 
   <button
     class="plain postcard"
-    aria-label="{puzzle.name}: {wording(place)}"
+    aria-label="{puzzle.name}: {record_line(place)}"
     aria-current={place == game.place}
     style.--west={puzzle.houses.west.color}
     style.--east={puzzle.houses.east.color}
@@ -68,7 +68,7 @@ view Postcard(number: Int, place: Place, on.choose) {
   >
     <Yard houses={puzzle.houses} owed={Feud(puzzle.setup).owed}/>
     <b>"{number}. {puzzle.name}"</b>
-    <span class="record">{wording(place)}</span>
+    <span class="record">{record_line(place)}</span>
   </button>
 }
 
@@ -81,7 +81,7 @@ view Tile(number: StreetNumber, on.choose) {
     class.feuding={record is :feuding}
     class.settled={record is :settled(_)}
     class.starred={record is :starred(_)}
-    aria-label="{place.title()}: {wording(place)}"
+    aria-label="{place.title()}: {record_line(place)}"
     aria-current={place == game.place}
     on.click={on.choose()}
   >
@@ -94,7 +94,7 @@ view Tile(number: StreetNumber, on.choose) {
   </button>
 }
 
-fn wording(place: Place) -> Text {
+fn record_line(place: Place) -> Text {
   match record_on(game.progress, place) {
     :feuding => "Still feuding"
     :settled(days) => "Peace in {days} days. Try for {place.fewest_days()}."

@@ -1,7 +1,7 @@
 import icons { Icon }
 import ../game
 import ../rules/almanac { Day }
-import ../stories { weekdays }
+import ../wording { weekdays }
 
 pub view Week() {
   days_used = game.feud.days_used()
