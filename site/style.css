@@ -51,8 +51,5 @@ h1, h2, h3 { font-family: var(--serif); letter-spacing: 0 }
 /* A notice's text is pale, and its buttons are on paper like any other. */
 #notices button { color: var(--ink) }
 
-/* During a round, the foot of the window is the commentary's. */
-.acting ~ #notices { inset-block: 4px auto }
-
 dialog { border: 2px solid var(--ink); background: var(--paper); color: var(--ink) }
 dialog h2 { font-size: 24px; font-weight: 700 }

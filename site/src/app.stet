@@ -47,7 +47,7 @@ view Page() {
         if warning_of(game.save_condition) is some(warning) {
           <p class="alert warning" role="alert">{warning}</p>
         }
-        <div class="picture" id="picture">
+        <div class="picture">
           <div class="scene" id="scene"><Scene/></div>
           <Week/>
         </div>

@@ -48,7 +48,7 @@ test "on a phone, the page fits, and it scrolls to the choice and then to the ya
   expect not tab.overflows_horizontally(css("html"))
   expect tab.bounding_box("Stage it at Thistle").y < 600.0
   tab.click("Stage it at Thistle")
-  expect tab.bounding_box(css("#picture")).y > -1.0
+  expect tab.bounding_box(css(".picture")).y > -1.0
 }
 
 test "nothing that's pressed at random breaks the page" {

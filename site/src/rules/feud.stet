@@ -7,6 +7,8 @@ import ./tower { Tower }
 
 // The sixty years are told as this many rounds.
 pub const past_rounds = 5
+
+// Claims write 7 and not `week`, so that a slip in this can't change the rule along with the code.
 pub const week = 7
 
 // All that's needed to set up a feud: who they are, how it began, and what the caretaker can do.

@@ -5,7 +5,8 @@ import ./progress { Progress }
 pub type Record = feuding | settled(days: Int) | starred(days: Int)
 
 pub fn record_on(progress: Progress, place: Place) -> Record {
-  // It's the place's own record, the place allows it, and just the fewest days have a star.
+  // It's the place's own record, the place allows it, and just the fewest days have a star. This
+  // says 7 and not `week`, to stay independent of the code.
   spec best = progress.visit(place).best
   claim match result {
     :feuding => best is none

@@ -59,6 +59,7 @@ spec fn has_only_outrages(towers: Both<Tower>) -> Bool {
 }
 
 pub fn quickest_peace(feud: Feud, most_days: Int = week) -> Plan? {
+  // This says 7 and not `week`, to stay independent of the code.
   spec limit = min(most_days, 7 - feud.days_used())
 
   // Its plan can be played, and makes peace in time.

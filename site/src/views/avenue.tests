@@ -181,7 +181,7 @@ fn in_picture(tab: BrowserTab) -> List<Text> {
     ".side-east > .door-sign",
   ]
 
-  parts.filter(part => tab.count(css("#picture {part}")) > 0)
+  parts.filter(part => tab.count(css(".picture {part}")) > 0)
 }
 
 test "the picture has each day's weather and outing, until that day's night has been shown" {
@@ -200,7 +200,7 @@ test "the picture has each day's weather and outing, until that day's night has 
     expect (tab.attribute(css(".yard"), "aria-label") else "").ends_with(words)
     begin_day(tab, none)
     expect tab.count(css(".night")) == 1 and in_picture(tab) == parts
-    expect tab.count(css("#picture .figure")) == if i is 1 | 2 { 7 } else { 14 }
+    expect tab.count(css(".picture .figure")) == if i is 1 | 2 { 7 } else { 14 }
     wait(6s)
   }
 }

@@ -5,8 +5,6 @@ footer { display: flex; flex-wrap: wrap; align-items: center; justify-content: s
 .morning { display: grid; grid-template-columns: repeat(auto-fit, minmax(min(250px, 100%), 1fr)); align-items: end; gap: 14px }
 .report, .sweep { display: grid; gap: 5px }
 footer .sweep { flex: 0 1 290px }
-/* Skip ahead goes by itself, and on the right a late press could land on Start over. */
-.skip { align-self: start }
 .ending { display: grid; justify-items: center; gap: 12px; max-width: 480px; margin: 22px auto; text-align: center }
 .ending .row { justify-content: center }
 .ending .report { justify-self: stretch }

@@ -26,7 +26,7 @@ fn expect_round_in_view(tab: BrowserTab, width: Int, height: Int) -> Int {
   var looks = 0
   while tab.count(css(".skip")) > 0 {
     desk = tab.bounding_box(css(".desk"))
-    figures = tab.bounding_boxes(css("#picture .sum"))
+    figures = tab.bounding_boxes(css(".picture .sum"))
     expect figures.size == 2
     expect figures.all(figure => is_inside(figure, window) and not figure.overlaps(desk))
 
@@ -87,7 +87,7 @@ test "the notice of a save that failed covers no part of a round" {
   tab.set_storage_full(true)
   begin_day(tab, none)
   notice = tab.bounding_box(role(:alert))
-  expect not tab.bounding_boxes(css("#picture .sum, .desk")).any(part => part.overlaps(notice))
+  expect not tab.bounding_boxes(css(".picture .sum, .desk")).any(part => part.overlaps(notice))
   expect expect_round_in_view(tab, width, height) == 3
 }
 

@@ -112,7 +112,7 @@ test "the cat's button doesn't give away a peace before the deed has landed" {
 fn shows_no_early_peace(tab: BrowserTab) -> Bool {
   signs = tab.count(css("header button:disabled, .stamp, .supper, .ending"))
     + tab.count(css(".record"), showing: "Peace")
-  signs == 0 or tab.count(css("#picture .bedsheet.settled")) == 2
+  signs == 0 or tab.count(css(".picture .bedsheet.settled")) == 2
 }
 
 test "nothing tells of peace until both bedsheets do, whatever is opened during the last round" {

@@ -56,7 +56,7 @@ test "the fullest almanac fits a phone, and a wide window" {
   tab = open_place("Rainbow Avenue")
   tab.resize(each(320, 680, 1180), 640)
   expect not tab.overflows_horizontally(css("html"))
-  expect not tab.overflows_horizontally(css("#picture"))
+  expect not tab.overflows_horizontally(css(".picture"))
   for day in 1..=7 {
     expect not tab.overflows_horizontally(css(".almanac li:nth-child({day})"))
   }
