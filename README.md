@@ -1,134 +1,138 @@
 # Both Towers Are Owed
 
-A puzzle about ending a feud. Two apartment towers have been getting even for sixty years, and each keeps its own illustrated account. You're their caretaker, and you have a week to leave neither one feeling owed.
+This is a puzzle about ending a feud. Two apartment towers have been getting even for sixty years. Each keeps its own illustrated account, and they never agree on what anything was worth. You're their caretaker, and you have a week to leave neither one feeling owed.
 
 It's a page of HTML and SVG, written in Stet. Stet's pages are experimental, and this one has only been tried in Chromium.
 
-    stet run                             # serves it on port 8080, and needs Node 22.15 or later
-    stet test --scripts && stet prove    # needs Chromium and Python 3
+    stet run                             # serves it at http://127.0.0.1:8080, and needs Node 22.15 or later
+    stet test --scripts && stet prove    # checks it, and needs Chromium and Python 3
 
-## How to play
+## A first game
 
-1. **Read the chronicles.** Every act is made of sleep, food, laundry and pride, and each tower gives each of those from 1 to 5 points a unit. Pencil in your guesses, and the chronicle ticks the entries that they fit.
-2. **Spend a day.** Pick a card, and choose which way round to do it. Look for what one tower gives cheaply and the other prizes. The forecast comes from your notes, so it's only as good as they are.
-3. **Mind the night.** A tower that feels owed at dusk gets even. There's peace on the first morning when neither feels owed.
+A new game opens on Peg Lane, where the bedsheets say that Marigold is owed 12 and Juniper is owed 9. Look for a card that one tower gives cheaply and the other prizes.
 
-Six named streets teach the game, and 94 more are generated from their numbers, each with its own pair of towers. Streets shows your record on all 100, with a star where nobody could do it sooner. Undo is free, but Start over can't be undone. The cat gives hints, and your progress is saved in the browser, where all tabs follow one street.
+1. Press **A prize rosette**, which is worth 20 to Marigold and only 4 to Juniper. Then press **Send from Juniper to Marigold**. At dusk Marigold owes 8, but Juniper is owed 13, and gets even with Midnight tuba. Marigold counts that as 14, so on Tuesday morning it's owed 6, and Juniper is even.
+2. Press **Patchwork quilt**, which is worth 9 to Marigold and 20 to Juniper. Then press **Send from Marigold to Juniper**. At dusk Juniper owes 20, but Marigold is owed 15, and answers with The rooster. That's worth 16 to Marigold and 19 to Juniper, so at dawn each owes 1.
 
-Once all eight notes are filled in, sweeping has a forecast too. It still takes one press.
+The page now says "Both accounts are closed." and "Peace took 2 days. Nobody could do it sooner."
 
-"Up their sleeve" has a line under each revenge that gives the amounts owed at dusk for which its tower picks it: "Picked when owed 4 to 6", "Picked when owed 4" or "Picked when owed 13 or more". The ranges cover every amount from 1 up, with no gap and no overlap. Of revenges that the tower values the same, those that it doesn't take say "Passed over for" the one that it does. A spent revenge has no line, and the others close over its amounts. The lines come from your notes on that tower, and don't depend on what it's owed now, the card that you've picked or its night out.
+Peg Lane tells you what both towers care about. Elsewhere you work that out from their chronicles and pencil in your guesses, and each chronicle ticks the entries that they fit. Later hands have repayments and mishaps as well as favors. If you're stuck, ask the cat.
+
+## The rules
+
+### The feud
+
+Every act is made of sleep, food, laundry and pride. A tower's *standards* give each of those from 1 to 5 points a unit, and never change. So an act is worth a whole number of points to it, at least 1, whoever does it and whenever. Both accounts list the same incidents in the same order. What a tower feels owed is the sum of its entries: plus for what it gave or suffered, and minus for the rest. A mishap is blamed on the other tower, which counts it as its own doing.
+
+Each day you may sweep the yard, or play any card in your hand either way round, except that a tower that feels owed won't repay. Any other move is refused, and changes nothing. The card that you play leaves your hand, and the others stay.
+
+At dusk the towers make up their minds together, so both may strike. A tower takes revenge on the other just when it feels owed, unless it suffered that day's mishap. Of the revenges that it knows, it takes the one nearest that amount by its own standards. Of two that are equally near, it takes the one that it values less. Of two that it values the same, it takes the first in its own hidden list, even if its victim would mind the other less. The sixty years of history follow this rule too.
+
+There's peace on the first morning when neither tower feels owed. The week ends then, or else after seven days, and no more can be played.
 
 ### The avenues
 
-Twelve avenues, all open from the start, have the streets' rules and two more.
+An avenue has two more rules, and neither applies to a street or to the sixty years.
 
-- **No trick works twice.** A revenge that a tower takes during your week is spent, and is crossed out in "Up their sleeve". The tower chooses the nearest of those it has left, with ties as before. With none left it does nothing, and stays owed. Undo and Start over give them back.
-- **The almanac** is fixed for each avenue, and all seven days of it are always shown. In rain, no favor can be sent. In wind, favors go only with the wind. A tower that's out takes no revenge that night, spends none and stays owed, but can still suffer one. Weather never stops a repayment, a mishap, sweeping or a revenge. In rain or wind, a favor's heading says which tower will send one, if any.
+**No trick works twice.** A revenge that a tower takes during your week is spent, until that day is taken back. The tower chooses from those that it has left. With none left it does nothing, and stays owed.
 
-When an owed tower doesn't strike, forecasts and reports give the first reason that applies: "too busy", "out tonight" or "nothing left". The sixty years of history have no almanac, may repeat a revenge, and spend none.
+**Each avenue has a fixed almanac.** In rain no favor can be sent, and in wind favors go only with the wind. Weather stops nothing else. A tower that's out takes no revenge that night, spends none and stays owed, but can still suffer one.
 
-The first avenue introduces spent revenges, the next three rain, wind and outings, and the rest mix them. Their fewest days never fall, from three to seven. From the fifth on, taking the best forecast each morning always loses. Peace on Line's End or 100th Street offers the first avenue, and each but the last leads to the next. Notes, records, saving, salvage and tabs work as on streets, and Streets totals the avenues on a line of their own.
+When an owed tower doesn't strike, the reason given is the first that applies of "too busy", "out tonight" and "nothing left".
 
-## The rules that it keeps
+### Notes and forecasts
 
-### Proved
+Your notes hold what you penciled, and no true standard but those that the puzzle gives as known. Penciling one changes no other note, and no week or record. Your price for an act is its amounts times your notes, and there's none while a note that it needs is blank.
 
-These are claims in site/src/rules. What they say of a street holds of an avenue too, unless they tell the two apart.
+A move that you may play, including sweeping, has a forecast just when all eight notes are filled in. It uses your notes in place of the true standards, so with right notes it's just what will happen. However wrong they are, it has no spent revenge, and none by a tower that's out.
 
-**The accounts**
+"Up their sleeve" lists a tower's revenges by your prices, with the unpriced first. Ties are in the same order everywhere, so the order gives nothing away.
 
-- Both accounts list the same incidents, in the same order.
-- An entry is worth a whole number of points, at least 1, which depends only on the act and on that tower's standards. Playing a day never changes the standards.
-- What a tower feels owed is the sum of its entries: plus for what it gave or suffered, and minus for the rest.
-- While a round is acted out, the deed is entered when it lands, and then the revenges when they do. At every moment, both chronicles have the same incidents, and each adds up to its tower's figure.
+A revenge there has a line just when it's unspent and all its tower's unspent revenges have a price. The line gives a range, as in "Picked when owed 4", "Picked when owed 4 to 6" or "Picked when owed 13 or more". Every amount from 1 up is in exactly one range, and no range is empty or starts below 1. Of revenges that have one price, the first in the hidden list gets the range, and the others say "Passed over for" it. The lines come only from your notes on that tower, its list and what's spent, since true ranges would give its standards away. If your prices are right, they tell just what it would choose at dusk.
 
-**The night**
+### The cat and your records
 
-- A tower retaliates only if it feels owed at dusk. It then always does, unless it suffered that day's mishap, or on an avenue, it's out or has nothing left. The reason that's given is the first of those that's true. The sixty years of history follow this rule too.
-- Of the revenges that it knows and hasn't spent, it takes the one nearest that amount by its own standards. The revenge falls on the other tower.
-- Of two that are equally near, it takes the one that it values less. Of two that it values the same, it takes the first in its own hidden list, even if its victim would mind the other less.
+The cat's plan makes peace within the week. No plan is quicker, and it gives up only if there's none.
 
-**The avenues**
+Your record for a street or an avenue is the fewest days in which you've made peace there, and has a star just when it's the fewest that the puzzle states. Only a first or a quicker peace changes it, so penciling, playing, undoing and going elsewhere never worsen or erase it. Playing and undoing also leave your notes and every other place alone.
 
-- What a tower has spent is just what it has taken earlier in that week on an avenue. Nothing is spent on a street or in the sixty years, and those have no weather or outings.
-- No tower takes the same revenge twice in a week, or any on its night out, and no favor is sent in the rain or against the wind. That holds of every week, whether it's played, replayed from a save or planned by the cat.
-- While a round is acted out, a revenge counts as spent once it lands.
+### The city
 
-**The week**
+Six named streets teach the game, and 94 more are generated from their numbers, each with its own pair of towers. Streets shows your record on each, on a postcard or a tile, and marks where you are. It totals the 100 streets and the twelve avenues separately.
 
-- There's peace exactly when neither account adds up to more than zero. The week ends then, or else after seven days, and no day can be played after that.
-- Until then you may sweep, or play any card in your hand either way round, except that a tower that feels owed won't repay, and that day's rain or wind may stop a favor. Nothing else is allowed, and a move that's refused changes nothing.
-- A card that's played leaves your hand, and every different card stays.
-- A saved week is replayed in order, from that street's own accident, cards and almanac, up to the first move that the rules refuse.
+The avenues are all open from the start. The first introduces spent revenges, the next three rain, wind and outings, and the rest mix them. Their fewest days never fall, from three to seven. None gives any standard as known, or has both towers out on one night. Peace on Line's End or 100th Street offers the first avenue, and each but the last leads to the next.
 
-**Your notes**
+In every puzzle both towers start out owed, every revenge is worth more to its victim than to its taker, no card is dealt twice, and the chronicles allow just one set of standards. Each can be settled in the days that it states, and no sooner. From the fifth avenue on, you always lose by taking the best forecast each morning, which means peace if it's offered, and otherwise any move whose dawn figures add up to least, with a debt as less than nothing.
 
-- They hold what you penciled, and no true standard but those that the street gives as known. Penciling one note changes no other, and no week or record.
-- Your price for an act is its amounts times your notes. There's none just when a note that it needs is blank.
-- "Up their sleeve" lists revenges by those prices, unpriced first. Ties are in the same order on every street, so the order gives nothing away.
-- A revenge has a "Picked when owed" or "Passed over" line just when it's unspent and all its tower's unspent revenges have a price. The line comes only from your notes, the tower's hidden list and what's spent.
-- However wrong your notes are, if a tower has any line, every amount from 1 up is in exactly one of its ranges, and no range is empty or starts below 1.
-- If your prices are right, an amount is in a revenge's range just when the tower would choose that revenge for it. One that's passed over names another that the tower values the same, and does choose.
-- A move that you may play has a forecast just when all eight notes are filled in. It uses your notes in place of the towers' true standards.
-- If your notes are right, the forecast is the round that will be played. However wrong they are, it has no revenge that's spent, and none by a tower that's out.
+### The page
 
-**Your records**
+A round is acted out a step at a time. The deed is entered when it lands, and then the revenges are entered and spent when they do. At every moment both chronicles have the same incidents, and each adds up to its tower's figure.
 
-- A street's record changes just when its week, played or saved, ends in peace for the first time, or sooner than before. It's then the number of days that the week took. Playing and undoing leave your notes and the other streets alone.
-- A move, an Undo or Start over never replaces a week that has ended in peace without leaving a record that's at least as quick.
-- A record has a star just when it's the fewest days that its street states. No record is below that, or above seven, which is checked whenever a week changes or a save is read.
-- Penciling, playing, undoing and changing streets never worsen or erase a record.
-- A move, an Undo or Start over is taken just when the saved week is still the one that your tab has, so it never drops a day that you haven't seen.
-- Penciling or changing a week leaves you on that street, wherever another tab had gone.
+Nothing tells of a peace before the picture has shown it. Until the round is over, both bedsheets' figures, the whole commentary and Skip ahead are in the window, with none covering another. The commentary may lie over the cards and the almanac, and in a short window the picture shrinks.
 
-**The cat**
+Undo is free, and takes back a day. Start over takes back the week, and can't be undone. Sweeping takes one press, and a double click or tap on a move or on Skip ahead acts once and presses nothing else.
 
-- Its plan can be played, and makes peace within the week.
-- No plan is quicker, and it gives up only if there's none. That rests on two things that are only tested: the cat looks as far as Sunday, and no revenge is worth less to its victim than to its taker.
+On an avenue, all seven days of the almanac always show, and spent revenges are crossed out. In rain or wind, a favor's heading says which tower will send one, if any. A lost week there ends with Sunday's report.
 
-### Where the proofs stop
+### Saving
 
-- They cover the rules, and not the page. That the page asks about the right street, notes and move, and shows the answer rightly, is only tested.
-- Saving and loading are only tested, and so is what salvage keeps. A record, a note or a day can still be lost if a save is damaged, or if two tabs save within milliseconds.
-- Play in a tab that was left open from a much older version is lost, with no warning, once today's page has saved. Those versions saved somewhere else, which is only read until then, so reload such a tab before you play in it.
-- Forecasts and "Passed over" lines break ties by the tower's hidden list. On the six named streets that runs from the truly cheapest, so a tie there can hint at the true standards.
+Your progress is saved in the browser, and survives a reload, or a browser that's killed a few seconds later. A sound save opens as it was, with no warning, and a game that an earlier version saved is carried on. A saved week is replayed in order from its puzzle's own accident, cards and almanac, up to the first move that the rules refuse.
+
+**A saved week that ends in peace** counts as a record, unless a quicker one is saved and sound. It counts as soon as its street or avenue is open, and until then Streets shows only the saved record. From then on it outlasts a move, Undo, Start over, leaving and reloading.
+
+**All tabs follow one game.** When another tab changes the place or the week, this one follows, puts back its card and drops the cat's advice. A tab that's behind never erases another's records or other notes. Its move, Undo or Start over is taken just when the saved week is still the one that it shows, and otherwise only brings it up to date, so you never lose a day that you haven't seen. Penciling or changing a week leaves you where you are, wherever another tab had gone.
+
+**A damaged save** loses only its damaged parts. The parts are the current place, which falls back to Peg Lane, and each place's week, notes and record. The page warns until it next saves, and keeps the damaged text in the browser if there's room for a copy. These count as damage:
+
+- a value that can't be read, such as a note outside 1 to 5, a street outside 1 to 100 or an avenue that doesn't exist, which takes whatever is under it too
+- a record below its puzzle's fewest days or above seven, though any other is believed
+- a name that the game never writes in that place, at any depth, whose meaning the page doesn't guess
+- `null` where the game keeps a list
+- a street that's saved twice, which keeps the quicker record, and the first week and notes that aren't blank
+
+It isn't damage for a part or a note to be left out, for a saved move to be refused, or for a record to be slower than its week. Nor is `null` for a sweep, a record, a note or the current avenue. A save is set aside whole if it isn't JSON, or if it has a damaged value and no part that can be read. If only its names or null lists are damaged, the page says that the rest has been kept, even if nothing is left.
+
+## What's proved
+
+The compiler proves the first four sections of the rules, from "The feud" to "The cat and your records". Its claims, which are nearly all in site/src/rules, cover every week, whether it's played, replayed from a save or planned by the cat. They also prove that the chronicles, the figures and what's spent keep in step while a round is acted out.
+
+Of "Saving", three things are proved. A saved week is replayed as it says. A move, Undo or Start over never replaces a peace without leaving a record that's at least as quick. And however far behind a tab is, its move is taken and it stays in its place just as described.
+
+The proofs stop in these places:
+
+- They cover the rules, and not the page. That the page asks about the right puzzle, notes and move, and shows the answer rightly, is only tested.
+- That no plan is quicker than the cat's rests on two things that are only tested: the cat looks as far as Sunday, and no revenge is worth less to its victim than to its taker.
+- The fewest days come from a table, which is only tested against the puzzles. That no record is below them or above seven is checked whenever a week changes or a save is read.
 - They say nothing of a call that panics or never ends. Indexes and sums that the compiler hasn't proved safe are checked at run time, and that the generator finds each street is only tested.
-- A save is checked as it's read, for streets from 1 to 100, avenues that exist, notes from 1 to 5 and records that their streets allow. Any such record is believed.
-- The fewest days that a street or an avenue states come from a table, which is only tested against the puzzles.
 
-### Only tested
+## What's only tested
 
-- On all 100 streets and 12 avenues, both towers start out owed, every revenge is worth more to its victim than to its taker, no card is dealt twice, and the chronicles allow just one set of standards.
-- Each street and avenue can be settled in the number of days that it says, and no sooner.
-- On every street and avenue, with right notes and nothing spent, the ranges are the amounts found by asking each tower what it would choose at 1 to 40.
-- The avenues' weeks and the cat's plans there agree with a plain model, rules/model.tests. By that model, from the fifth avenue on, a player who takes peace when it's offered, and otherwise any move whose dawn figures add up to least, always loses. A debt counts there as less than nothing.
-- Every act, street and avenue is the one that players have saved games for. They're compared with site/src/rules/published.txt.
-- The cat looks as far as Sunday. In Chromium it answers within a second on every avenue, on Monday and after each of Monday's moves, which is when it has furthest to look.
-- Streets shows every street's record and star, on a postcard or a tile, marks the current street, and totals all 100. It does the same for the avenues, apart from the streets.
-- Progress survives a reload, and a browser that's killed a few seconds later. A game that an earlier version saved is carried on. A tab that's behind doesn't erase another tab's records or other notes. If that street's week has changed, a move or an Undo in it only brings it up to date. A browser can still lose one of two saves that are made within milliseconds.
-- A damaged save loses only its damaged parts, then and after the next move. The parts are the current street or avenue, which falls back to Peg Lane, and each one's week, notes and record. A record that its street or avenue doesn't allow is dropped, and so is whatever is under a number that's no street or a name that's no avenue. The page warns until it next saves, and the damaged text is kept in the browser, if there's room for a copy. A sound save opens as it was, with no warning, and within a second with a week on every street and avenue, and a move that the rules refuse isn't damage.
-- A name that the game never writes in that place is damage too, at any depth, and so is `null` where it keeps a list. The page opens with what it can still read, and doesn't guess what a name meant. A part or a note that's simply left out isn't damage, and nor is `null` for a sweep, a record, a note or the current avenue.
-- Where a saved week ends in peace, the record is the quicker of that week and any sound record that's saved. It comes back as soon as that street or avenue is open, whether the page starts there or you go there, and until then Streets shows only the saved record. From then on it outlasts Undo, Start over, leaving and reloading. A damaged record still brings the warning, and one that's only missing or slower doesn't.
-- When another tab changes the street or the week, this one follows, puts back its card and drops the cat's advice.
-- After a move, and until its round is over, both bedsheets' figures, the whole commentary and Skip ahead are in the window, with none covering another. That's tried on every street and avenue, in windows from 360 by 640 and from 844 by 390. The commentary may lie over the cards and the almanac meanwhile, and in a short window the picture shrinks. A double click or double tap on a move or on Skip ahead acts once, and presses nothing else.
-- Nothing on the page tells of a peace before the picture has shown it.
-- What the page shows and does. Page tests read back the bedsheets, chronicles, cards, commentary and reports through whole weeks on nine streets and four avenues, and also each ending, the almanac, what's crossed out, which weather is drawn, a favor's heading in each weather, and the forecasts, prices and "Picked when owed" lines with right, wrong and blank notes. The drawings themselves were only looked at.
+All the other rules are only tested, including saving, loading and what's kept of a damaged save.
 
-## What the brief left open
+What "The city" says of every puzzle is tried on all 112. They and the acts are compared with site/src/rules/published.txt, so that saved games keep their meaning. Each tower's ranges, with right notes and nothing spent, are compared with what it chooses when it's owed 1 to 40. The avenues' weeks and the cat's plans there agree with a plain model, rules/model.tests, which also shows that the best forecast loses.
 
-- The towers make up their minds together at dusk, so both may strike in one night.
-- A mishap is blamed on the other tower, which counts it as if it had done it.
-- A favor or a repayment adds to what its giver feels owed, and takes from what its receiver does.
-- On an avenue, a week that's lost ends with Sunday's report, since there's no morning to give it.
-- No avenue gives any standards as known, or has both towers out on one night.
-- The "Picked when owed" lines follow your notes, right or wrong, since true ranges would give the standards away. A tower has none until all its unspent revenges have a price, since one without could fall anywhere among the rest. A blank note that none of those needs doesn't matter.
-- Where wrong notes make two revenges tie, "Passed over" goes by the street's own list, as a forecast does. The six named streets' lists run from the truly cheapest, so there it can hint at which of the two that is.
-- A save is set aside whole if it isn't JSON, or if it has a damaged value and no part that can be read. If only its names or null lists are damaged, the page always says that the rest has been kept, even if nothing is left.
-- A street that's saved twice counts as damage. It keeps the quicker record, and the first week and notes that aren't blank.
+Page tests read back the bedsheets, chronicles, cards, commentary and reports through whole weeks on nine streets and four avenues. They also read each ending, the almanac, the weather and moods in the picture, and the forecasts, prices and sleeves with right, wrong and blank notes. A round is watched on every puzzle, in windows from 360 by 640 and from 844 by 390. The drawings themselves were only looked at.
+
+In Chromium, the cat answers within a second on every avenue, on Monday and after each of Monday's moves, which is when it has furthest to look. A save with a week on every puzzle opens within a second.
+
+## Limits
+
+- A record, a note or a day can be lost if a save is damaged, or if two tabs save within milliseconds.
+- Play in a tab that was left open from a much older version is lost, with no warning, once today's page has saved. Those versions saved somewhere else, which is only read until then, so reload such a tab before you play in it.
+- On the six named streets, each tower's hidden list runs from its truly cheapest revenge. So where your notes make two tie, a forecast or a "Passed over" line can hint at the true standards.
 
 ## The code
 
-In site/src, rules/ has the game with no vars or views, rules/proofs/ has the solver's lemmas, game.stet has the state, saving.stet keeps it in the browser, stories.stet has the chronicles' words, art/ has the drawings and views/ has the controls. test/ has scripts that drive a real browser, to kill it, to double-click and double-tap, and to time the cat and a full save.
+A *place* is a street or an avenue, and a *puzzle* is what there is to solve at one. The page's code is in site/src.
+
+| Where | What it has |
+|-|-|
+| rules/ | The game, with no vars or views. salvage.stet reads a save's text, and proofs/ has the solver's lemmas. |
+| game.stet | The state of play, and the timing of a round. |
+| saving.stet | Keeps progress in the browser, chooses between the old save and the new, and counts a saved peace. |
+| stories.stet, wording.stet | Each act's story, and the other words that the game is told in. |
+| views/, art/ | The controls and the drawings. A round's layout is in app.css. |
+
+Most tests are beside the file that they test. The rest are named for their subject, such as tabs.tests and views/whole_weeks.tests. Their shared helpers are in views/playing.tests, rules/saves.tests and rules/plans.tests. The scripts in test/ drive a real browser, to kill it, to press twice, and to time the cat and a full save.
 
 The page uses Stet's look, icons and widgets. It leaves out extra/data_table, since a forecast is six values and the almanac is the strip of weekdays, with nothing to sort or filter, and extra/undo, since a feud is replayed from its list of deeds and Undo just drops the last. It leaves out widgets/list_keys, which moves along one row or column, since the tiles wrap and a street's number can be typed. It has no toasts or tooltips, so that whatever it has to say stays in view, on a phone too.

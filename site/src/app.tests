@@ -1,5 +1,5 @@
 import test_tabs { css, open_tab }
-import ./views/playing { go_to }
+import ./views/playing { go_to, spend_day }
 
 with test_tabs
 
@@ -38,6 +38,28 @@ test "each chronicle tells and draws an incident its own way" {
     == "translate(56 38) scale(0.66)"
   expect tab.attribute(css("#tower-east .entry:nth-child(3) .subject"), "transform")
     == "translate(56 38) scale(0.98)"
+}
+
+test "the first game in README.md goes as it says" {
+  tab = open_tab("/")
+  tab.click("A prize rosette")
+  expect tab.texts(css("[aria-pressed=true] .worth")) == ["Marigold: 20", "Juniper: 4"]
+  spend_day(tab, "Send from Juniper to Marigold")
+  expect tab.texts(css(".report dd"))
+    == ["owes 8", "none", "is owed 6", "is owed 13", "Midnight tuba", "is even"]
+
+  tab.click("Patchwork quilt")
+  expect tab.texts(css("[aria-pressed=true] .worth")) == ["Marigold: 9", "Juniper: 20"]
+  expect tab.texts(css(".way.side-west dd"))
+    == ["is owed 15", "The rooster", "owes 1", "owes 20", "none", "owes 1"]
+  spend_day(tab, "Send from Marigold to Juniper")
+  expect tab.texts(css(".entry:first-child .points")) == ["−16", "+19"]
+  expect tab.texts(css(".desk h2, .score, .total")) == [
+    "Both accounts are closed.",
+    "Peace took 2 days. Nobody could do it sooner.",
+    "owes 1",
+    "owes 1",
+  ]
 }
 
 test "on a phone, the page fits, and it scrolls to the choice and then to the yard" {
